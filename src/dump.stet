@@ -1,0 +1,130 @@
+// The binary format of a parameter dump. README.md has its layout.
+//
+// A dump has just one encoding, so the decoder has to refuse anything that it wouldn't write back.
+must not panic
+
+import crc
+import cursor { Cursor }
+import ./fixed { Fixed, Format }
+
+const magic: [u8; 4] = [0x89, 'Q', 'D', 'P']
+const version: u8 = 1
+const header_size = 9
+const checksum_size = 4
+
+// A serial number or a gain's name. Any of them can be a word in the reference file.
+pub type Name = Text
+  where 1 <= it.size <= 255, it.bytes.all(byte => '!' <= byte <= '~' and byte != '#')
+
+pub data Gain { name: Name, value: Fixed }
+pub data Dump { serial: Name, gains: List<Gain> }
+
+pub table Damage  | message: Str {
+  not_a_dump      | "it doesn't begin as a dump does"
+  truncated       | "it's truncated"
+  bad_checksum    | "it fails its checksum"
+  extra_bytes     | "it has bytes after its checksum"
+  unknown_version | "its format version isn't known"
+  partial_record  | "it ends in the middle of a record"
+  bad_name        | "it has an invalid serial number or gain name"
+  bad_format      | "a gain has an invalid Q format"
+  bad_value       | "a gain is outside the range of its Q format"
+  repeated_gain   | "it has two gains with the same name"
+}
+
+// A payload's size has to fit in 32 bits.
+pub type TooLarge {}
+
+pub fn has_magic(bytes: [u8]) -> Bool { bytes.starts_with(magic) }
+
+// ## Encoding
+
+pub fn encode(dump: Dump) -> List<u8> {
+  var payload = List<u8>()
+  put_name(edit payload, dump.serial)
+  for gain in dump.gains { put_gain(edit payload, gain) }
+  framed(payload)
+}
+
+fn framed(payload: [u8]) -> List<u8> {
+  var bytes = List<u8>()
+  bytes.extend(magic)
+  bytes.push(version)
+  bytes.put_be32(u32.of(payload.size) else fail TooLarge {})
+  bytes.extend(payload)
+  bytes.put_be32(crc.crc32(0, bytes))
+  bytes
+}
+
+fn put_name(edit out: List<u8>, name: Name) {
+  out.push(u8(name.size))
+  out.extend(name)
+}
+
+fn put_gain(edit out: List<u8>, gain: Gain) {
+  format = gain.value.format
+  put_name(edit out, gain.name)
+  out.push(if format.is_signed { 1 } else { 0 })
+  out.push(u8(format.integer_bits))
+  out.push(u8(format.fraction_bits))
+  out.put_be64(u64.wrap(gain.value.raw))
+}
+
+// ## Decoding
+
+pub fn decode(bytes: [u8]) -> Dump {
+  dump = read_payload(checked_payload(bytes)) catch cursor.Error(_) { fail Damage.partial_record }
+  if has_repeated_name(dump.gains) { fail Damage.repeated_gain }
+  dump
+}
+
+// Returns the serial number that a damaged dump seems to have. Nothing vouches for it.
+pub fn apparent_serial(bytes: [u8]) -> Name? {
+  if not has_magic(bytes) or bytes.size < header_size { return none }
+  var input = cursor.new(bytes[header_size..])
+  read_name(edit input) catch _ { return none }
+}
+
+fn checked_payload(bytes: [u8]) -> [u8] {
+  if not (has_magic(bytes) or magic.starts_with(bytes)) { fail Damage.not_a_dump }
+  payload_size = bytes.be32(magic.size + 1) else fail Damage.truncated
+  end = header_size + Int(payload_size)
+  checksum = bytes.be32(end) else fail Damage.truncated
+  if checksum != crc.crc32(0, bytes[..end]) { fail Damage.bad_checksum }
+  if bytes.size > end + checksum_size { fail Damage.extra_bytes }
+  if bytes[magic.size] != version { fail Damage.unknown_version }
+  bytes[header_size..end]
+}
+
+fn read_payload(payload: [u8]) -> Dump {
+  var input = cursor.new(payload), gains = List<Gain>()
+  serial = read_name(edit input)
+  while not input.is_at_end() { gains.push(read_gain(edit input)) }
+  Dump { serial, gains }
+}
+
+fn read_name(edit input: Cursor) -> Name {
+  size = input.u8()
+  text = input.bytes(size).utf8() else fail Damage.bad_name
+  Name.of(text) else fail Damage.bad_name
+}
+
+fn read_gain(edit input: Cursor) -> Gain {
+  name = read_name(edit input)
+  format = read_format(edit input)
+  word = input.be64()
+  raw = if format.is_signed { i128(Int.wrap(word)) } else { i128(word) }
+  Gain { name, value: Fixed.from_raw(format, raw) else fail Damage.bad_value }
+}
+
+fn read_format(edit input: Cursor) -> Format {
+  sign = input.u8()
+  integer_bits = input.u8()
+  fraction_bits = input.u8()
+  if sign > 1 { fail Damage.bad_format }
+  Format.from_bits(sign == 1, integer_bits, fraction_bits) else fail Damage.bad_format
+}
+
+fn has_repeated_name(gains: [Gain]) -> Bool {
+  Set.of(gains.map(gain => gain.name)).size < gains.size
+}
