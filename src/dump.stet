@@ -37,16 +37,68 @@ pub type TooLarge {}
 
 pub fn has_magic(bytes: [u8]) -> Bool { bytes.starts_with(magic) }
 
+// ## The layout, for claims
+
+spec fn name_layout(name: Name) -> [u8] { [u8(name.size)] + name.bytes }
+
+spec fn format_layout(format: Format) -> [u8] {
+  [if format.is_signed { u8(1) } else { u8(0) }, u8(format.integer_bits), u8(format.fraction_bits)]
+}
+
+spec fn gain_layout(gain: Gain) -> [u8] {
+  name_layout(gain.name)
+    + format_layout(gain.value.format)
+    + big_endian_bytes(Int(u64.wrap(gain.value.raw)), 8)
+}
+
+spec fn gains_layout(gains: [Gain]) -> [u8] {
+  last = gains.last() else return []
+  gains_layout(gains[..gains.size - 1]) + gain_layout(last)
+}
+
+spec fn payload_layout(dump: Dump) -> [u8] { name_layout(dump.serial) + gains_layout(dump.gains) }
+
+spec fn frame_layout(payload: [u8]) -> [u8] {
+  covered = magic[..] + [version] + big_endian_bytes(payload.size, 4) + payload
+  covered + big_endian_bytes(Int(crc.crc32_of(0, covered)), 4)
+}
+
+// The bytes are as many as their header says, and end with the checksum of the rest.
+pub spec fn is_intact(bytes: [u8]) -> Bool {
+  bytes.size >= 13
+    and big_endian(bytes[5..9]) == bytes.size - 13
+    and big_endian(bytes[bytes.size - 4..]) == crc.crc32_of(0, bytes[..bytes.size - 4])
+}
+
+// Decoding a dump and re-encoding its records gives the original bytes.
+pub fn reencodes_to_same_bytes(bytes: [u8]) -> Bool {
+  claim succeeds and result
+
+  dump = decode(bytes) catch _ { return true }
+  encode(dump) == bytes
+}
+
 // ## Encoding
 
 pub fn encode(dump: Dump) -> List<u8> {
+  claim succeeds == (payload_layout(dump).size <= 0xffff_ffff)
+  claim if succeeds { result == frame_layout(payload_layout(dump)) }
+
   var payload = List<u8>()
   put_name(edit payload, dump.serial)
-  for gain in dump.gains { put_gain(edit payload, gain) }
+  for at, gain in dump.gains {
+    invariant payload == name_layout(dump.serial) + gains_layout(dump.gains[..at])
+
+    put_gain(edit payload, gain)
+  }
+
   framed(payload)
 }
 
 fn framed(payload: [u8]) -> List<u8> {
+  claim succeeds == (payload.size <= 0xffff_ffff)
+  claim if succeeds { result == frame_layout(payload) }
+
   var bytes = List<u8>()
   bytes.extend(magic)
   bytes.push(version)
@@ -62,6 +114,8 @@ fn put_name(edit out: List<u8>, name: Name) {
 }
 
 fn put_gain(edit out: List<u8>, gain: Gain) {
+  claim out == old out + gain_layout(gain)
+
   format = gain.value.format
   put_name(edit out, gain.name)
   out.push(if format.is_signed { 1 } else { 0 })
@@ -73,6 +127,11 @@ fn put_gain(edit out: List<u8>, gain: Gain) {
 // ## Decoding
 
 pub fn decode(bytes: [u8]) -> Dump {
+  claim if succeeds { is_intact(bytes) }
+  claim if succeeds {
+    bytes == frame_layout(payload_layout(result)) and payload_layout(result).size <= 0xffff_ffff
+  }
+
   dump = read_payload(checked_payload(bytes)) catch cursor.Error(_) { fail Damage.partial_record }
   if has_repeated_name(dump.gains) { fail Damage.repeated_gain }
   dump
@@ -86,6 +145,9 @@ pub fn apparent_serial(bytes: [u8]) -> Name? {
 }
 
 fn checked_payload(bytes: [u8]) -> [u8] {
+  claim if succeeds { is_intact(bytes) }
+  claim if succeeds { bytes == frame_layout(result) and result.size <= 0xffff_ffff }
+
   if not (has_magic(bytes) or magic.starts_with(bytes)) { fail Damage.not_a_dump }
   payload_size = bytes.be32(magic.size + 1) else fail Damage.truncated
   end = header_size + Int(payload_size)
@@ -93,23 +155,48 @@ fn checked_payload(bytes: [u8]) -> [u8] {
   if checksum != crc.crc32(0, bytes[..end]) { fail Damage.bad_checksum }
   if bytes.size > end + checksum_size { fail Damage.extra_bytes }
   if bytes[magic.size] != version { fail Damage.unknown_version }
+
+  prove bytes[5..9] == big_endian_bytes(Int(payload_size), 4) by {
+    loads_32(bytes, 5)
+    big_endian_order(bytes[5..9], big_endian_bytes(Int(payload_size), 4))
+  }
+
+  prove bytes[end..] == big_endian_bytes(Int(checksum), 4) by {
+    loads_32(bytes, end)
+    big_endian_order(bytes[end..], big_endian_bytes(Int(checksum), 4))
+  }
+
+  prove bytes[..4] == magic[..]
+  prove bytes[..end] == magic[..] + [version] + bytes[5..9] + bytes[header_size..end]
+  prove bytes == bytes[..end] + bytes[end..]
   bytes[header_size..end]
 }
 
 fn read_payload(payload: [u8]) -> Dump {
+  claim if succeeds { payload == payload_layout(result) }
+
   var input = cursor.new(payload), gains = List<Gain>()
   serial = read_name(edit input)
-  while not input.is_at_end() { gains.push(read_gain(edit input)) }
+  while not input.is_at_end() {
+    invariant payload == name_layout(serial) + gains_layout(gains) + input.rest
+
+    gains.push(read_gain(edit input))
+  }
+
   Dump { serial, gains }
 }
 
 fn read_name(edit input: Cursor) -> Name {
+  claim if succeeds { old input.rest == name_layout(result) + input.rest }
+
   size = input.u8()
   text = input.bytes(size).utf8() else fail Damage.bad_name
   Name.of(text) else fail Damage.bad_name
 }
 
 fn read_gain(edit input: Cursor) -> Gain {
+  claim if succeeds { old input.rest == gain_layout(result) + input.rest }
+
   name = read_name(edit input)
   format = read_format(edit input)
   word = input.be64()
@@ -118,6 +205,8 @@ fn read_gain(edit input: Cursor) -> Gain {
 }
 
 fn read_format(edit input: Cursor) -> Format {
+  claim if succeeds { old input.rest == format_layout(result) + input.rest }
+
   sign = input.u8()
   integer_bits = input.u8()
   fraction_bits = input.u8()
