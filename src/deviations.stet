@@ -1,0 +1,78 @@
+// How a dump's gains depart from its drive's reference values.
+import ./dump { Gain, Name }
+import ./fixed { Fixed, is_same_value }
+import ./reference { Values }
+
+// None stands for a side that doesn't have the gain.
+pub data Deviation { name: Name, dumped: Fixed?, expected: Fixed? }
+
+spec fn equals_reference(name: Name, value: Fixed, values: Values) -> Bool {
+  values.get(name) is some(expected) and is_same_value(value, expected)
+}
+
+// Whether the dump and the reference really have what `found` says, and really disagree.
+spec fn is_real(found: Deviation, gains: [Gain], values: Values) -> Bool {
+  found.expected == values.get(found.name) and match found.dumped {
+    some(value) => gains.has(Gain { name: found.name, value })
+      and not equals_reference(found.name, value, values)
+    none => values.has(found.name) and not gains.any(gain => gain.name == found.name)
+  }
+}
+
+spec fn has_each_differing(found: [Deviation], gains: [Gain], values: Values) -> Bool {
+  every gain in gains {
+    equals_reference(gain.name, gain.value, values) or found.has(Deviation {
+      name: gain.name,
+      dumped: gain.value,
+      expected: values.get(gain.name),
+    })
+  }
+}
+
+spec fn has_each_missing(found: [Deviation], gains: [Gain], values: Values) -> Bool {
+  every name, expected in values {
+    gains.any(gain => gain.name == name) or found.has(Deviation { name, dumped: none, expected })
+  }
+}
+
+// Returns the dump's deviating gains in its own order, and then the gains that it lacks.
+pub fn find(gains: [Gain], values: Values) -> List<Deviation> {
+  claim every found in result { is_real(found, gains, values) }
+  claim has_each_differing(result, gains, values)
+  claim has_each_missing(result, gains, values)
+
+  differing(gains, values) + missing(gains, values)
+}
+
+fn differing(gains: [Gain], values: Values) -> List<Deviation> {
+  claim every found in result { is_real(found, gains, values) }
+  claim has_each_differing(result, gains, values)
+
+  var deviations = List<Deviation>()
+  for gain in gains {
+    expected = values.get(gain.name)
+    if expected is some(value) and fixed.compare(gain.value, value) is :equal { continue }
+    deviations.push(Deviation { name: gain.name, dumped: gain.value, expected })
+  }
+
+  deviations
+}
+
+fn missing(gains: [Gain], values: Values) -> List<Deviation> {
+  claim every found in result { is_real(found, gains, values) }
+  claim has_each_missing(result, gains, values)
+
+  dumped_names = names(gains)
+  var deviations = List<Deviation>()
+  for name, expected in values {
+    if not dumped_names.has(name) { deviations.push(Deviation { name, dumped: none, expected }) }
+  }
+
+  deviations
+}
+
+fn names(gains: [Gain]) -> Set<Name> {
+  claim every name: Name { result.has(name) == gains.any(gain => gain.name == name) }
+
+  Set.of(gains.map(gain => gain.name))
+}
