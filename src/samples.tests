@@ -1,4 +1,6 @@
 // Values that the tests of several modules share.
+import codec
+import ./dump { Dump, Gain, Name }
 import ./fixed { Fixed, Format }
 
 // `raw` in the signed format Qm.n.
@@ -10,4 +12,24 @@ pub fn uq(m: Int, n: Int, raw: i128) -> Fixed { in_format(false, m, n, raw) }
 fn in_format(is_signed: Bool, m: Int, n: Int, raw: i128) -> Fixed {
   format = Format.from_bits(is_signed, m, n) else panic("the test names a bad format")
   Fixed.from_raw(format, raw) else panic("the test's value is outside its format")
+}
+
+// The bytes of a dump whose only gain is kp.
+pub fn dump_of(serial: Name, kp: Fixed) -> List<u8> {
+  dump.encode(Dump { serial, gains: [Gain { name: "kp", value: kp }] })
+}
+
+// A MIME part that attaches a file.
+pub fn file_part(name: Str, bytes: [u8]) -> Text {
+  "Content-Type: application/octet-stream; name=\"{name}\"\n"
+    + "Content-Transfer-Encoding: base64\n\n{codec.base64(bytes)}\n"
+}
+
+// A message with a line of text and these parts. Each line of `headers` ends with a newline.
+pub fn message_with(headers: Str, parts: [Text]) -> Text {
+  boundary = "b{parts.sum(part => part.size)}b"  // This differs from any that's inside the parts.
+  var text =
+    "{headers}Content-Type: multipart/mixed; boundary={boundary}\n\n--{boundary}\n\nHello.\n"
+  for part in parts { text.add("--{boundary}\n{part}") }
+  text + "--{boundary}--\n"
 }

@@ -1,0 +1,129 @@
+// Finds the dumps that are attached to a message, and who sent them when.
+import system
+import zone
+import extra/mbox
+import extra/mime
+import ./dump
+
+pub type Date =
+  | stated(Moment)
+  | zoneless(Moment)   // The Date header has no known zone, so it's read as UTC.
+  | delivered(Moment)  // There's no usable Date header, so this is the mailbox's delivery time.
+  | unknown
+
+// A forwarded message has its own sender and date, and the number of the message that carries it.
+pub data Message {
+  number: Int,
+  is_forwarded: Bool = false,
+  technician: Text?,
+  subject: Text?,
+  id: Text?,
+  date: Date,
+}
+
+// Where a dump came from.
+pub data Origin { message: Message, file_name: Text? }
+
+pub data Attachment { origin: Origin, bytes: List<u8> }
+
+// A reason why a message may have dumps that weren't found.
+pub data Warning { message: Message, reason: Text }
+
+pub data Contents { dumps: List<Attachment> = [], warnings: List<Warning> = [] }
+
+const dump_extension = ".qdump"
+const archive_endings: List<Text> = [".zip", ".7z", ".rar", ".tar", ".gz", ".tgz", "winmail.dat"]
+
+// Nesting is limited only to protect the stack, and a message that exceeds it gets a warning.
+const limits = mime.Limits { max_header_bytes: system.no_limit, max_parts: system.no_limit }
+
+pub fn Date.moment(self) -> Moment? {
+  match self {
+    :stated(moment) | :zoneless(moment) | :delivered(moment) => moment
+    :unknown => none
+  }
+}
+
+// `number` is the message's position in the mailbox.
+pub fn read(stored: mbox.Message, number: Int) -> Contents {
+  (root, problems) = mime.parse(stored.bytes, limits)
+  var message = describe(root.headers, number), contents = Contents {}
+  if message.date is :unknown and stored.received_at is some(moment) {
+    message.date = :delivered(moment)
+  }
+
+  contents.add_problems(message, problems)
+  contents.add_attachments(message, root, 0)
+  contents
+}
+
+fn describe(headers: mime.Headers, number: Int) -> Message {
+  Message {
+    number,
+    technician: sender(headers),
+    subject: headers.get_text("subject"),
+    id: mime.parse_message_ids(headers.get("message-id") else []).first(),
+    date: header_date(headers),
+  }
+}
+
+fn sender(headers: mime.Headers) -> Text? {
+  field = try headers.get("from")
+  if field.is_empty() { return none }
+  [mailbox] = mime.parse_mailboxes_lossy(field) else return mime.decode_header_text(field)
+  if mailbox.name.is_empty() { mailbox.address } else { "{mailbox.name} <{mailbox.address}>" }
+}
+
+fn header_date(headers: mime.Headers) -> Date {
+  field = headers.get_text("date") else return :unknown
+  var parsed = zone.parse_email_date(field) else return :unknown
+  if parsed.moment() is some(moment) { return :stated(moment) }
+  parsed.offset = 0
+  if parsed.moment() is some(moment) { :zoneless(moment) } else { :unknown }
+}
+
+fn Contents.add_problems(edit self, message: Message, problems: [mime.RecoverableError]) {
+  for problem in problems { @warnings.push(Warning { message, reason: "{problem}" }) }
+}
+
+// `depth` counts the messages that this one is forwarded in.
+fn Contents.add_attachments(edit self, message: Message, root: mime.Part, depth: Int) {
+  if depth > limits.max_depth {
+    @add_problems(message, [:too_deep])
+    return
+  }
+
+  for part in root.attachments() {
+    if part.parts is [inner] {
+      @add_attachments(forwarded_in(message, inner), inner, depth + 1)
+    } else {
+      @add_file(message, part, depth)
+    }
+  }
+}
+
+fn Contents.add_file(edit self, message: Message, part: mime.Part, depth: Int) {
+  // If bad Base64 loses any of a dump's bytes, the dump's own size or checksum shows it.
+  bytes = part.decoded_body_lossy()
+  file_name = part.headers.file_name()
+  name = file_name else ""
+  lower_name = name.lower_ascii()
+  if dump.has_magic(bytes) or lower_name.ends_with(dump_extension) {
+    @dumps.push(Attachment { origin: Origin { message, file_name }, bytes })
+  } else if is_message_type(part.headers.content_type()) or lower_name.ends_with(".eml") {
+    (inner, problems) = mime.parse(bytes, limits)
+    forwarded = forwarded_in(message, inner)
+    @add_problems(forwarded, problems)
+    @add_attachments(forwarded, inner, depth + 1)
+  } else if archive_endings.any(ending => lower_name.ends_with(ending)) {
+    @warnings.push(Warning { message, reason: "the archive {name} wasn't opened" })
+  }
+}
+
+fn is_message_type(content_type: Str) -> Bool {
+  content_type is "message/rfc822" | "message/global"
+}
+
+fn forwarded_in(carrier: Message, inner: mime.Part) -> Message {
+  Message { ..describe(inner.headers, carrier.number), is_forwarded: true }
+}

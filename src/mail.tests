@@ -1,0 +1,101 @@
+import time
+import ./samples { dump_of, file_part, message_with, q }
+
+const from_ann = "From: Ann Lee <ann@example.com>\nDate: Mon, 4 Jan 2027 10:00:00 +0100\n"
+const from_bo = "From: bo@example.com\nDate: Wed, 6 Jan 2027 08:00:00 +0000\n"
+
+fn at(text: Str) -> Moment { time.parse(text) else panic("the test has a bad time") }
+fn sample() -> List<u8> { dump_of("A", q(8, 8, 1)) }
+fn sample_part() -> Text { file_part("a.qdump", sample()) }
+
+fn read_text(text: Str, received_at: Moment? = none) -> Contents {
+  read(mbox.Message { bytes: copy text.bytes, received_at }, 7)
+}
+
+fn message_of(headers: Str, received_at: Moment? = none) -> Message {
+  read_text(message_with(headers, [sample_part()]), received_at).dumps[0].origin.message
+}
+
+test "a dump comes with its message and technician" {
+  headers = from_ann + "Subject: =?utf-8?Q?F=C3=B6rderband?=\nMessage-ID: <1@example.com>\n"
+  message = Message {
+    number: 7,
+    technician: "Ann Lee <ann@example.com>",
+    subject: "Förderband",
+    id: "1@example.com",
+    date: :stated(at("2027-01-04T09:00:00Z")),
+  }
+
+  text = message_with(headers, [sample_part()]).replace("\n", each("\n", "\r\n"))
+  expect read_text(text) == Contents {
+    dumps: [Attachment { origin: Origin { message, file_name: "a.qdump" }, bytes: sample() }],
+  }
+}
+
+test "a dump is known by its first bytes or by its name" {
+  parts = [
+    file_part("renamed.bin", sample()),
+    file_part("photo.jpg", "JFIF"),
+    file_part("B.QDUMP", ""),
+  ]
+  expect read_text(message_with(from_ann, parts)).dumps.map(found => found.origin.file_name else "")
+    == ["renamed.bin", "B.QDUMP"]
+}
+
+test "a dump may be the whole message" {
+  expect read_text(from_ann + sample_part()).dumps.map(found => found.bytes) == [sample()]
+}
+
+test "an odd sender is shown as written" {
+  expect message_of("From: bo@example.com\n").technician == "bo@example.com"
+  expect message_of("From: Bo <bo@example.com\n").technician == "Bo <bo@example.com"
+  expect message_of("From: a@example.com, b@example.com\n").technician
+    == "a@example.com, b@example.com"
+  expect message_of(each("", "From:\n")).technician is none
+}
+
+test "the delivery time stands in only for an unusable date" {
+  delivery = at("2027-01-07T12:00:00Z")
+  expect message_of(from_ann, delivery).date == :stated(at("2027-01-04T09:00:00Z"))
+  expect message_of("Date: 4 Jan 2027 10:00 IST\n", delivery).date
+    == :zoneless(at("2027-01-04T10:00:00Z"))
+  expect message_of(each("", "Date: soon\n"), delivery).date == :delivered(delivery)
+  expect message_of("Date: soon\n").date == :unknown
+}
+
+fn forwarding_part(message: Str) -> Text { "Content-Type: message/rfc822\n\n{message}" }
+
+test "a forwarded dump keeps its own technician and date" {
+  original = message_with(from_ann, [sample_part()])
+  part = each(
+    forwarding_part(original),
+    file_part("old.eml", original),
+    file_part("old", original).replace("application/octet-stream", "message/rfc822"),
+  )
+  contents = read_text(message_with(from_bo, [part]))
+  expect contents.warnings.is_empty()
+  expect contents.dumps.map(found => found.origin.message)
+    == [Message { ..message_of(from_ann), is_forwarded: true }]
+}
+
+test "forwarding doesn't give an undated dump a new date" {
+  text = message_with(from_bo, [forwarding_part(sample_part())])
+  expect read_text(text, at("2027-01-07T12:00:00Z")).dumps[0].origin.message.date == :unknown
+}
+
+test "a message that's cut off has a warning, and what's left of its dump" {
+  text = message_with(from_ann, [sample_part()])
+  contents = read_text(text[..text.size - 24])
+  expect contents.warnings.size == 1
+  expect dump.decode(contents.dumps[0].bytes) fails :truncated
+}
+
+test "an archive has a warning" {
+  contents = read_text(message_with(from_ann, [file_part("Dumps.ZIP", "PK")]))
+  expect contents.warnings.map(warning => warning.reason) == ["the archive Dumps.ZIP wasn't opened"]
+}
+
+test "forwarding that's too deep to follow has a warning" {
+  contents = read_text(forwarding_part("").repeat(1000) + sample_part())
+  expect contents.dumps.is_empty() and not contents.warnings.is_empty()
+}
