@@ -1,0 +1,85 @@
+import extra/mbox
+import ./samples { dump_of, file_part, message_with, q }
+
+fn report_on(messages: [Text], reference_text: Str = "A kp Q16.16 1.5") -> Report {
+  var found = Survey.new()
+  for text in messages { found.add_message(mbox.Message { bytes: copy text.bytes }) }
+  build(found, reference.parse(reference_text))
+}
+
+fn mailed(day: Int, bytes: [u8], name: Str = "a.qdump") -> Text {
+  message_with("From: ann@example.com\nDate: {day} Jan 2027 09:00 GMT\n", [file_part(name, bytes)])
+}
+
+fn right() -> List<u8> { dump_of("A", q(8, 8, 0x180)) }
+fn wrong() -> List<u8> { dump_of("A", q(8, 8, 0x181)) }
+
+fn headings(report: Report) -> List<Text> {
+  report.text.lines()
+    .filter(line => not line.is_empty() and not line.starts_with(" "))
+    .map(line => "{line}")
+}
+
+test "a deviation is shown exactly, with its message and technician" {
+  text = """
+    Drive A: 1 deviation
+      file        a.qdump
+      message     1
+      technician  ann@example.com
+      date        2027-01-04 09:00:00 UTC
+      gain kp
+        dump        1.50390625 (Q8.8)
+        reference   1.5 (Q16.16)
+        difference  +0.00390625
+
+    Summary
+      messages    1
+      drives      0 of 1 matching the reference
+      dumps       1 latest, 0 superseded, 0 unreadable
+
+    """
+  expect report_on([mailed(4, wrong())]) == Report { text, needs_attention: true }
+}
+
+test "a superseded dump's deviations don't count" {
+  report = report_on([mailed(5, right()), mailed(4, wrong())])
+  expect headings(report)
+    == ["Drive A: matches the reference", "Superseded: drive A, by message 1", "Summary"]
+  expect not report.needs_attention
+}
+
+test "a tie is pointed out" {
+  expect headings(report_on([mailed(4, right()), mailed(4, wrong())]))
+    == ["Drive A: 1 deviation", "Superseded: drive A, by message 2 (the dates tie)", "Summary"]
+}
+
+test "a drive that only one side has needs attention" {
+  unknown = report_on([mailed(4, right())], "")
+  expect headings(unknown) == ["Drive A: not in the reference", "Summary"]
+    and unknown.needs_attention
+  silent = report_on([])
+  expect headings(silent) == ["Drive A: no readable dump", "Summary"] and silent.needs_attention
+}
+
+test "an unreadable dump casts doubt on its drive, unless it's older" {
+  day = each(3, 4, 5)
+  cut = wrong()[..20]
+  report = report_on([mailed(4, right()), mailed(day, cut), mailed(1, cut)])
+  expect headings(report)[..2] == ["Drive A: matches the reference", "Unreadable: it's truncated"]
+  expect report.text.contains("may be out of date, see the unreadable dump in message 2")
+    == (day >= 4)
+  expect report.needs_attention
+}
+
+test "mail that may hide a dump needs attention" {
+  report = report_on([mailed(4, right()), mailed(5, "PK", "a.zip")])
+  expect headings(report)[1] == "Dumps may have been missed: the archive a.zip wasn't opened"
+  expect report.needs_attention
+}
+
+test "a sender can't forge a line or control the terminal" {
+  subject = "Subject: =?utf-8?Q?=0ADrive_B:_matches_the_reference=1B[2J?=\n"
+  report = report_on([subject + mailed(4, wrong())])
+  expect headings(report) == ["Drive A: 1 deviation", "Summary"]
+  expect not report.text.has(0x1b)
+}
