@@ -33,6 +33,11 @@ pub data Contents { dumps: List<Attachment> = [], warnings: List<Warning> = [] }
 
 const dump_extension = ".qdump"
 const archive_endings: List<Text> = [".zip", ".7z", ".rar", ".tar", ".gz", ".tgz", "winmail.dat"]
+const message_types: List<Text> = ["message/rfc822", "message/global"]
+
+const sealed_types: List<Text> = [
+  "application/pkcs7-mime", "application/x-pkcs7-mime", "application/pgp-encrypted",
+]
 
 // Nesting is limited only to protect the stack, and a message that exceeds it gets a warning.
 const limits = mime.Limits { max_header_bytes: system.no_limit, max_parts: system.no_limit }
@@ -105,23 +110,22 @@ fn Contents.add_attachments(edit self, message: Message, root: mime.Part, depth:
 fn Contents.add_file(edit self, message: Message, part: mime.Part, depth: Int) {
   // If bad Base64 loses any of a dump's bytes, the dump's own size or checksum shows it.
   bytes = part.decoded_body_lossy()
+  content_type = part.headers.content_type()
   file_name = part.headers.file_name()
   name = file_name else ""
   lower_name = name.lower_ascii()
   if dump.has_magic(bytes) or lower_name.ends_with(dump_extension) {
     @dumps.push(Attachment { origin: Origin { message, file_name }, bytes })
-  } else if is_message_type(part.headers.content_type()) or lower_name.ends_with(".eml") {
+  } else if message_types.has(content_type) or lower_name.ends_with(".eml") {
     (inner, problems) = mime.parse(bytes, limits)
     forwarded = forwarded_in(message, inner)
     @add_problems(forwarded, problems)
     @add_attachments(forwarded, inner, depth + 1)
   } else if archive_endings.any(ending => lower_name.ends_with(ending)) {
     @warnings.push(Warning { message, reason: "the archive {name} wasn't opened" })
+  } else if sealed_types.has(content_type) {
+    @warnings.push(Warning { message, reason: "its S/MIME or PGP content wasn't opened" })
   }
-}
-
-fn is_message_type(content_type: Str) -> Bool {
-  content_type is "message/rfc822" | "message/global"
 }
 
 fn forwarded_in(carrier: Message, inner: mime.Part) -> Message {

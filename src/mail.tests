@@ -46,6 +46,14 @@ test "a dump may be the whole message" {
   expect read_text(from_ann + sample_part()).dumps.map(found => found.bytes) == [sample()]
 }
 
+test "a dump is found in any kind of multipart" {
+  kind = each("mixed", "alternative", "related", "signed", "appledouble")
+  disposition = each("", "Content-Disposition: inline\n", "Content-Disposition: attachment\n")
+  nested = message_with(disposition, [sample_part()]).replace("/mixed", "/{kind}")
+  expect read_text(message_with(from_ann, [nested])).dumps.map(found => found.origin.message)
+    == [message_of(from_ann)]
+}
+
 test "an odd sender is shown as written" {
   expect message_of("From: bo@example.com\n").technician == "bo@example.com"
   expect message_of("From: Bo <bo@example.com\n").technician == "Bo <bo@example.com"
@@ -93,6 +101,14 @@ test "a message that's cut off has a warning, and what's left of its dump" {
 test "an archive has a warning" {
   contents = read_text(message_with(from_ann, [file_part("Dumps.ZIP", "PK")]))
   expect contents.warnings.map(warning => warning.reason) == ["the archive Dumps.ZIP wasn't opened"]
+}
+
+test "encrypted mail has a warning" {
+  kind = each("application/pkcs7-mime", "application/x-pkcs7-mime", "application/pgp-encrypted")
+  part = "Content-Type: {kind}\n\nsealed\n"
+  contents = read_text(each(from_ann + part, message_with(from_ann, [part])))
+  expect contents.warnings.map(warning => warning.reason)
+    == ["its S/MIME or PGP content wasn't opened"]
 }
 
 test "forwarding that's too deep to follow has a warning" {
