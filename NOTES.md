@@ -13,3 +13,15 @@
 4. Only a drive's latest dump, by its message's date, is compared. Its others are listed as superseded.
 5. A dump that is truncated or fails its checksum is listed as unreadable, and is never compared.
 6. No dump goes missing from the report, and each is shown with its own message and technician.
+
+## Other rules
+- Serial numbers and gain names match exactly, and their case matters.
+- There's no tolerance. A gain that only the dump or only the reference has is a deviation too.
+- A drive that isn't in the reference, or that has no readable dump, is listed and needs attention.
+- A second reference line for the same drive and gain is an error, even with the same value.
+- The technician is the From header. Messages are numbered from 1 in the mailbox's order, leaving out a mail server's folder data. One that's flagged as deleted counts for as long as it's in the file.
+- A Date header with no known time zone is read as UTC. Without a usable one, the mailbox's delivery time is used. With neither, the dump is older than any dated one. The report says which applied.
+- A dump in a message that's forwarded as an attachment has that message's own technician and date, so forwarding an old dump doesn't make it the latest.
+- Archives and encrypted mail aren't opened, and nesting is followed for 100 levels. Such mail, and malformed mail, is listed under "Dumps may have been missed".
+- A dump with a right checksum is still unreadable if it breaks the layout in any way, or has bytes after its end.
+- Drives are listed by serial number. Control characters in a sender's text are shown as U+FFFD.
