@@ -127,6 +127,7 @@ fn put_gain(edit out: List<u8>, gain: Gain) {
 // ## Decoding
 
 pub fn decode(bytes: [u8]) -> Dump {
+  claim never panics
   claim if succeeds { is_intact(bytes) }
   claim if succeeds {
     bytes == frame_layout(payload_layout(result)) and payload_layout(result).size <= 0xffff_ffff
@@ -156,19 +157,13 @@ fn checked_payload(bytes: [u8]) -> [u8] {
   if bytes.size > end + checksum_size { fail Damage.extra_bytes }
   if bytes[magic.size] != version { fail Damage.unknown_version }
 
+  // The size and the checksum that were read are the only bytes that encode those numbers.
   prove bytes[5..9] == big_endian_bytes(Int(payload_size), 4) by {
-    loads_32(bytes, 5)
     big_endian_order(bytes[5..9], big_endian_bytes(Int(payload_size), 4))
   }
 
-  prove bytes[end..] == big_endian_bytes(Int(checksum), 4) by {
-    loads_32(bytes, end)
-    big_endian_order(bytes[end..], big_endian_bytes(Int(checksum), 4))
-  }
+  prove bytes[end..] == big_endian_bytes(Int(checksum), 4) by { loads_32(bytes, end) }
 
-  prove bytes[..4] == magic[..]
-  prove bytes[..end] == magic[..] + [version] + bytes[5..9] + bytes[header_size..end]
-  prove bytes == bytes[..end] + bytes[end..]
   bytes[header_size..end]
 }
 
