@@ -45,16 +45,13 @@ spec fn format_layout(format: Format) -> [u8] {
   [if format.is_signed { u8(1) } else { u8(0) }, u8(format.integer_bits), u8(format.fraction_bits)]
 }
 
+spec fn word_layout(value: Fixed) -> [u8] { big_endian_bytes(Int(u64.wrap(value.raw)), 8) }
+
 spec fn gain_layout(gain: Gain) -> [u8] {
-  name_layout(gain.name)
-    + format_layout(gain.value.format)
-    + big_endian_bytes(Int(u64.wrap(gain.value.raw)), 8)
+  name_layout(gain.name) + format_layout(gain.value.format) + word_layout(gain.value)
 }
 
-spec fn gains_layout(gains: [Gain]) -> [u8] {
-  last = gains.last() else return []
-  gains_layout(gains[..gains.size - 1]) + gain_layout(last)
-}
+spec fn gains_layout(gains: [Gain]) -> [u8] { gains.flat_map(gain_layout) }
 
 spec fn payload_layout(dump: Dump) -> [u8] { name_layout(dump.serial) + gains_layout(dump.gains) }
 
@@ -63,11 +60,25 @@ spec fn frame_layout(payload: [u8]) -> [u8] {
   covered + big_endian_bytes(Int(crc.crc32_of(0, covered)), 4)
 }
 
+// The bytes are a valid dump, and `dump` is what they hold.
+pub spec fn is_encoding_of(bytes: [u8], dump: Dump) -> Bool {
+  bytes == frame_layout(payload_layout(dump))
+    and payload_layout(dump).size <= 0xffff_ffff
+    and dump.gains.all_distinct(gain => gain.name)
+}
+
 // The bytes are as many as their header says, and end with the checksum of the rest.
 pub spec fn is_intact(bytes: [u8]) -> Bool {
   bytes.size >= 13
     and big_endian(bytes[5..9]) == bytes.size - 13
     and big_endian(bytes[bytes.size - 4..]) == crc.crc32_of(0, bytes[..bytes.size - 4])
+}
+
+spec fn is_cut_from(bytes: [u8], whole: [u8]) -> Bool {
+  whole.starts_with(magic)
+    and is_intact(whole)
+    and bytes.size < whole.size
+    and whole.starts_with(bytes)
 }
 
 // Decoding a dump and re-encoding its records gives the original bytes.
@@ -129,8 +140,16 @@ fn put_gain(edit out: List<u8>, gain: Gain) {
 pub fn decode(bytes: [u8]) -> Dump {
   claim never panics
   claim if succeeds { is_intact(bytes) }
-  claim if succeeds {
-    bytes == frame_layout(payload_layout(result)) and payload_layout(result).size <= 0xffff_ffff
+  claim if succeeds { is_encoding_of(bytes, result) }
+
+  // No valid dump is refused.
+  claim every valid: Dump {
+    if is_encoding_of(bytes, valid) { succeeds and result == valid }
+  }
+
+  // Wherever a dump is cut off, what's left is never taken for a shorter one.
+  claim every whole: List<u8> {
+    if is_cut_from(bytes, whole) { fails Damage.truncated }
   }
 
   dump = read_payload(checked_payload(bytes)) catch cursor.Error(_) { fail Damage.partial_record }
@@ -148,6 +167,15 @@ pub fn apparent_serial(bytes: [u8]) -> Name? {
 fn checked_payload(bytes: [u8]) -> [u8] {
   claim if succeeds { is_intact(bytes) }
   claim if succeeds { bytes == frame_layout(result) and result.size <= 0xffff_ffff }
+  claim every whole: List<u8> {
+    if is_cut_from(bytes, whole) { fails Damage.truncated }
+  }
+
+  claim every payload: List<u8> {
+    if payload.size <= 0xffff_ffff and bytes == frame_layout(payload) {
+      succeeds and result == payload
+    }
+  }
 
   if not (has_magic(bytes) or magic.starts_with(bytes)) { fail Damage.not_a_dump }
   payload_size = bytes.be32(magic.size + 1) else fail Damage.truncated
@@ -169,11 +197,21 @@ fn checked_payload(bytes: [u8]) -> [u8] {
 
 fn read_payload(payload: [u8]) -> Dump {
   claim if succeeds { payload == payload_layout(result) }
+  claim every dump: Dump {
+    if payload == payload_layout(dump) { succeeds and result == dump }
+  }
 
   var input = cursor.new(payload), gains = List<Gain>()
   serial = read_name(edit input)
   while not input.is_at_end() {
     invariant payload == name_layout(serial) + gains_layout(gains) + input.rest
+    invariant every dump: Dump {
+      if payload == payload_layout(dump) {
+        serial == dump.serial
+          and gains.is_prefix_of(dump.gains)
+          and input.rest == gains_layout(dump.gains[gains.size..])
+      }
+    }
 
     gains.push(read_gain(edit input))
   }
@@ -183,6 +221,9 @@ fn read_payload(payload: [u8]) -> Dump {
 
 fn read_name(edit input: Cursor) -> Name {
   claim if succeeds { old input.rest == name_layout(result) + input.rest }
+  claim every next: Name {
+    if (old input.rest).starts_with(name_layout(next)) { succeeds and result == next }
+  }
 
   size = input.u8()
   text = input.bytes(size).utf8() else fail Damage.bad_name
@@ -191,16 +232,36 @@ fn read_name(edit input: Cursor) -> Name {
 
 fn read_gain(edit input: Cursor) -> Gain {
   claim if succeeds { old input.rest == gain_layout(result) + input.rest }
+  claim every next: Gain {
+    if (old input.rest).starts_with(gain_layout(next)) { succeeds and result == next }
+  }
 
   name = read_name(edit input)
   format = read_format(edit input)
+  Gain { name, value: read_value(edit input, format) }
+}
+
+fn read_value(edit input: Cursor, format: Format) -> Fixed {
+  claim if succeeds {
+    result.format == format and old input.rest == word_layout(result) + input.rest
+  }
+
+  claim every next: Fixed {
+    if next.format == format and (old input.rest).starts_with(word_layout(next)) {
+      succeeds and result == next
+    }
+  }
+
   word = input.be64()
   raw = if format.is_signed { i128(Int.wrap(word)) } else { i128(word) }
-  Gain { name, value: Fixed.from_raw(format, raw) else fail Damage.bad_value }
+  Fixed.from_raw(format, raw) else fail Damage.bad_value
 }
 
 fn read_format(edit input: Cursor) -> Format {
   claim if succeeds { old input.rest == format_layout(result) + input.rest }
+  claim every next: Format {
+    if (old input.rest).starts_with(format_layout(next)) { succeeds and result == next }
+  }
 
   sign = input.u8()
   integer_bits = input.u8()
@@ -210,5 +271,7 @@ fn read_format(edit input: Cursor) -> Format {
 }
 
 fn has_repeated_name(gains: [Gain]) -> Bool {
+  claim result == not gains.all_distinct(gain => gain.name)
+
   Set.of(gains.map(gain => gain.name)).size < gains.size
 }

@@ -29,7 +29,14 @@ pub fn Format.from_bits(is_signed: Bool, integer_bits: Int, fraction_bits: Int) 
 
 pub fn Format.width(self) -> Bits { @integer_bits + @fraction_bits }
 
+pub spec fn Format.has_room_for(self, raw: Int) -> Bool {
+  bits = @integer_bits + @fraction_bits
+  if @is_signed { -pow2(bits - 1) <= raw < pow2(bits - 1) } else { 0 <= raw < pow2(bits) }
+}
+
 pub fn Format.holds(self, raw: i128) -> Bool {
+  claim result == @has_room_for(raw)
+
   count = i128(1) << @width()
   if @is_signed { -count / 2 <= raw < count / 2 } else { 0 <= raw < count }
 }
