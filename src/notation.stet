@@ -1,13 +1,66 @@
 // Q formats and their values as text. Every fixed-point value has a finite decimal form, so nothing
 // here rounds.
-import big { Integer, Nat }
-import ./fixed { Fixed, Format }
+part digit_lemmas
+
+import big { Integer, Nat, power }
+import ./fixed { Bits, Fixed, Format, Raw }
 
 pub table ValueError | message: Str {
   not_a_number       | "isn't a decimal number or a 0x word"
   out_of_range       | "is outside the range of its format"
   inexact            | "can't be held exactly in its format"
 }
+
+// ## What a text means, for claims
+
+spec fn are_digits(text: [u8], radix: Int) -> Bool {
+  text.size > 0 and every byte in text { digit_of(byte) < radix }
+}
+
+// WHOLE.FRACTION is exactly numerator / 2^bits. The two are cross-multiplied, so nothing rounds.
+spec fn is_quotient(whole: [u8], fraction: [u8], numerator: Int, bits: Int) -> Bool {
+  scale = power(10, fraction.size)
+  (value_of_digits(whole, 10) * scale + value_of_digits(fraction, 10)) * power(2, bits)
+    == numerator * scale
+}
+
+spec fn is_unsigned_decimal_of(text: [u8], numerator: Int, bits: Int) -> Bool {
+  (whole, after_point) = text.cut('.')
+  are_digits(whole, 10) and match after_point {
+    some(fraction) => are_digits(fraction, 10) and is_quotient(whole, fraction, numerator, bits)
+    none => is_quotient(whole, [], numerator, bits)
+  }
+}
+
+// The text is a decimal whose true value is numerator / 2^bits.
+spec fn is_decimal_of(text: [u8], numerator: Int, bits: Int) -> Bool {
+  if text.starts_with("-") { return is_unsigned_decimal_of(text[1..], -numerator, bits) }
+  is_unsigned_decimal_of(if text.starts_with("+") { text[1..] } else { text }, numerator, bits)
+}
+
+// The hexadecimal digits are the two's complement of `raw`, in the format's width.
+spec fn is_word_of(digits: [u8], raw: Int, format: Format) -> Bool {
+  are_digits(digits, 16)
+    and value_of_digits(digits, 16) == if raw < 0 { raw + (1 << format.width()) } else { raw }
+}
+
+pub spec fn spells_value(text: [u8], value: Fixed) -> Bool {
+  if text.starts_with("0x") {
+    is_word_of(text[2..], value.raw, value.format)
+  } else {
+    is_decimal_of(text, value.raw, value.format.fraction_bits)
+  }
+}
+
+pub spec fn spells_format(name: [u8], format: Format) -> Bool {
+  prefix = if format.is_signed { "Q".bytes } else { "UQ".bytes }
+  if not name.starts_with(prefix) { return false }
+  (m, some(n)) = name[prefix.size..].cut('.') else return false
+  m.parse_digits(10) == some(format.integer_bits)
+    and n.parse_digits(10) == some(format.fraction_bits)
+}
+
+// ## Formats and values
 
 pub fn format_name(format: Format) -> Text {
   prefix = if format.is_signed { "Q" } else { "UQ" }
@@ -16,6 +69,8 @@ pub fn format_name(format: Format) -> Text {
 
 // Reads a name such as Q8.8 or UQ0.64.
 pub fn parse_format(name: Str) -> Format? {
+  claim every format: Format { (result == format) == spells_format(name, format) }
+
   sizes = try name.trim_prefix("U").strip_prefix("Q")
   (integer_digits, some(fraction_digits)) = sizes.cut('.') else return none
   integer_bits = try integer_digits.parse_digits(10)
@@ -33,6 +88,13 @@ pub fn difference(a: Fixed, b: Fixed) -> Text {
 
 // Reads a decimal such as -1.25, or the format's own bits in hexadecimal, such as 0xFEC0.
 pub fn parse_value(text: Str, format: Format) -> Fixed {
+  claim if succeeds { result.format == format and spells_value(text, result) }
+
+  // A value that the format can hold is never refused.
+  claim every value: Fixed {
+    if value.format == format and spells_value(text, value) { succeeds and result == value }
+  }
+
   raw = if text.strip_prefix("0x") is some(digits) {
     raw_from_word(digits, format)
   } else {
@@ -60,21 +122,35 @@ fn decimal_of_steps(steps: Integer) -> Text {
 }
 
 fn without_trailing_zeros(digits: Str) -> Str {
+  claim result.size <= digits.size and result == digits.bytes[..result.size]
+  claim every at in result.size..digits.size { digits[at] == '0' }
+  claim result.size == 0 or result[result.size - 1] != '0'
+
   last = digits.bytes.find_last_where(digit => digit != '0') else return ""
   digits[..last + 1]
 }
 
 fn is_digits(text: Str, radix: Int) -> Bool {
   require 2 <= radix <= 36
+  claim result == are_digits(text, radix)
 
   not text.is_empty() and text.bytes.all(byte => byte.to_digit(radix) is not none)
 }
 
 fn raw_from_word(digits: Str, format: Format) -> i128 {
+  claim if succeeds { is_word_of(digits, result, format) }
+  claim every raw: Raw {
+    if format.holds(raw) and is_word_of(digits, raw, format) { succeeds and result == raw }
+  }
+
   if not is_digits(digits, 16) { fail ValueError.not_a_number }
   count = i128(1) << format.width()
   var word: i128 = 0
-  for digit in digits.bytes {
+  for at, digit in digits.bytes {
+    invariant word == value_of_digits(digits.bytes[..at], 16) and word < count
+
+    proof valued_on(digits, 16, at + 1)
+
     word = word * 16 + (digit.to_digit(16) else panic("the digits were checked"))
     if word >= count { fail ValueError.out_of_range }
   }
@@ -83,22 +159,75 @@ fn raw_from_word(digits: Str, format: Format) -> i128 {
 }
 
 fn raw_from_decimal(text: Str, format: Format) -> i128 {
+  claim if succeeds { is_decimal_of(text, result, format.fraction_bits) }
+  claim every raw: Raw {
+    if is_decimal_of(text, raw, format.fraction_bits) { succeeds and result == raw }
+  }
+
   unsigned = text.strip_prefix("-") else text.trim_prefix("+")
-  (whole_digits, after_point) = unsigned.cut('.')
-  fraction_digits = after_point else "0"
-  if not (is_digits(whole_digits, 10) and is_digits(fraction_digits, 10)) {
-    fail ValueError.not_a_number
+  magnitude = i128(magnitude_from_decimal(unsigned, format.fraction_bits))
+  if text.starts_with("-") { -magnitude } else { magnitude }
+}
+
+fn magnitude_from_decimal(text: Str, bits: Bits) -> u64 {
+  claim if succeeds { is_unsigned_decimal_of(text, result, bits) }
+  claim every raw: i128 {
+    if raw <= 0xffff_ffff_ffff_ffff and is_unsigned_decimal_of(text, raw, bits) {
+      succeeds and result == raw
+    }
+  }
+
+  (whole, after_point) = text.cut('.')
+  if not is_digits(whole, 10) { fail ValueError.not_a_number }
+  fraction = after_point else return magnitude_from_digits(whole, "", bits)
+  if not is_digits(fraction, 10) { fail ValueError.not_a_number }
+  places = without_trailing_zeros(fraction)
+  prove every raw: i128 {
+    is_quotient(whole, fraction, raw, bits) == is_quotient(whole, places, raw, bits)
+  } by {
+    trailing_zeros_are_spare(whole, fraction, places.size, raw, bits)
+  }
+
+  magnitude_from_digits(whole, places, bits)
+}
+
+fn magnitude_from_digits(whole_digits: Str, fraction: Str, bits: Bits) -> u64 {
+  proved require are_digits(whole_digits, 10)
+  proved require fraction.size == 0
+    or are_digits(fraction, 10) and fraction[fraction.size - 1] != '0'
+  claim if succeeds { is_quotient(whole_digits, fraction, result, bits) }
+  claim every raw: i128 {
+    if raw <= 0xffff_ffff_ffff_ffff and is_quotient(whole_digits, fraction, raw, bits) {
+      succeeds and result == raw
+    }
+  }
+
+  prove every raw: i128 {
+    if is_quotient(whole_digits, fraction, raw, bits) {
+      value_of_digits(whole_digits, 10) <= raw and fraction.size <= bits
+    }
+  } by {
+    quotient_is_short(whole_digits, fraction, raw, bits)
   }
 
   whole = whole_digits.to_u64() else fail ValueError.out_of_range
-  fraction = without_trailing_zeros(fraction_digits)
 
   // A multiple of 2^-n has at most n decimal places.
-  if fraction.size > format.fraction_bits { fail ValueError.inexact }
-  numerator = Nat.parse_decimal("{whole}{fraction}") else panic("the digits were checked")
-  division = numerator.shl(format.fraction_bits).div_rem(Nat.from_u64(10).pow(fraction.size))
+  if fraction.size > bits { fail ValueError.inexact }
+  digits = "{whole}{fraction}"
+  proof decimal_back(whole)
+  proof digits_join(signed_decimal(whole), fraction)
+  numerator = Nat.parse_decimal(digits) else panic("the digits were checked")
+  division = numerator.shl(bits).div_rem(Nat.from_u64(10).pow(fraction.size))
     else panic("a power of ten isn't zero")
+  prove every raw: i128 {
+    if is_quotient(whole_digits, fraction, raw, bits) {
+      division.quotient.value() == raw and division.remainder.value() == 0
+    }
+  } by {
+    divides_exactly(numerator.value() * power(2, bits), power(10, fraction.size), raw)
+  }
+
   if not division.remainder.is_zero() { fail ValueError.inexact }
-  magnitude = i128(division.quotient.to_u64() else fail ValueError.out_of_range)
-  if text.starts_with("-") { -magnitude } else { magnitude }
+  division.quotient.to_u64() else fail ValueError.out_of_range
 }

@@ -1,0 +1,54 @@
+// Facts about decimal digits, for the proofs in notation.stet.
+part of notation
+
+proof fn digits_join(high: [u8], low: [u8]) {
+  claim value_of_digits(high + low, 10)
+    == value_of_digits(high, 10) * power(10, low.size) + value_of_digits(low, 10)
+}
+
+proof fn trailing_zeros_are_spare(
+  whole: [u8],
+  fraction: [u8],
+  kept: Int,
+  numerator: Int,
+  bits: Int,
+) {
+  require 0 <= kept <= fraction.size, every at in kept..fraction.size { fraction[at] == '0' }
+  claim is_quotient(whole, fraction, numerator, bits)
+    == is_quotient(whole, fraction[..kept], numerator, bits)
+  decreases fraction.size
+
+  if kept < fraction.size {
+    trailing_zeros_are_spare(whole, fraction[..fraction.size - 1], kept, numerator, bits)
+  }
+}
+
+// If n * 2^bits is a multiple of a higher power of ten, then n ends in a zero.
+proof fn ends_in_zero(n: Int, bits: Int, multiple: Int, places: Int) {
+  require 0 <= bits < places, n * power(2, bits) == multiple * power(10, places)
+  claim n % 10 == 0
+  decreases bits
+
+  if bits > 0 { ends_in_zero(n, bits - 1, multiple * 5, places - 1) }
+}
+
+proof fn quotient_is_short(whole: [u8], fraction: [u8], numerator: Int, bits: Int) {
+  require bits >= 0, is_quotient(whole, fraction, numerator, bits)
+  require fraction.size == 0 or '1' <= fraction[fraction.size - 1] <= '9'
+  claim value_of_digits(whole, 10) <= numerator
+  claim fraction.size <= bits
+
+  if fraction.size > bits {
+    ends_in_zero(
+      value_of_digits(whole, 10) * power(10, fraction.size) + value_of_digits(fraction, 10),
+      bits,
+      numerator,
+      fraction.size,
+    )
+  }
+}
+
+proof fn divides_exactly(n: Int, divisor: Int, quotient: Int) {
+  require divisor > 0, n == quotient * divisor
+  claim n / divisor == quotient and n % divisor == 0
+}
