@@ -44,6 +44,8 @@ spec fn is_word_of(digits: [u8], raw: Int, format: Format) -> Bool {
     and value_of_digits(digits, 16) == if raw < 0 { raw + (1 << format.width()) } else { raw }
 }
 
+spec fn times_2_64(value: Fixed) -> Int { value.raw * power(2, 64 - value.format.fraction_bits) }
+
 pub spec fn spells_value(text: [u8], value: Fixed) -> Bool {
   if text.starts_with("0x") {
     is_word_of(text[2..], value.raw, value.format)
@@ -63,6 +65,10 @@ pub spec fn spells_format(name: [u8], format: Format) -> Bool {
 // ## Formats and values
 
 pub fn format_name(format: Format) -> Text {
+  claim spells_format(result, format)
+
+  proof number_reads_back(format.integer_bits, 0)
+  proof number_reads_back(format.fraction_bits, 0)
   prefix = if format.is_signed { "Q" } else { "UQ" }
   "{prefix}{format.integer_bits}.{format.fraction_bits}"
 }
@@ -78,10 +84,18 @@ pub fn parse_format(name: Str) -> Format? {
   Format.from_bits(not name.starts_with("U"), integer_bits, fraction_bits)
 }
 
-pub fn decimal(value: Fixed) -> Text { decimal_of_steps(in_finest_steps(value)) }
+pub fn decimal(value: Fixed) -> Text {
+  claim is_decimal_of(result, value.raw, value.format.fraction_bits)
+
+  text = decimal_of_steps(in_finest_steps(value))
+  proof coarser_steps(text, value.raw, value.format.fraction_bits)
+  text
+}
 
 // Returns a - b, with its sign. This can take 130 bits, so it isn't a Fixed.
 pub fn difference(a: Fixed, b: Fixed) -> Text {
+  claim is_decimal_of(result, times_2_64(a) - times_2_64(b), 64)
+
   steps = in_finest_steps(a).sub(in_finest_steps(b))
   (if steps.sign() > 0 { "+" } else { "" }) + decimal_of_steps(steps)
 }
@@ -106,19 +120,48 @@ pub fn parse_value(text: Str, format: Format) -> Fixed {
 
 // A finest step is 2^-64, of which any value is a whole number.
 fn in_finest_steps(value: Fixed) -> Integer {
+  claim result.value() == times_2_64(value)
+
   magnitude = Nat.from_u64(u64(value.raw.abs())).shl(fixed.max_width - value.format.fraction_bits)
   Integer.from_sign_and_magnitude(value.raw < 0, magnitude)
 }
 
 const five_to_max_width: Nat = Nat.from_u64(5).pow(fixed.max_width)
 
-// steps / 2^64 is steps * 5^64 / 10^64, so the point goes 64 digits from the right.
 fn decimal_of_steps(steps: Integer) -> Text {
-  digits = steps.magnitude.mul(five_to_max_width).decimal().pad_start(fixed.max_width + 1, '0')
+  claim is_decimal_of(result, steps.value(), 64)
+  claim if steps.value() > 0 { digit_of(result[0]) < 10 }
+
+  magnitude = unsigned_decimal(steps.magnitude)
+  if steps.negative { "-{magnitude}" } else { magnitude }
+}
+
+// steps / 2^64 is steps * 5^64 / 10^64, so the point goes 64 digits from the right.
+fn unsigned_decimal(steps: Nat) -> Text {
+  claim is_unsigned_decimal_of(result, steps.value(), 64)
+  claim result.size > 0 and digit_of(result[0]) < 10
+
+  digits = padded_digits(steps.mul(five_to_max_width))
   point = digits.size - fixed.max_width
-  sign = if steps.negative { "-" } else { "" }
+  whole = digits[..point]
   fraction = without_trailing_zeros(digits[point..])
-  if fraction.is_empty() { "{sign}{digits[..point]}" } else { "{sign}{digits[..point]}.{fraction}" }
+  proof digits_join(whole, digits[point..])
+  prove five_to_max_width.value() == power(5, 64)
+  prove power(5, 64) * power(2, 64) == power(10, 64) by { tens(64) }
+  prove is_quotient(whole, digits[point..], steps.value(), 64)
+  proof trailing_zeros_are_spare(whole, digits[point..], fraction.size, steps.value(), 64)
+  if fraction.is_empty() { "{whole}" } else { "{whole}.{fraction}" }
+}
+
+fn padded_digits(number: Nat) -> Text {
+  claim result.size > 64
+    and are_digits(result, 10)
+    and value_of_digits(result, 10) == number.value()
+
+  digits = number.decimal()
+  proof decimal_back(number.value())
+  proof leading_zeros_are_spare(65 - digits.bytes.char_count(), digits)
+  digits.pad_start(fixed.max_width + 1, '0')
 }
 
 fn without_trailing_zeros(digits: Str) -> Str {
