@@ -139,6 +139,7 @@ fn put_gain(edit out: List<u8>, gain: Gain) {
 
 pub fn decode(bytes: [u8]) -> Dump {
   claim never panics
+  claim terminates
   claim if succeeds { is_intact(bytes) }
   claim if succeeds { is_encoding_of(bytes, result) }
 
@@ -204,6 +205,7 @@ fn read_payload(payload: [u8]) -> Dump {
   var input = cursor.new(payload), gains = List<Gain>()
   serial = read_name(edit input)
   while not input.is_at_end() {
+    decreases input.rest.size
     invariant payload == name_layout(serial) + gains_layout(gains) + input.rest
     invariant every dump: Dump {
       if payload == payload_layout(dump) {

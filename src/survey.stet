@@ -1,6 +1,6 @@
 // Sorts a mailbox's dumps into each drive's latest, the superseded and the unreadable.
 import extra/mbox
-import ./dump { Damage, Gain, Name }
+import ./dump { Damage, Dump, Gain, Name }
 import ./mail { Attachment, Origin }
 
 pub data Reading { origin: Origin, gains: List<Gain> }
@@ -17,6 +17,64 @@ pub type Survey {
   pub readonly unreadable: List<Unreadable> = [],
   pub readonly warnings: List<mail.Warning> = [],
   pub readonly message_count: Int = 0,
+  pub readonly attachments: ProofOnly<List<Attachment>> = proof_only([]),  // every dump, in order
+}
+  // The unreadable dumps are just those that aren't valid, whatever is wrong with them.
+  claim @unreadable.map(item => item.origin) == invalid_origins(@attachments)
+
+  // Each drive has all the valid dumps with its serial number, and no others.
+  claim every serial: Name {
+    match @drives.get(serial) {
+      some(drive) => is_sorted_from(drive, readings_for(serial, @attachments))
+      none => readings_for(serial, @attachments).is_empty()
+    }
+  }
+
+// What the bytes hold, or none if they aren't a valid dump. This is for claims.
+pub fn contents_of(bytes: [u8]) -> Dump? {
+  claim every valid: Dump { (result == valid) == dump.is_encoding_of(bytes, valid) }
+  claim never panics
+  claim terminates
+
+  dump.decode(bytes) catch _ { return none }
+}
+
+spec fn invalid_origins(attachments: [Attachment]) -> [Origin] {
+  attachments.filter(item => contents_of(item.bytes) is none).map(item => item.origin)
+}
+
+spec fn reading_for(serial: Name, attachment: Attachment) -> [Reading] {
+  found = contents_of(attachment.bytes) else return []
+  if found.serial == serial {
+    [Reading { origin: attachment.origin, gains: found.gains }]
+  } else {
+    []
+  }
+}
+
+pub spec fn readings_for(serial: Name, attachments: [Attachment]) -> [Reading] {
+  attachments.flat_map(attachment => reading_for(serial, attachment))
+}
+
+// No reading is newer than the one at `at`, and none that comes after it is as new.
+pub spec fn is_latest(readings: [Reading], at: Int) -> Bool {
+  0 <= at < readings.size and every index, other in readings {
+    if index <= at {
+      is_at_least_as_new(readings[at].origin, other.origin)
+    } else {
+      not is_at_least_as_new(other.origin, readings[at].origin)
+    }
+  }
+}
+
+// The drive keeps the latest of these readings, and lists each of the others once as superseded.
+pub spec fn is_sorted_from(drive: Drive, readings: [Reading]) -> Bool {
+  opaque
+  (any at in 0..readings.size { is_latest(readings, at) and drive.latest == readings[at] })
+    and is_permutation(
+      drive.superseded + [drive.latest.origin],
+      readings.map(reading => reading.origin),
+    )
 }
 
 spec fn is_at_least_as_new(a: Origin, b: Origin) -> Bool {
@@ -58,14 +116,29 @@ pub fn Survey.new() -> Survey { Survey {} }
 
 // Messages have to be added in the mailbox's order, which numbers them and breaks ties.
 pub fn Survey.add_message(edit self, stored: mbox.Message) {
+  claim if stored.is_folder_data() {
+    identical(self, old self)
+  } else {
+    @message_count == old @message_count + 1
+      and @attachments == old @attachments + mail.read(stored, @message_count).dumps
+      and @warnings == old @warnings + mail.read(stored, @message_count).warnings
+  }
+
   if stored.is_folder_data() { return }
   @message_count += 1
   contents = mail.read(stored, @message_count)
-  for attachment in contents.dumps { @add_dump(attachment) }
+  for at, attachment in contents.dumps {
+    invariant @attachments == old @attachments + contents.dumps[..at]
+
+    @add_dump(attachment)
+  }
+
   @warnings.extend(contents.warnings)
 }
 
 fn Survey.add_dump(edit self, attachment: Attachment) {
+  claim @attachments == old @attachments + [attachment]
+
   // A dump that's truncated or fails its checksum is listed, and changes no drive.
   claim if not dump.is_intact(attachment.bytes) {
     identical(@drives, old @drives)
@@ -74,6 +147,7 @@ fn Survey.add_dump(edit self, attachment: Attachment) {
       and @unreadable[old @unreadable.size].origin == attachment.origin
   }
 
+  @attachments = proof_only(@attachments + [attachment])
   origin = attachment.origin
   decoded = dump.decode(attachment.bytes) catch damage {
     @unreadable.push(Unreadable {
@@ -85,22 +159,57 @@ fn Survey.add_dump(edit self, attachment: Attachment) {
     return
   }
 
-  @add_reading(decoded.serial, Reading { origin, gains: decoded.gains })
+  Dump { serial, gains } = take decoded
+  reading = Reading { origin, gains }
+  spec added = reading
+  add_reading(edit @drives, serial, reading)
+  spec earlier = readings_for(serial, old @attachments)
+  prove every other: Name {
+    readings_for(other, @attachments)
+      == if other == serial { earlier + [added] } else { readings_for(other, old @attachments) }
+  }
+
+  prove is_sorted_from(@drives[serial], earlier + [added]) by {
+    adding_keeps_sorted(@drives[serial], (old @drives).get(serial), earlier, added)
+  }
 }
 
-fn Survey.add_reading(edit self, serial: Name, take reading: Reading) {
-  claim @drives.get(serial) is some(after) and match (old @drives).get(serial) {
+fn add_reading(edit drives: Map<Name, Drive>, serial: Name, take reading: Reading) {
+  claim drives.get(serial) is some(after) and match (old drives).get(serial) {
     some(before) => is_after_adding(after, before, old reading)
     none => after.latest == old reading and after.superseded.is_empty()
   }
 
   claim every other: Name {
-    other == serial or @drives.get(other) == (old @drives).get(other)
+    other == serial or drives.get(other) == (old drives).get(other)
   }
 
-  if edit @drives.get(serial) is some(drive) {
+  if edit drives.get(serial) is some(drive) {
     drive.add(reading)
   } else {
-    @drives[serial] = Drive { latest: reading }
+    drives[serial] = Drive { latest: reading }
+  }
+}
+
+proof fn adding_keeps_sorted(after: Drive, before: Drive?, readings: [Reading], added: Reading) {
+  require match before {
+    some(drive) => is_sorted_from(drive, readings) and is_after_adding(after, drive, added)
+    none => readings.is_empty() and after.latest == added and after.superseded.is_empty()
+  }
+
+  claim is_sorted_from(after, readings + [added])
+
+  drive = before else {
+    prove is_latest(readings + [added], 0)
+    return
+  }
+
+  prove every at in 0..readings.size {
+    if is_latest(readings, at) and drive.latest == readings[at] {
+      is_latest(
+        readings + [added],
+        if is_at_least_as_new(added.origin, drive.latest.origin) { readings.size } else { at },
+      )
+    }
   }
 }
