@@ -35,11 +35,27 @@ spec fn has_each_missing(found: [Deviation], gains: [Gain], values: Values) -> B
   }
 }
 
+// `found` has just the gains that differ, or that one side lacks.
+pub spec fn are_just(found: [Deviation], gains: [Gain], values: Values) -> Bool {
+  (every deviation in found { is_real(deviation, gains, values) })
+    and has_each_differing(found, gains, values)
+    and has_each_missing(found, gains, values)
+}
+
+// The dump and the reference have the same gains, at the same values.
+pub spec fn agree(gains: [Gain], values: Values) -> Bool {
+  (every gain in gains { equals_reference(gain.name, gain.value, values) })
+    and every name, _ in values { gains.any(gain => gain.name == name) }
+}
+
+pub proof fn none_if_they_agree(found: [Deviation], gains: [Gain], values: Values) {
+  require are_just(found, gains, values)
+  claim found.is_empty() == agree(gains, values)
+}
+
 // Returns the dump's deviating gains in its own order, and then the gains that it lacks.
 pub fn find(gains: [Gain], values: Values) -> List<Deviation> {
-  claim every found in result { is_real(found, gains, values) }
-  claim has_each_differing(result, gains, values)
-  claim has_each_missing(result, gains, values)
+  claim are_just(result, gains, values)
 
   differing(gains, values) + missing(gains, values)
 }

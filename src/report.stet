@@ -1,29 +1,25 @@
-// Compares each drive's latest dump with the reference, and words the result.
+// Words the findings.
 import printf
 import time
 import ./deviations { Deviation }
 import ./dump { Name }
+import ./findings { Comparison }
 import ./fixed { Fixed }
 import ./mail { Message, Origin }
 import ./notation
-import ./reference { Reference, Values }
+import ./reference { Reference }
 import ./survey { Drive, Survey, Unreadable }
 
 // `needs_attention` is false if the report has only matching drives and superseded dumps.
 pub data Report { text: Text = "", needs_attention: Bool = false }
 
 pub fn build(found: Survey, wanted: Reference) -> Report {
-  var report = Report {}, matching = 0
-  suspects = newest_unreadable(found.unreadable)
-  for serial in found.drives.keys().sorted() {
-    drive = found.drives[serial]
-    if report.add_drive(serial, drive, wanted.by_serial.get(serial), suspects.get(serial)) {
-      matching += 1
-    }
-  }
+  claim result.needs_attention == not findings.is_all_well(found, wanted)
 
-  without_dump = wanted.by_serial.keys().filter(serial => not found.drives.has(serial)).sorted()
-  for serial in without_dump { report.add_heading("Drive {serial}: no readable dump") }
+  checked = findings.check(found, wanted)
+  var report = Report { needs_attention: checked.needs_attention }
+  for comparison in checked.compared { report.add_drive(comparison) }
+  for serial in checked.without_dump { report.add_heading("Drive {serial}: no readable dump") }
 
   var superseded = 0
   for serial in found.drives.keys().sorted() {
@@ -37,7 +33,8 @@ pub fn build(found: Survey, wanted: Reference) -> Report {
     report.add_message(warning.message)
   }
 
-  drive_count = found.drives.size + without_dump.size
+  matching = checked.compared.count(comparison => comparison.is_match())
+  drive_count = found.drives.size + checked.without_dump.size
   report.add_heading("Summary")
   report.add_field("messages", "{found.message_count}")
   report.add_field("drives", "{matching} of {drive_count} matching the reference")
@@ -45,50 +42,24 @@ pub fn build(found: Survey, wanted: Reference) -> Report {
     "dumps",
     "{found.drives.size} latest, {superseded} superseded, {found.unreadable.size} unreadable",
   )
-  report.needs_attention =
-    matching < drive_count or not found.unreadable.is_empty() or not found.warnings.is_empty()
   report
 }
 
-// For each drive that an unreadable dump seems to name, returns the newest such dump.
-fn newest_unreadable(dumps: [Unreadable]) -> Map<Name, Origin> {
-  var newest = Map<Name, Origin>()
-  for unreadable in dumps {
-    serial = unreadable.apparent_serial else continue
-    if newest.get(serial) is some(known) and survey.is_older(unreadable.origin, known) { continue }
-    newest[serial] = unreadable.origin
-  }
-
-  newest
-}
-
-// Returns whether the drive matches its reference.
-fn Report.add_drive(
-  edit self,
-  serial: Name,
-  drive: Drive,
-  values: read Values?,
-  suspect: Origin?,
-) -> Bool {
-  found = values.map(known => deviations.find(drive.latest.gains, known))
-  verdict = match found {
+fn Report.add_drive(edit self, comparison: Comparison) {
+  verdict = match comparison.deviations {
     none => "not in the reference"
     some([]) => "matches the reference"
     some(list) => list.size.with_noun("deviation", "deviations")
   }
 
-  @add_heading("Drive {serial}: {verdict}")
-  @add_origin(drive.latest.origin)
-  if suspect is some(other) and not survey.is_older(other, drive.latest.origin) {
-    @add_field(
-      "warning",
-      "may be out of date, see the unreadable dump in message {other.message.number}",
-    )
+  @add_heading("Drive {comparison.serial}: {verdict}")
+  @add_origin(comparison.origin)
+  if comparison.doubted_by is some(number) {
+    @add_field("warning", "may be out of date, see the unreadable dump in message {number}")
   }
 
-  list = found else return false
+  list = comparison.deviations else return
   for deviation in list { @add_deviation(deviation) }
-  list.is_empty()
 }
 
 fn Report.add_deviation(edit self, deviation: Deviation) {

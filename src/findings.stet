@@ -1,0 +1,157 @@
+// Compares each drive's latest dump with the reference, and decides what needs attention.
+import ./deviations { Deviation }
+import ./dump { Name }
+import ./mail { Origin }
+import ./reference { Reference }
+import ./survey { Survey, Unreadable, is_latest, readings_for }
+
+pub data Comparison {
+  serial: Name,
+  origin: Origin,
+  deviations: List<Deviation>?,  // none if the drive isn't in the reference
+  doubted_by: Int?,              // a message whose unreadable dump may be this drive's latest
+}
+
+// Both lists are in order of serial number.
+pub data Findings { compared: List<Comparison>, without_dump: List<Name>, needs_attention: Bool }
+
+pub fn Comparison.is_match(self) -> Bool { @deviations is some([]) }
+
+// ## What the findings have to be, for claims
+
+// Every dump is valid, none may have been missed, and the reference has just the drives that sent
+// one. Each drive's latest dump has just its reference's gains, at the same values.
+pub spec fn is_all_well(found: Survey, wanted: Reference) -> Bool {
+  found.warnings.is_empty()
+    and found.attachments.all(attachment => survey.contents_of(attachment.bytes) is not none)
+    and every serial: Name { is_drive_well(serial, found, wanted) }
+}
+
+spec fn is_drive_well(serial: Name, found: Survey, wanted: Reference) -> Bool {
+  readings = readings_for(serial, found.attachments)
+  values = wanted.by_serial.get(serial) else return readings.is_empty()
+  any at in 0..readings.size {
+    is_latest(readings, at) and deviations.agree(readings[at].gains, values)
+  }
+}
+
+// The drive's latest dump was compared with that same drive's reference values.
+spec fn is_right(comparison: Comparison, found: Survey, wanted: Reference) -> Bool {
+  drive = found.drives.get(comparison.serial) else return false
+  comparison.origin == drive.latest.origin and match wanted.by_serial.get(comparison.serial) {
+    some(values) =>
+      comparison.deviations is some(list) and deviations.are_just(list, drive.latest.gains, values)
+    none => comparison.deviations is none
+  }
+}
+
+// Each drive is compared once, or else is listed as having no dump.
+pub spec fn has_each_drive(
+  compared: [Comparison],
+  without_dump: [Name],
+  found: Survey,
+  wanted: Reference,
+) -> Bool {
+  is_permutation(compared.map(item => item.serial), found.drives.keys())
+    and (every item in compared { is_right(item, found, wanted) })
+    and every serial: Name {
+      without_dump.has(serial) == (wanted.by_serial.has(serial) and not found.drives.has(serial))
+    }
+}
+
+// ## Finding them
+
+pub fn check(found: Survey, wanted: Reference) -> Findings {
+  claim has_each_drive(result.compared, result.without_dump, found, wanted)
+  claim result.needs_attention == not is_all_well(found, wanted)
+
+  suspects = newest_unreadable(found.unreadable)
+  serials = found.drives.keys().sorted()
+  compared = serials.map(serial => compare(serial, found, wanted, suspects.get(serial)))
+  prove compared.map(item => item.serial) == serials
+  without_dump = wanted.by_serial.keys().filter(serial => not found.drives.has(serial)).sorted()
+  proof when_all_is_well(compared, without_dump, found, wanted)
+  is_well = compared.all(item => item.is_match())
+    and without_dump.is_empty()
+    and found.unreadable.is_empty()
+    and found.warnings.is_empty()
+  Findings { compared, without_dump, needs_attention: not is_well }
+}
+
+fn compare(serial: Name, found: Survey, wanted: Reference, suspect: read Origin?) -> Comparison {
+  proved require found.drives.has(serial)
+  claim result.serial == serial and is_right(result, found, wanted)
+
+  latest = found.drives[serial].latest
+  Comparison {
+    serial,
+    origin: latest.origin,
+    deviations: wanted.by_serial.get(serial).map(values => deviations.find(latest.gains, values)),
+    doubted_by: if suspect is some(other) and not survey.is_older(other, latest.origin) {
+      other.message.number
+    } else {
+      none
+    },
+  }
+}
+
+// For each drive that an unreadable dump seems to name, returns the newest such dump.
+fn newest_unreadable(dumps: [Unreadable]) -> Map<Name, Origin> {
+  var newest = Map<Name, Origin>()
+  for unreadable in dumps {
+    serial = unreadable.apparent_serial else continue
+    if newest.get(serial) is some(known) and survey.is_older(unreadable.origin, known) { continue }
+    newest[serial] = unreadable.origin
+  }
+
+  newest
+}
+
+// ## Lemmas
+
+proof fn when_all_is_well(
+  compared: [Comparison],
+  without_dump: [Name],
+  found: Survey,
+  wanted: Reference,
+) {
+  require has_each_drive(compared, without_dump, found, wanted)
+  claim (every serial: Name { is_drive_well(serial, found, wanted) })
+    == (compared.all(item => item.is_match()) and without_dump.is_empty())
+  claim found.unreadable.is_empty()
+    == found.attachments.all(attachment => survey.contents_of(attachment.bytes) is not none)
+
+  prove every item in compared { item.is_match() == is_drive_well(item.serial, found, wanted) } by {
+    verdict_is_right(item, found, wanted)
+  }
+
+  prove every serial: Name {
+    found.drives.has(serial)
+      or is_drive_well(serial, found, wanted) == not wanted.by_serial.has(serial)
+  }
+
+  prove every serial: Name {
+    if found.drives.has(serial) {
+      any item in compared { item.serial == serial }
+    }
+  }
+
+  prove if without_dump.size > 0 { not is_drive_well(without_dump[0], found, wanted) }
+}
+
+proof fn verdict_is_right(comparison: Comparison, found: Survey, wanted: Reference) {
+  require is_right(comparison, found, wanted)
+  claim comparison.is_match() == is_drive_well(comparison.serial, found, wanted)
+
+  latest = found.drives[comparison.serial].latest
+  readings = readings_for(comparison.serial, found.attachments)
+  prove any at in 0..readings.size { is_latest(readings, at) and latest == readings[at] }
+  prove every at in 0..readings.size {
+    if is_latest(readings, at) { latest == readings[at] }
+  }
+
+  if wanted.by_serial.get(comparison.serial) is some(values)
+      and comparison.deviations is some(list) {
+    deviations.none_if_they_agree(list, latest.gains, values)
+  }
+}
