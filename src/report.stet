@@ -3,72 +3,129 @@ import printf
 import time
 import ./deviations { Deviation }
 import ./dump { Name }
-import ./findings { Comparison }
+import ./findings { Comparison, Findings }
 import ./fixed { Fixed }
-import ./mail { Message, Origin }
+import ./mail { Message, Origin, Warning }
 import ./notation
 import ./reference { Reference }
 import ./survey { Drive, Survey, Unreadable }
 
 // `needs_attention` is false if the report has only matching drives and superseded dumps.
-pub data Report { text: Text = "", needs_attention: Bool = false }
+pub data Report { text: Text, needs_attention: Bool }
 
 pub fn build(found: Survey, wanted: Reference) -> Report {
   claim result.needs_attention == not findings.is_all_well(found, wanted)
+  claim result.text == entries(found, findings.check(found, wanted)).join("\n")
 
   checked = findings.check(found, wanted)
-  var report = Report { needs_attention: checked.needs_attention }
-  for comparison in checked.compared { report.add_drive(comparison) }
-  for serial in checked.without_dump { report.add_heading("Drive {serial}: no readable dump") }
-
-  var superseded = 0
-  for serial in found.drives.keys().sorted() {
-    report.add_superseded(serial, found.drives[serial])
-    superseded += found.drives[serial].superseded.size
-  }
-
-  for unreadable in found.unreadable { report.add_unreadable(unreadable) }
-  for warning in found.warnings {
-    report.add_heading("Dumps may have been missed: {warning.reason}")
-    report.add_message(warning.message)
-  }
-
-  matching = checked.compared.count(comparison => comparison.is_match())
-  drive_count = found.drives.size + checked.without_dump.size
-  report.add_heading("Summary")
-  report.add_field("messages", "{found.message_count}")
-  report.add_field("drives", "{matching} of {drive_count} matching the reference")
-  report.add_field(
-    "dumps",
-    "{found.drives.size} latest, {superseded} superseded, {found.unreadable.size} unreadable",
-  )
-  report
+  Report { text: entries(found, checked).join("\n"), needs_attention: checked.needs_attention }
 }
 
-fn Report.add_drive(edit self, comparison: Comparison) {
+// Some entry has the dump's file name, message, technician and date.
+spec fn shows(all: [Text], origin: Origin) -> Bool {
+  opaque
+  any entry in all { entry.bytes.contains(origin_lines(origin)) }
+}
+
+spec fn lists_superseded(all: [Text], serial: Name, drive: Drive) -> Bool {
+  every origin in drive.superseded {
+    superseded_entry(serial, origin, drive.latest.origin) returns _
+      and all.has(superseded_entry(serial, origin, drive.latest.origin))
+  }
+}
+
+fn entries(found: Survey, checked: Findings) -> List<Text> {
+  proved require every serial, drive in found.drives {
+    any comparison in checked.compared {
+      comparison.serial == serial and comparison.origin == drive.latest.origin
+    }
+  }
+
+  // No dump goes missing, whatever its bytes are.
+  claim every attachment in found.attachments { shows(result, attachment.origin) }
+
+  // All that was found has an entry.
+  claim every comparison in checked.compared { result.has(drive_entry(comparison)) }
+  claim every serial in checked.without_dump { result.has(no_dump_entry(serial)) }
+  claim every serial, drive in found.drives { lists_superseded(result, serial, drive) }
+  claim every unreadable in found.unreadable { result.has(unreadable_entry(unreadable)) }
+  claim every warning in found.warnings { result.has(warning_entry(warning)) }
+
+  var all = checked.compared.map(drive_entry)
+  all.append(checked.without_dump.map(no_dump_entry))
+  all.append(superseded_entries(found))
+  all.append(found.unreadable.map(unreadable_entry))
+  all.append(found.warnings.map(warning_entry))
+  all.push(summary(found, checked))
+  prove every comparison in checked.compared { shows(all, comparison.origin) } by {
+    prove all.has(drive_entry(comparison))
+  }
+
+  prove every unreadable in found.unreadable { shows(all, unreadable.origin) } by {
+    prove all.has(unreadable_entry(unreadable))
+  }
+
+  prove every serial, drive in found.drives {
+    every origin in drive.superseded { shows(all, origin) }
+  } by {
+    prove lists_superseded(all, serial, drive)
+    prove all.has(superseded_entry(serial, origin, drive.latest.origin))
+  }
+
+  prove every _, drive in found.drives { shows(all, drive.latest.origin) }
+  prove every attachment in found.attachments { shows(all, attachment.origin) } by {
+    survey.is_kept(found, attachment)
+  }
+
+  all
+}
+
+fn superseded_entries(found: Survey) -> List<Text> {
+  claim every serial, drive in found.drives { lists_superseded(result, serial, drive) }
+
+  serials = found.drives.keys().sorted()
+  var all = List<Text>()
+  for at, serial in serials {
+    invariant every done in serials[..at] { lists_superseded(all, done, found.drives[done]) }
+
+    drive = found.drives[serial]
+    in_order = drive.superseded.sorted_by(origin => origin.message.number)
+    all.append(in_order.map(origin => superseded_entry(serial, origin, drive.latest.origin)))
+  }
+
+  all
+}
+
+fn drive_entry(comparison: Comparison) -> Text {
+  claim result.contains(origin_lines(comparison.origin))
+  claim if comparison.deviations is some(list) {
+    result.ends_with(list.map(deviation_lines).join(""))
+  }
+
   verdict = match comparison.deviations {
     none => "not in the reference"
     some([]) => "matches the reference"
     some(list) => list.size.with_noun("deviation", "deviations")
   }
 
-  @add_heading("Drive {comparison.serial}: {verdict}")
-  @add_origin(comparison.origin)
+  var text = line("Drive {comparison.serial}: {verdict}") + origin_lines(comparison.origin)
   if comparison.doubted_by is some(number) {
-    @add_field("warning", "may be out of date, see the unreadable dump in message {number}")
+    text.add(field("warning", "may be out of date, see the unreadable dump in message {number}"))
   }
 
-  list = comparison.deviations else return
-  for deviation in list { @add_deviation(deviation) }
+  if comparison.deviations is some(list) { text.add(list.map(deviation_lines).join("")) }
+  text
 }
 
-fn Report.add_deviation(edit self, deviation: Deviation) {
-  @add_line("  gain {deviation.name}")
-  @add_line("    dump        {describe_value(deviation.dumped)}")
-  @add_line("    reference   {describe_value(deviation.expected)}")
+fn deviation_lines(deviation: Deviation) -> Text {
+  var text = line("  gain {deviation.name}")
+  text.add(line("    dump        {describe_value(deviation.dumped)}"))
+  text.add(line("    reference   {describe_value(deviation.expected)}"))
   if deviation.dumped is some(dumped) and deviation.expected is some(expected) {
-    @add_line("    difference  {notation.difference(dumped, expected)}")
+    text.add(line("    difference  {notation.difference(dumped, expected)}"))
   }
+
+  text
 }
 
 fn describe_value(optional: Fixed?) -> Text {
@@ -76,34 +133,54 @@ fn describe_value(optional: Fixed?) -> Text {
   "{notation.decimal(value)} ({notation.format_name(value.format)})"
 }
 
-fn Report.add_superseded(edit self, serial: Name, drive: Drive) {
-  latest = drive.latest.origin
-  for origin in drive.superseded.sorted_by(other => other.message.number) {
-    remark = if survey.is_older(origin, latest) { "" } else { " (the dates tie)" }
-    @add_heading("Superseded: drive {serial}, by message {latest.message.number}{remark}")
-    @add_origin(origin)
+fn no_dump_entry(serial: Name) -> Text { line("Drive {serial}: no readable dump") }
+
+fn superseded_entry(serial: Name, origin: Origin, latest: Origin) -> Text {
+  claim result.contains(origin_lines(origin))
+
+  remark = if survey.is_older(origin, latest) { "" } else { " (the dates tie)" }
+  line("Superseded: drive {serial}, by message {latest.message.number}{remark}")
+    + origin_lines(origin)
+}
+
+fn unreadable_entry(unreadable: Unreadable) -> Text {
+  claim result.contains(origin_lines(unreadable.origin))
+
+  var text = line("Unreadable: {unreadable.damage.message}")
+  if unreadable.apparent_serial is some(serial) {
+    text.add(field("drive", "{serial} (unverified)"))
   }
+
+  text + origin_lines(unreadable.origin)
 }
 
-fn Report.add_unreadable(edit self, unreadable: Unreadable) {
-  @add_heading("Unreadable: {unreadable.damage.message}")
-  if unreadable.apparent_serial is some(serial) { @add_field("drive", "{serial} (unverified)") }
-  @add_origin(unreadable.origin)
+fn warning_entry(warning: Warning) -> Text {
+  line("Dumps may have been missed: {warning.reason}") + message_lines(warning.message)
 }
 
-fn Report.add_origin(edit self, origin: Origin) {
-  @add_field("file", origin.file_name else "(unnamed)")
-  @add_message(origin.message)
+fn summary(found: Survey, checked: Findings) -> Text {
+  matching = checked.compared.count(comparison => comparison.is_match())
+  latest = checked.compared.size
+  var superseded = 0
+  for _, drive in found.drives { superseded += drive.superseded.size }
+  line("Summary")
+    + field("messages", "{found.message_count}")
+    + field("drives", "{matching} of {latest + checked.without_dump.size} matching the reference")
+    + field("dumps", "{latest} latest, {superseded} superseded, {found.unreadable.size} unreadable")
 }
 
-fn Report.add_message(edit self, message: Message) {
+fn origin_lines(origin: Origin) -> Text {
+  field("file", origin.file_name else "(unnamed)") + message_lines(origin.message)
+}
+
+fn message_lines(message: Message) -> Text {
   var title = "{message.number}"
   if message.is_forwarded { title.add(" (forwarded)") }
   if message.subject is some(subject) { title.add(" \"{subject}\"") }
   if message.id is some(id) { title.add(" <{id}>") }
-  @add_field("message", title)
-  @add_field("technician", message.technician else "(unknown)")
-  @add_field("date", describe_date(message.date))
+  field("message", title)
+    + field("technician", message.technician else "(unknown)")
+    + field("date", describe_date(message.date))
 }
 
 fn describe_date(date: mail.Date) -> Text {
@@ -117,15 +194,7 @@ fn describe_date(date: mail.Date) -> Text {
 
 fn in_utc(moment: Moment) -> Text { "{time.date(moment)} {time.time_of_day(moment)} UTC" }
 
-fn Report.add_heading(edit self, heading: Str) {
-  if not @text.is_empty() { @add_line("") }
-  @add_line(heading)
-}
-
-fn Report.add_field(edit self, label: Str, value: Str) { @add_line("  {label.pad_end(12)}{value}") }
+fn field(label: Str, value: Str) -> Text { line("  {label.pad_end(12)}{value}") }
 
 // Senders choose much of the text, and mustn't be able to forge a line or control the terminal.
-fn Report.add_line(edit self, line: Str) {
-  @text.add(printf.replace_control_chars(line))
-  @text.push('\n')
-}
+fn line(text: Str) -> Text { printf.replace_control_chars(text) + "\n" }

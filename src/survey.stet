@@ -213,3 +213,19 @@ proof fn adding_keeps_sorted(after: Drive, before: Drive?, readings: [Reading], 
     }
   }
 }
+
+pub proof fn is_kept(found: Survey, attachment: Attachment) {
+  require found.attachments.has(attachment)
+  claim match contents_of(attachment.bytes) {
+    some(valid) => found.drives.get(valid.serial) is some(drive)
+      and (drive.latest.origin == attachment.origin or drive.superseded.has(attachment.origin))
+    none => found.unreadable.any(item => item.origin == attachment.origin)
+  }
+
+  if contents_of(attachment.bytes) is some(valid) {
+    prove readings_for(valid.serial, found.attachments)
+      .has(Reading { origin: attachment.origin, gains: valid.gains })
+  } else {
+    prove invalid_origins(found.attachments).has(attachment.origin)
+  }
+}
