@@ -21,6 +21,10 @@ Options is cli.Cli { mailbox as "MAILBOX", reference as "REFERENCE" }
 type Failure = bad_input(Text) | write_failed(Text)
 
 fn read_reference(file: cli.File) -> Reference {
+  claim if succeeds {
+    any io.Reader.read_all returned contents { identical(result, reference.parse(contents)) }
+  }
+
   contents = io.reader(file.path()).read_all() catch e { fail Failure.bad_input(e.unquoted()) }
   reference.parse(contents) catch e {
     fail Failure.bad_input("{file.text()}:{e.line_number}: {e.problem.message()}")
@@ -29,11 +33,21 @@ fn read_reference(file: cli.File) -> Reference {
 
 // Holds one message at a time, so the mailbox can be larger than memory.
 fn read_mailbox(file: cli.File) -> Survey {
+  // The survey has had each message once, in order, to the mailbox's end.
+  claim if succeeds { last mbox.Reader.next returned none }
+  claim if succeeds {
+    result.messages == mbox.Reader.next.calls.filter_map(call => call.result else none)
+  }
+
   var found = Survey.new(), messages = mbox.Reader.new()
   messages.max_message_bytes = system.no_limit
   {
     var input = io.reader(file.path())
-    while messages.next(() => input.next()) is some(message) { found.add_message(message) }
+    while messages.next(() => input.next()) is some(message) {
+      invariant found.messages == mbox.Reader.next.calls.filter_map(call => call.result else none)
+
+      found.add_message(message)
+    }
   } catch e {
     fail Failure.bad_input(match e {
       io.Error(error) => error.unquoted()
@@ -45,14 +59,30 @@ fn read_mailbox(file: cli.File) -> Survey {
   found
 }
 
-// Returns whether the report needs attention.
-fn run(options: Options) -> Bool {
-  wanted = read_reference(options.reference)
-  outcome = report.build(read_mailbox(options.mailbox), wanted)
-  io.with_stdout(printer => printer(outcome.text)) catch e {
+fn print(text: Str) {
+  claim if succeeds { io.printed() == text.bytes }
+
+  io.with_stdout(printer => printer(text)) catch e {
     fail Failure.write_failed("the report is incomplete: {e.text()}")
   }
+}
 
+// Returns whether the report needs attention.
+fn run(options: Options) -> Bool {
+  claim if succeeds {
+    any report.build returned outcome {
+      result == outcome.needs_attention and io.printed() == outcome.text.bytes
+    }
+  }
+
+  claim before report.build(found, wanted) {
+    (last read_mailbox returned surveyed and identical(surveyed, found))
+      and (last read_reference returned parsed and identical(parsed, wanted))
+  }
+
+  wanted = read_reference(options.reference)
+  outcome = report.build(read_mailbox(options.mailbox), wanted)
+  print(outcome.text)
   outcome.needs_attention
 }
 
@@ -62,6 +92,12 @@ fn report_error(exit_code: u8, message: Str) -> u8 {
 }
 
 fn main() -> u8 {
+  claim if run called {
+    (result == 0) == (run returned false) and (result == 1) == (run returned true)
+  }
+
+  claim run called or cli.report called
+
   options = cli.read<Options>("dumpcheck") catch e { return cli.report(e) }
   needs_attention = run(options) catch failure {
     return match failure {

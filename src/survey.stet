@@ -17,6 +17,7 @@ pub type Survey {
   pub readonly unreadable: List<Unreadable> = [],
   pub readonly warnings: List<mail.Warning> = [],
   pub readonly message_count: Int = 0,
+  pub readonly messages: ProofOnly<List<mbox.Message>> = proof_only([]),
   pub readonly attachments: ProofOnly<List<Attachment>> = proof_only([]),  // every dump, in order
 }
   // The unreadable dumps are just those that aren't valid, whatever is wrong with them.
@@ -116,14 +117,16 @@ pub fn Survey.new() -> Survey { Survey {} }
 
 // Messages have to be added in the mailbox's order, which numbers them and breaks ties.
 pub fn Survey.add_message(edit self, stored: mbox.Message) {
+  claim @messages == old @messages + [stored]
   claim if stored.is_folder_data() {
-    identical(self, old self)
+    identical(self, Survey { ..old self, messages: @messages })
   } else {
     @message_count == old @message_count + 1
       and @attachments == old @attachments + mail.read(stored, @message_count).dumps
       and @warnings == old @warnings + mail.read(stored, @message_count).warnings
   }
 
+  @messages = proof_only(@messages + [stored])
   if stored.is_folder_data() { return }
   @message_count += 1
   contents = mail.read(stored, @message_count)
