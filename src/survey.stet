@@ -118,18 +118,19 @@ pub fn Survey.new() -> Survey { Survey {} }
 // Messages have to be added in the mailbox's order, which numbers them and breaks ties.
 pub fn Survey.add_message(edit self, stored: mbox.Message) {
   claim @messages == old @messages + [stored]
-  claim if stored.is_folder_data() {
-    identical(self, Survey { ..old self, messages: @messages })
-  } else {
-    @message_count == old @message_count + 1
-      and @attachments == old @attachments + mail.read(stored, @message_count).dumps
-      and @warnings == old @warnings + mail.read(stored, @message_count).warnings
-  }
+  claim @attachments == old @attachments + mail.read(stored, old @message_count + 1).dumps
+  claim @warnings == old @warnings + mail.read(stored, old @message_count + 1).warnings
+  claim stored.is_folder_data() or @message_count == old @message_count + 1
 
   @messages = proof_only(@messages + [stored])
-  if stored.is_folder_data() { return }
+  contents = mail.read(stored, @message_count + 1)
+
+  // A sender can write the header that marks folder data, so that alone mustn't hide a dump.
+  if stored.is_folder_data() and contents.dumps.is_empty() and contents.warnings.is_empty() {
+    return
+  }
+
   @message_count += 1
-  contents = mail.read(stored, @message_count)
   for at, attachment in contents.dumps {
     invariant @attachments == old @attachments + contents.dumps[..at]
 

@@ -45,6 +45,14 @@ test "the folder's own data isn't counted as a message" {
   expect survey.message_count == 0
 }
 
+test "a message with a dump or a warning is never taken for folder data" {
+  var survey = Survey.new()
+  name = each("a.qdump", "a.zip")
+  text = message_with("X-IMAP: 1 2\n", [file_part(name, "damaged")])
+  survey.add_message(mbox.Message { bytes: copy text.bytes })
+  expect survey.message_count == 1 and survey.unreadable.size + survey.warnings.size == 1
+}
+
 type Serial = a | b
 type Day = Int where 0 <= it <= 3  // 0 stands for no date.
 type Mailed { serial: Serial, day: Day, is_cut: Bool }
