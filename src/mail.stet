@@ -100,7 +100,9 @@ fn Contents.add_attachments(edit self, message: Message, root: mime.Part, depth:
 
   for part in root.attachments() {
     if part.parts is [inner] {
-      @add_attachments(forwarded_in(message, inner), inner, depth + 1)
+      forwarded = forwarded_in(message, inner)
+      if why_incomplete(part.body, inner) is some(problem) { @add_problems(forwarded, [problem]) }
+      @add_attachments(forwarded, inner, depth + 1)
     } else {
       @add_file(message, part, depth)
     }
@@ -130,4 +132,22 @@ fn Contents.add_file(edit self, message: Message, part: mime.Part, depth: Int) {
 
 fn forwarded_in(carrier: Message, inner: mime.Part) -> Message {
   Message { ..describe(inner.headers, carrier.number), is_forwarded: true }
+}
+
+// `mime.parse` lets these pass in an attached message, though each can hide a dump.
+fn why_incomplete(bytes: [u8], parsed: mime.Part) -> mime.RecoverableError? {
+  if parsed.headers.content_type() == "message/partial" { return :partial_message }
+  var reader = mime.Reader.new(limits)
+  reader.push(bytes)
+  reader.end_input()
+  loop {
+    event = reader.next() catch problem {
+      if problem is :boundary_not_found { return problem }
+      continue  // `mime.parse` has reported the other kinds.
+    }
+
+    if event is none { break }
+  }
+
+  if reader.is_truncated() { :missing_final_boundary } else { none }
 }

@@ -98,6 +98,24 @@ test "a message that's cut off has a warning, and what's left of its dump" {
   expect dump.decode(contents.dumps[0].bytes) fails :truncated
 }
 
+test "a malformed message has the same warning when it's forwarded" {
+  whole = message_with(from_ann, [file_part("photo.jpg", "JFIF"), sample_part()])
+  malformed = each(
+    whole[..whole.size - sample_part().size - 20],
+    whole.replace("boundary=", "boundary=other"),
+    whole.replace("; boundary=", "; other="),
+    whole + whole,
+    "Content-Type: message/partial; id=a; number=1\n\n{whole}",
+    "not a header\n{whole}",
+  )
+  reasons = read_text(malformed).warnings.map(warning => warning.reason)
+  expect reasons.size == 1
+
+  part = each(forwarding_part(malformed), file_part("old.eml", malformed))
+  contents = read_text(message_with(from_bo, [part + "\n"]))
+  expect contents.warnings.map(warning => warning.reason) == reasons
+}
+
 test "an archive has a warning" {
   contents = read_text(message_with(from_ann, [file_part("Dumps.ZIP", "PK")]))
   expect contents.warnings.map(warning => warning.reason) == ["the archive Dumps.ZIP wasn't opened"]
