@@ -110,15 +110,24 @@ fn Contents.add_attachments(edit self, message: Message, root: mime.Part, depth:
 }
 
 fn Contents.add_file(edit self, message: Message, part: mime.Part, depth: Int) {
-  // If bad Base64 loses any of a dump's bytes, the dump's own size or checksum shows it.
-  bytes = part.decoded_body_lossy()
+  var damage: mime.DecodeError? = none
+  bytes = part.decoded_body_strict() catch e {
+    damage = e
+    part.decoded_body_lossy()
+  }
+
   content_type = part.headers.content_type()
   file_name = part.headers.file_name()
   name = file_name else ""
   lower_name = name.lower_ascii()
   if dump.has_magic(bytes) or lower_name.ends_with(dump_extension) {
+    // If bad Base64 loses any of a dump's bytes, the dump's own size or checksum shows it.
     @dumps.push(Attachment { origin: Origin { message, file_name }, bytes })
-  } else if message_types.has(content_type) or lower_name.ends_with(".eml") {
+    return
+  }
+
+  if damage is some(error) { @warnings.push(Warning { message, reason: error.message }) }
+  if message_types.has(content_type) or lower_name.ends_with(".eml") {
     (inner, problems) = mime.parse(bytes, limits)
     forwarded = forwarded_in(message, inner)
     @add_problems(forwarded, problems)

@@ -100,8 +100,10 @@ test "a message that's cut off has a warning, and what's left of its dump" {
 
 test "a malformed message has the same warning when it's forwarded" {
   whole = message_with(from_ann, [file_part("photo.jpg", "JFIF"), sample_part()])
+  cut_in_the_photo = whole[..whole.size - sample_part().size - 20]
   malformed = each(
-    whole[..whole.size - sample_part().size - 20],
+    cut_in_the_photo,
+    whole.cut_text("Hello.").0,
     whole.replace("boundary=", "boundary=other"),
     whole.replace("; boundary=", "; other="),
     whole + whole,
@@ -109,11 +111,28 @@ test "a malformed message has the same warning when it's forwarded" {
     "not a header\n{whole}",
   )
   reasons = read_text(malformed).warnings.map(warning => warning.reason)
-  expect reasons.size == 1
+  expect reasons.size == if malformed == cut_in_the_photo { 2 } else { 1 }
 
   part = each(forwarding_part(malformed), file_part("old.eml", malformed))
   contents = read_text(message_with(from_bo, [part + "\n"]))
   expect contents.warnings.map(warning => warning.reason) == reasons
+}
+
+fn reasons_for(part: Str) -> List<Text> {
+  read_text(message_with(from_ann, [part])).warnings.map(warning => warning.reason)
+}
+
+test "a file that can't be decoded may be a dump, and has a warning" {
+  part = file_part("renamed.bin", sample())
+  expect reasons_for(part.replace("base64", "x-rot13"))
+    == ["a part's Content-Transfer-Encoding isn't known"]
+  expect reasons_for(part.replace("\n\niVFE", "\n\n?VFE"))
+    == ["a part's Base64, quoted-printable or uuencode is damaged"]
+}
+
+test "a dump that can't be decoded is kept, to be listed as unreadable" {
+  contents = read_text(message_with(from_ann, [sample_part().replace("base64", "x-rot13")]))
+  expect contents.dumps.size == 1 and contents.warnings.is_empty()
 }
 
 test "an archive has a warning" {
