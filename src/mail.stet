@@ -32,12 +32,32 @@ pub data Warning { message: Message, reason: Text }
 pub data Contents { dumps: List<Attachment> = [], warnings: List<Warning> = [] }
 
 const dump_extension = ".qdump"
-const archive_endings: List<Text> = [".zip", ".7z", ".rar", ".tar", ".gz", ".tgz", "winmail.dat"]
 const message_types: List<Text> = ["message/rfc822", "message/global"]
 
-const sealed_types: List<Text> = [
-  "application/pkcs7-mime", "application/x-pkcs7-mime", "application/pgp-encrypted",
-]
+// A kind of file, which is known by its name's ending or by its content type.
+data FileKind { endings: List<Text>, types: List<Text> }
+
+const archives = FileKind {
+  endings: [
+    ".zip", ".7z", ".rar", ".tar", ".gz", ".tgz", ".bz2", ".xz", ".zst", ".cab", ".msg",
+    "winmail.dat",
+  ],
+  types: [
+    "application/zip", "application/x-zip-compressed", "application/x-7z-compressed",
+    "application/vnd.rar", "application/x-rar-compressed", "application/x-tar", "application/gzip",
+    "application/x-gzip", "application/x-bzip2", "application/x-xz", "application/zstd",
+    "application/ms-tnef", "application/vnd.ms-tnef", "application/vnd.ms-outlook",
+  ],
+}
+
+const sealed_files = FileKind {
+  endings: [".p7m", ".pgp", ".gpg"],
+  types: ["application/pkcs7-mime", "application/x-pkcs7-mime", "application/pgp-encrypted"],
+}
+
+fn FileKind.has(self, lower_name: Str, content_type: Text) -> Bool {
+  @endings.any(ending => lower_name.ends_with(ending)) or @types.has(content_type)
+}
 
 // Nesting is limited only to protect the stack, and a message that exceeds it gets a warning.
 const limits = mime.Limits { max_header_bytes: system.no_limit, max_parts: system.no_limit }
@@ -118,8 +138,7 @@ fn Contents.add_file(edit self, message: Message, part: mime.Part, depth: Int) {
 
   content_type = part.headers.content_type()
   file_name = part.headers.file_name()
-  name = file_name else ""
-  lower_name = name.lower_ascii()
+  lower_name = (file_name else "").lower_ascii()
   if dump.has_magic(bytes) or lower_name.ends_with(dump_extension) {
     // If bad Base64 loses any of a dump's bytes, the dump's own size or checksum shows it.
     @dumps.push(Attachment { origin: Origin { message, file_name }, bytes })
@@ -132,9 +151,10 @@ fn Contents.add_file(edit self, message: Message, part: mime.Part, depth: Int) {
     forwarded = forwarded_in(message, inner)
     @add_problems(forwarded, problems)
     @add_attachments(forwarded, inner, depth + 1)
-  } else if archive_endings.any(ending => lower_name.ends_with(ending)) {
+  } else if archives.has(lower_name, content_type) {
+    name = file_name else "(unnamed)"
     @warnings.push(Warning { message, reason: "the archive {name} wasn't opened" })
-  } else if sealed_types.has(content_type) {
+  } else if sealed_files.has(lower_name, content_type) {
     @warnings.push(Warning { message, reason: "its S/MIME or PGP content wasn't opened" })
   }
 }

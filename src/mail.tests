@@ -140,6 +140,23 @@ test "an archive has a warning" {
   expect contents.warnings.map(warning => warning.reason) == ["the archive Dumps.ZIP wasn't opened"]
 }
 
+test "an archive is known by its name or by its type" {
+  name = each("a.qdump.xz", "a.tar.bz2", "a.zst", "Outlook.msg", "WINMAIL.DAT")
+  expect reasons_for(file_part(name, "packed")) == ["the archive {name} wasn't opened"]
+
+  kind = each("application/zip", "application/gzip", "application/ms-tnef")
+  expect reasons_for("Content-Type: {kind}\n\npacked\n") == ["the archive (unnamed) wasn't opened"]
+}
+
+test "other files have no warning" {
+  expect reasons_for(file_part(each("photo.jpg", "notes.docx", "smime.p7s"), "PK")).is_empty()
+}
+
+test "an encrypted file has a warning" {
+  expect reasons_for(file_part(each("a.qdump.gpg", "a.pgp", "smime.p7m"), "sealed"))
+    == ["its S/MIME or PGP content wasn't opened"]
+}
+
 test "encrypted mail has a warning" {
   kind = each("application/pkcs7-mime", "application/x-pkcs7-mime", "application/pgp-encrypted")
   part = "Content-Type: {kind}\n\nsealed\n"
