@@ -36,7 +36,7 @@ Each line has a drive's serial number, a gain's name, a format and a value. `#` 
 A value is a decimal, or the format's own bits in hexadecimal. A decimal that the format can't hold exactly, such as 0.1, is refused and never rounded.
 
 ## Dumps
-An attachment is a dump if it begins with the four bytes below, or if its name ends in `.qdump`. Numbers are big-endian.
+A part of a message is a dump if it begins with the four bytes below, or if its name ends in `.qdump`. Numbers are big-endian.
 
 | Bytes | Field |
 |-|-|

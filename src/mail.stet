@@ -118,7 +118,7 @@ fn Contents.add_attachments(edit self, message: Message, root: mime.Part, depth:
     return
   }
 
-  for part in root.attachments() {
+  for part in files_in(root) {
     if part.parts is [inner] {
       forwarded = forwarded_in(message, inner)
       if why_incomplete(part.body, inner) is some(problem) { @add_problems(forwarded, [problem]) }
@@ -126,6 +126,25 @@ fn Contents.add_attachments(edit self, message: Message, root: mime.Part, depth:
     } else {
       @add_file(message, part, depth)
     }
+  }
+}
+
+// Returns the attachments in order, along with any dump that a mail program would show as text.
+fn files_in(root: mime.Part) -> List<mime.Part> {
+  var files = root.attachments()
+  add_mislabeled(edit files, root, Set.of(files.map(file => file.start)))
+  files.sort_by(file => file.start)
+  files
+}
+
+fn add_mislabeled(edit files: List<mime.Part>, part: mime.Part, known_starts: Set<Size>) {
+  from part
+
+  if known_starts.has(part.start) { return }
+  if part.is_multipart {
+    for inner in part.parts { add_mislabeled(edit files, inner, known_starts) }
+  } else if dump.has_magic(part.decoded_body_lossy()) {
+    files.push(copy part)
   }
 }
 

@@ -1,3 +1,4 @@
+import codec
 import time
 import ./samples { dump_of, file_part, message_with, q }
 
@@ -44,6 +45,16 @@ test "a dump is known by its first bytes or by its name" {
 
 test "a dump may be the whole message" {
   expect read_text(from_ann + sample_part()).dumps.map(found => found.bytes) == [sample()]
+}
+
+test "a dump that's labeled as text, or not at all, is found in its place" {
+  label = each("", "Content-Type: text/plain\n", "Content-Type: text/html\n")
+  unnamed = "{label}Content-Transfer-Encoding: base64\n\n{codec.base64(sample())}\n"
+  kind = each("mixed", "alternative", "related")
+  text = message_with(from_ann, [sample_part(), unnamed, file_part("b.qdump", sample())])
+  dumps = read_text(text.replace("/mixed", "/{kind}")).dumps
+  expect dumps.map(found => found.origin.file_name else "") == ["a.qdump", "", "b.qdump"]
+  expect read_text(from_ann + unnamed).dumps.map(found => found.bytes) == [sample()]
 }
 
 test "a dump is found in any kind of multipart" {
