@@ -129,7 +129,7 @@ fn Contents.add_attachments(edit self, message: Message, root: mime.Part, depth:
   }
 }
 
-// Returns the attachments in order, along with any dump that a mail program would show as text.
+// Returns the attachments in order, along with any text that's really a dump or is encrypted.
 fn files_in(root: mime.Part) -> List<mime.Part> {
   var files = root.attachments()
   add_mislabeled(edit files, root, Set.of(files.map(file => file.start)))
@@ -143,10 +143,13 @@ fn add_mislabeled(edit files: List<mime.Part>, part: mime.Part, known_starts: Se
   if known_starts.has(part.start) { return }
   if part.is_multipart {
     for inner in part.parts { add_mislabeled(edit files, inner, known_starts) }
-  } else if dump.has_magic(part.decoded_body_lossy()) {
-    files.push(copy part)
+  } else {
+    bytes = part.decoded_body_lossy()
+    if dump.has_magic(bytes) or has_pgp_text(bytes) { files.push(copy part) }
   }
 }
+
+fn has_pgp_text(bytes: [u8]) -> Bool { bytes.contains("-----BEGIN PGP MESSAGE-----") }
 
 fn Contents.add_file(edit self, message: Message, part: mime.Part, depth: Int) {
   var damage: mime.DecodeError? = none
@@ -173,8 +176,10 @@ fn Contents.add_file(edit self, message: Message, part: mime.Part, depth: Int) {
   } else if archives.has(lower_name, content_type) {
     name = file_name else "(unnamed)"
     @warnings.push(Warning { message, reason: "the archive {name} wasn't opened" })
-  } else if sealed_files.has(lower_name, content_type) {
-    @warnings.push(Warning { message, reason: "its S/MIME or PGP content wasn't opened" })
+  } else if sealed_files.has(lower_name, content_type) or has_pgp_text(bytes) {
+    // PGP/MIME has two such parts in a row.
+    warning = Warning { message, reason: "its S/MIME or PGP content wasn't opened" }
+    if @warnings.last() != warning { @warnings.push(warning) }
   }
 }
 

@@ -168,6 +168,13 @@ test "an encrypted file has a warning" {
     == ["its S/MIME or PGP content wasn't opened"]
 }
 
+test "PGP text has one warning, wherever it is" {
+  armored = "\n-----BEGIN PGP MESSAGE-----\n\nsealed\n-----END PGP MESSAGE-----\n"
+  file = file_part("encrypted.asc", armored)
+  pgp_mime = message_with("", ["Content-Type: application/pgp-encrypted\n\nVersion: 1\n", file])
+  expect reasons_for(each(armored, file, pgp_mime)) == ["its S/MIME or PGP content wasn't opened"]
+}
+
 test "encrypted mail has a warning" {
   kind = each("application/pkcs7-mime", "application/x-pkcs7-mime", "application/pgp-encrypted")
   part = "Content-Type: {kind}\n\nsealed\n"
