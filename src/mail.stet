@@ -69,8 +69,15 @@ pub fn Date.moment(self) -> Moment? {
   }
 }
 
+spec fn Contents.is_all_from(self, number: Int) -> Bool {
+  @dumps.all(found => found.origin.message.number == number)
+    and @warnings.all(warning => warning.message.number == number)
+}
+
 // `number` is the message's position in the mailbox.
 pub fn read(stored: mbox.Message, number: Int) -> Contents {
+  claim result.is_all_from(number)
+
   (root, problems) = mime.parse(stored.bytes, limits)
   var message = describe(root.headers, number), contents = Contents {}
   if message.date is :unknown and stored.received_at is some(moment) {
@@ -113,6 +120,8 @@ fn Contents.add_problems(edit self, message: Message, problems: [mime.Recoverabl
 
 // `depth` counts the messages that this one is forwarded in.
 fn Contents.add_attachments(edit self, message: Message, root: mime.Part, depth: Int) {
+  claim if (old self).is_all_from(message.number) { @is_all_from(message.number) }
+
   if depth > limits.max_depth {
     @add_problems(message, [:too_deep])
     return
@@ -152,6 +161,8 @@ fn add_mislabeled(edit files: List<mime.Part>, part: mime.Part, known_starts: Se
 fn has_pgp_text(bytes: [u8]) -> Bool { bytes.contains("-----BEGIN PGP MESSAGE-----") }
 
 fn Contents.add_file(edit self, message: Message, part: mime.Part, depth: Int) {
+  claim if (old self).is_all_from(message.number) { @is_all_from(message.number) }
+
   var damage: mime.DecodeError? = none
   bytes = part.decoded_body_strict() catch e {
     damage = e
