@@ -4,6 +4,7 @@
 The model follows README.md and NOTES.md, and shares nothing with the program: Python's own library
 writes the mail, and the values are Fractions.
 """
+import binascii
 import mailbox
 import os
 import random
@@ -13,7 +14,9 @@ import zlib
 from collections import namedtuple
 from datetime import datetime, timedelta, timezone
 from decimal import Decimal, getcontext
-from email.mime.application import MIMEApplication
+from email.encoders import encode_base64
+from email.mime.base import MIMEBase
+from email.mime.message import MIMEMessage
 from email.mime.multipart import MIMEMultipart
 from email.mime.text import MIMEText
 from email.utils import format_datetime
@@ -22,7 +25,14 @@ from fractions import Fraction
 getcontext().prec = 100  # A value has at most 20 digits before the point, and 64 after.
 
 Value = namedtuple("Value", "signed m n raw")
-Dump = namedtuple("Dump", "serial gains damage number date file_name")
+Sender = namedtuple("Sender", "number title technician date date_text")
+Dump = namedtuple("Dump", "serial gains damage sender file_name")
+Missed = namedtuple("Missed", "reason sender")
+
+UNDATED = datetime.min.replace(tzinfo=timezone.utc)
+NOT_A_DUMP, TRUNCATED = "it doesn't begin as a dump does", "it's truncated"
+BAD_CHECKSUM, EXTRA_BYTES = "it fails its checksum", "it has bytes after its checksum"
+UNKNOWN_VERSION = "its format version isn't known"
 
 
 def exact(value):
@@ -59,15 +69,29 @@ def similar_value(rng, value):
     return rng.choice([value, other])
 
 
-def encode(dump):
-    payload = bytearray([len(dump.serial)]) + dump.serial.encode()
-    for name, v in dump.gains.items():
-        payload += bytes([len(name)]) + name.encode()
-        payload += struct.pack(">BBBQ", v.signed, v.m, v.n, v.raw % 2**64)
-    covered = b"\x89QDP\x01" + struct.pack(">I", len(payload)) + payload
-    checksum = zlib.crc32(covered) ^ (dump.damage == "it fails its checksum")
-    whole = covered + struct.pack(">I", checksum)
-    return whole[:-3] if dump.damage == "it's truncated" else whole
+def record(name, v):
+    return bytes([len(name)]) + name.encode() + struct.pack(">BBBQ", v.signed, v.m, v.n, v.raw % 2**64)
+
+
+# Any of these at a payload's end breaks the layout, though the checksum is right.
+BAD_RECORDS = {
+    "it ends in the middle of a record": record("x", Value(1, 8, 8, 0))[:-1],
+    "it has an invalid serial number or gain name": record("x y", Value(1, 8, 8, 0)),
+    "a gain has an invalid Q format": record("x", Value(1, 33, 32, 0)),
+    "a gain is outside the range of its Q format": record("x", Value(1, 8, 8, 0x8000)),
+    "it has two gains with the same name": record("x", Value(1, 8, 8, 0)) * 2,
+}
+DAMAGES = [NOT_A_DUMP, TRUNCATED, BAD_CHECKSUM, EXTRA_BYTES, UNKNOWN_VERSION, *BAD_RECORDS]
+
+
+def encode(rng, serial, gains, damage):
+    payload = bytes([len(serial)]) + serial.encode() + b"".join(record(*gain) for gain in gains.items())
+    payload += BAD_RECORDS.get(damage, b"")
+    magic = b"\x89QDQ" if damage == NOT_A_DUMP else b"\x89QDP"
+    covered = magic + struct.pack(">BI", 1 + (damage == UNKNOWN_VERSION), len(payload)) + payload
+    checksum = zlib.crc32(covered) ^ (damage == BAD_CHECKSUM) << rng.randrange(32)
+    whole = covered + struct.pack(">I", checksum) + b"\0" * (damage == EXTRA_BYTES)
+    return whole[: rng.randrange(len(whole))] if damage == TRUNCATED else whole
 
 
 def write_reference(rng, reference):
@@ -78,34 +102,128 @@ def write_reference(rng, reference):
                 file.write(f"{serial} {name} {format_name(v)} {text}\n")
 
 
-def write_mailbox(rng, drives, message_count):
-    """Returns the dumps that it attached."""
-    open("mail", "w").close()
-    box, dumps, serials = mailbox.mbox("mail"), [], list(drives)
-    for number in range(1, message_count + 1):
-        date = datetime(2027, 1, 4, tzinfo=timezone.utc) + timedelta(hours=rng.randrange(12))
-        message = MIMEMultipart()
-        message["From"] = f"Technician {number} <t{number}@example.com>"
+def file_part(rng, data, name, content_type="application/octet-stream"):
+    part = MIMEBase(*content_type.split("/"), **({"name": name} if name else {}))
+    encoding = rng.choice(["base64", "base64", "quoted-printable", "x-uuencode"]) if name else "base64"
+    if encoding == "base64":
+        part.set_payload(data)
+        encode_base64(part)
+        return part
+    if encoding == "quoted-printable":
+        text = "=\n".join("".join(f"={b:02X}" for b in data[at : at + 25]) for at in range(0, len(data), 25))
+    else:
+        lines = (binascii.b2a_uu(data[at : at + 45], backtick=True).decode() for at in range(0, len(data), 45))
+        text = f"begin 644 {name}\n{''.join(lines)}`\nend\n"
+    part.set_payload(text)
+    part["Content-Transfer-Encoding"] = encoding
+    return part
+
+
+def random_time(rng):
+    """Returns one of a few times, so that they often tie."""
+    year = rng.choice([2027] * 20 + [1971, 9998])
+    return datetime(year, 1, 4, tzinfo=timezone.utc) + timedelta(hours=rng.randrange(12))
+
+
+def add_date(rng, message, delivery):
+    """Returns the date that counts, and how it's shown."""
+    date, kind = random_time(rng), rng.choice(["stated"] * 5 + ["zoneless", "unusable", "missing"])
+    if kind == "stated":
         message["Date"] = format_datetime(date.astimezone(timezone(timedelta(hours=rng.randint(-11, 12)))))
+        return date, f"{date:%F %T} UTC"
+    if kind == "zoneless":
+        message["Date"] = f"{date:%d %b %Y %T}" + rng.choice(["", " IST"])
+        return date, f"{date:%F %T} UTC (assumed, as the message has no known time zone)"
+    if kind == "unusable":
+        message["Date"] = "after lunch"
+    if delivery:
+        return delivery, f"{delivery:%F %T} UTC (of delivery, as the message has no usable date)"
+    return UNDATED, "(unknown)"
+
+
+class Mail:
+    """Makes messages, and keeps in order the dumps and the warnings that they should give."""
+
+    def __init__(self, rng, drives, trouble):
+        self.rng, self.drives, self.serials, self.trouble = rng, drives, list(drives), trouble
+        self.dumps, self.missed = [], []
+
+    def message(self, number, delivery, is_forwarded=False):
+        rng, message = self.rng, MIMEMultipart()
+        title, technician, tag = f"{number}" + " (forwarded)" * is_forwarded, "(unknown)", rng.getrandbits(32)
+        if rng.random() < 0.9:
+            message["From"] = technician = f"Technician {tag} <t{tag}@example.com>"
+        if rng.random() < 0.5:
+            message["Subject"] = f"Förderband {tag}"
+            message["Message-ID"] = f"<{tag}@example.com>"
+            title += f' "Förderband {tag}" <{tag}@example.com>'
+        sender = Sender(number, title, technician, *add_date(rng, message, delivery))
         message.attach(MIMEText("From the site, with thanks.\n"))
         for index in range(rng.randint(0, 2)):
-            serial = rng.choice(serials)
-            gains = {n: similar_value(rng, v) for n, v in drives[serial].items() if rng.random() < 0.95}
-            damage = rng.choice([None] * 12 + ["it's truncated", "it fails its checksum"])
-            dumps.append(Dump(serial, gains, damage, number, date, f"{index}.qdump"))
-            message.attach(MIMEApplication(encode(dumps[-1]), name=dumps[-1].file_name))
+            message.attach(self.part(sender, index))
+        if rng.random() < self.trouble / 2:
+            message.attach(self.unopened_part(sender))
+        return message
+
+    def part(self, sender, index):
+        rng = self.rng
+        kind = rng.choice(["dump"] * 12 + ["attached", "eml", "nested", "photo"])
+        if kind == "attached":
+            return MIMEMessage(self.message(sender.number, None, is_forwarded=True))
+        if kind == "eml":
+            return file_part(rng, self.message(sender.number, None, is_forwarded=True).as_bytes(), "old.eml")
+        if kind == "nested":
+            parts = [self.part(sender, index) for _ in range(rng.randint(1, 2))]
+            return MIMEMultipart(rng.choice(["mixed", "related", "alternative"]), _subparts=parts)
+        if kind == "photo":
+            return file_part(rng, b"\x89PNG" + rng.randbytes(60), "photo.png", "image/png")
+        return self.dump_part(sender, index)
+
+    def dump_part(self, sender, index):
+        rng, serial = self.rng, self.rng.choice(self.serials)
+        gains = {n: similar_value(rng, v) for n, v in self.drives[serial].items() if rng.random() < 0.95}
+        damage = rng.choice([TRUNCATED, BAD_CHECKSUM, *DAMAGES]) if rng.random() < self.trouble else None
+        data = encode(rng, serial, gains, damage)
+        has_magic = data.startswith(b"\x89QDP")
+        name = rng.choice([f"{index}.qdump", f"{index}.QDUMP"] + [f"{index}.bin", None] * has_magic)
+        shows_serial = has_magic and len(data) >= 10 + len(serial)
+        self.dumps.append(Dump(serial if shows_serial else None, gains, damage, sender, name or "(unnamed)"))
+        return file_part(rng, data, name, rng.choice(["application/octet-stream", "text/plain"]))
+
+    def unopened_part(self, sender):
+        name, content_type, reason = self.rng.choice([
+            ("dumps.zip", "application/octet-stream", "the archive dumps.zip wasn't opened"),
+            (None, "application/zip", "the archive (unnamed) wasn't opened"),
+            (None, "application/pkcs7-mime", "its S/MIME or PGP content wasn't opened"),
+        ])
+        self.missed.append(Missed(reason, sender))
+        return file_part(self.rng, b"packed", name, content_type)
+
+
+def write_mailbox(rng, mail, message_count):
+    open("mail", "w").close()
+    box = mailbox.mbox("mail")
+    if rng.random() < 0.2:
+        box.add("Subject: DON'T DELETE THIS MESSAGE -- FOLDER INTERNAL DATA\nX-IMAP: 1 2\n\nData.\n")
+    for number in range(1, message_count + 1):
+        delivery = random_time(rng) if rng.random() < 0.8 else None
+        message = mail.message(number, delivery)
+        message.set_unixfrom("From t@example.com" + (f" {delivery.ctime()}" if delivery else ""))
         box.add(message)
     box.close()
-    return dumps
+    if rng.random() < 0.2:
+        with open("mail", "rb") as file:
+            contents = file.read()
+        with open("mail", "wb") as file:
+            file.write(contents.replace(b"\n", b"\r\n"))
+
+
+def sender_lines(sender):
+    return [f"  message     {sender.title}", f"  technician  {sender.technician}", f"  date        {sender.date_text}"]
 
 
 def origin_lines(dump):
-    return [
-        f"  file        {dump.file_name}",
-        f"  message     {dump.number}",
-        f"  technician  Technician {dump.number} <t{dump.number}@example.com>",
-        f"  date        {dump.date:%Y-%m-%d %H:%M:%S} UTC",
-    ]
+    return [f"  file        {dump.file_name}", *sender_lines(dump.sender)]
 
 
 def deviation_entries(gains, expected):
@@ -120,35 +238,50 @@ def deviation_entries(gains, expected):
         yield lines
 
 
-def expected_outcome(reference, dumps, message_count):
+def in_listed_order(own):
+    """A drive's dumps are listed by message, and within one as each is found to be superseded."""
+
+    def superseded_at(at):
+        date = own[at].sender.date
+        if any(other.sender.date > date for other in own[:at]):
+            return at
+        return next((later for later in range(at + 1, len(own)) if own[later].sender.date >= date), len(own))
+
+    return [own[at] for at in sorted(range(len(own)), key=lambda at: (own[at].sender.number, superseded_at(at)))]
+
+
+def expected_outcome(reference, dumps, missed, message_count):
     readable, damaged = {}, {}
     for dump in dumps:
         (damaged if dump.damage else readable).setdefault(dump.serial, []).append(dump)
 
     compared, superseded, matching = [], [], 0
     for serial, own in sorted(readable.items()):
-        latest = sorted(own, key=lambda dump: dump.date)[-1]
+        latest = sorted(own, key=lambda dump: dump.sender.date)[-1]
         found, verdict = [], "not in the reference"
         if serial in reference:
             found = list(deviation_entries(latest.gains, reference[serial]))
             matching += not found
             verdict = f"{len(found)} deviation{'s' * (len(found) > 1)}" if found else "matches the reference"
         lines = [f"Drive {serial}: {verdict}", *origin_lines(latest)]
-        doubts = sorted((d.date, d.number) for d in damaged.get(serial, []) if d.date >= latest.date)
+        suspects = [dump.sender for dump in damaged.get(serial, [])]
+        doubts = sorted((other.date, other.number) for other in suspects if other.date >= latest.sender.date)
         if doubts:
             lines.append(f"  warning     may be out of date, see the unreadable dump in message {doubts[-1][1]}")
         compared.append(sum(found, lines))
-        for dump in own:
+        for dump in in_listed_order(own):
             if dump is not latest:
-                tie = " (the dates tie)" * (dump.date == latest.date)
-                superseded.append([f"Superseded: drive {serial}, by message {latest.number}{tie}", *origin_lines(dump)])
+                tie = " (the dates tie)" * (dump.sender.date == latest.sender.date)
+                heading = f"Superseded: drive {serial}, by message {latest.sender.number}{tie}"
+                superseded.append([heading, *origin_lines(dump)])
 
     silent = [[f"Drive {serial}: no readable dump"] for serial in sorted(reference.keys() - readable)]
     unreadable = [
-        [f"Unreadable: {dump.damage}", f"  drive       {dump.serial} (unverified)", *origin_lines(dump)]
+        [f"Unreadable: {dump.damage}", *[f"  drive       {dump.serial} (unverified)"] * bool(dump.serial), *origin_lines(dump)]
         for dump in dumps
         if dump.damage
     ]
+    warnings = [[f"Dumps may have been missed: {item.reason}", *sender_lines(item.sender)] for item in missed]
     drive_count = len(reference.keys() | readable)
     summary = [
         "Summary",
@@ -156,12 +289,13 @@ def expected_outcome(reference, dumps, message_count):
         f"  drives      {matching} of {drive_count} matching the reference",
         f"  dumps       {len(compared)} latest, {len(superseded)} superseded, {len(unreadable)} unreadable",
     ]
-    entries = compared + silent + superseded + unreadable + [summary]
-    exit_code = 0 if matching == drive_count and not unreadable else 1
+    entries = compared + silent + superseded + unreadable + warnings + [summary]
+    exit_code = 0 if matching == drive_count and not unreadable and not missed else 1
     return exit_code, "\n\n".join("\n".join(entry) for entry in entries) + "\n"
 
 
-def check(seed, drive_count, gain_count, message_count):
+def check(seed, drive_count, gain_count, message_count, trouble):
+    """`trouble` is the share of dumps that are damaged. Returns the exit code and the report."""
     rng = random.Random(seed)
     drives = {f"D{d}": {f"g{g}": random_value(rng) for g in range(gain_count)} for d in range(drive_count)}
     reference = {}
@@ -170,15 +304,27 @@ def check(seed, drive_count, gain_count, message_count):
         if known:
             reference[serial] = known
     write_reference(rng, reference)
-    dumps = write_mailbox(rng, drives, message_count)
+    mail = Mail(rng, drives, trouble)
+    write_mailbox(rng, mail, message_count)
 
-    exit_code, report = expected_outcome(reference, dumps, message_count)
-    run = subprocess.run([os.environ["PROGRAM"], "mail", "reference"], capture_output=True, text=True)
+    exit_code, report = expected_outcome(reference, mail.dumps, mail.missed, message_count)
+    run = subprocess.run([os.environ["PROGRAM"], "mail", "reference"], capture_output=True, encoding="utf-8")
     for got, wanted in zip(run.stdout.splitlines(), report.splitlines()):
         assert got == wanted, f"seed {seed}: got {got!r}, but expected {wanted!r}"
     assert (run.returncode, run.stdout, run.stderr) == (exit_code, report, ""), f"seed {seed}: {run.stderr}"
+    return exit_code, report
 
 
-for seed in range(200):
-    check(seed, drive_count=1 + seed % 3, gain_count=1 + seed % 4, message_count=seed % 11)
-check("a large fleet", drive_count=2_000, gain_count=20, message_count=10_000)
+outcomes = [
+    check(seed, drive_count=1 + seed % 3, gain_count=1 + seed % 4, message_count=seed % 11, trouble=seed % 5 / 10)
+    for seed in range(600)
+]
+check("a large fleet", drive_count=2_000, gain_count=20, message_count=10_000, trouble=0.15)
+
+# The small mailboxes have to reach every kind of line, or the comparison shows less than it seems to.
+assert any(exit_code == 0 and "Superseded" in report for exit_code, report in outcomes)
+for phrase in DAMAGES + [
+    "(forwarded)", "(assumed", "(of delivery", "date        (unknown)", "(the dates tie)", "(unnamed)", "(missing)",
+    "may be out of date", "may have been missed", "not in the reference", "no readable dump", "9998-",
+]:
+    assert any(phrase in report for _, report in outcomes), f"no report has {phrase!r}"
