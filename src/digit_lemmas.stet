@@ -53,16 +53,9 @@ proof fn divides_exactly(n: Int, divisor: Int, quotient: Int) {
   claim n / divisor == quotient and n % divisor == 0
 }
 
-proof fn tens(n: Int) { claim power(5, n) * power(2, n) == power(10, n) }
-
 proof fn leading_zeros_are_spare(count: Int, digits: [u8]) {
   claim value_of_digits(repeated_byte('0', count) + digits, 10) == value_of_digits(digits, 10)
-
-  zeros_are_zero(count)
-  digits_join(repeated_byte('0', count), digits)
 }
-
-proof fn zeros_are_zero(count: Int) { claim value_of_digits(repeated_byte('0', count), 10) == 0 }
 
 proof fn coarser_steps(text: [u8], raw: Int, bits: Int) {
   require 0 <= bits <= 64, is_decimal_of(text, raw * power(2, 64 - bits), 64)

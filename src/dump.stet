@@ -187,9 +187,7 @@ fn checked_payload(bytes: [u8]) -> [u8] {
   if bytes[magic.size] != version { fail Damage.unknown_version }
 
   // The size and the checksum that were read are the only bytes that encode those numbers.
-  prove bytes[5..9] == big_endian_bytes(Int(payload_size), 4) by {
-    big_endian_order(bytes[5..9], big_endian_bytes(Int(payload_size), 4))
-  }
+  prove bytes[5..9] == big_endian_bytes(Int(payload_size), 4)
 
   prove bytes[end..] == big_endian_bytes(Int(checksum), 4) by { loads_32(bytes, end) }
 

@@ -125,17 +125,6 @@ proof fn when_all_is_well(
     verdict_is_right(item, found, wanted)
   }
 
-  prove every serial: Name {
-    found.drives.has(serial)
-      or is_drive_well(serial, found, wanted) == not wanted.by_serial.has(serial)
-  }
-
-  prove every serial: Name {
-    if found.drives.has(serial) {
-      any item in compared { item.serial == serial }
-    }
-  }
-
   prove if without_dump.size > 0 { not is_drive_well(without_dump[0], found, wanted) }
 }
 
@@ -144,11 +133,6 @@ proof fn verdict_is_right(comparison: Comparison, found: Survey, wanted: Referen
   claim comparison.is_match() == is_drive_well(comparison.serial, found, wanted)
 
   latest = found.drives[comparison.serial].latest
-  readings = readings_for(comparison.serial, found.attachments)
-  prove any at in 0..readings.size { is_latest(readings, at) and latest == readings[at] }
-  prove every at in 0..readings.size {
-    if is_latest(readings, at) { latest == readings[at] }
-  }
 
   if wanted.by_serial.get(comparison.serial) is some(values)
       and comparison.deviations is some(list) {

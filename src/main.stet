@@ -43,11 +43,7 @@ fn read_mailbox(file: cli.File) -> Survey {
   messages.max_message_bytes = system.no_limit
   {
     var input = io.reader(file.path())
-    while messages.next(() => input.next()) is some(message) {
-      invariant found.messages == mbox.Reader.next.calls.filter_map(call => call.result else none)
-
-      found.add_message(message)
-    }
+    while messages.next(() => input.next()) is some(message) { found.add_message(message) }
   } catch e {
     fail Failure.bad_input(match e {
       io.Error(error) => error.unquoted()

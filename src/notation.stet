@@ -67,8 +67,6 @@ pub spec fn spells_format(name: [u8], format: Format) -> Bool {
 pub fn format_name(format: Format) -> Text {
   claim spells_format(result, format)
 
-  proof number_reads_back(format.integer_bits, 0)
-  proof number_reads_back(format.fraction_bits, 0)
   prefix = if format.is_signed { "Q" } else { "UQ" }
   "{prefix}{format.integer_bits}.{format.fraction_bits}"
 }
@@ -146,8 +144,6 @@ fn unsigned_decimal(steps: Nat) -> Text {
   whole = digits[..point]
   fraction = without_trailing_zeros(digits[point..])
   proof digits_join(whole, digits[point..])
-  prove five_to_max_width.value() == power(5, 64)
-  prove power(5, 64) * power(2, 64) == power(10, 64) by { tens(64) }
   prove is_quotient(whole, digits[point..], steps.value(), 64)
   proof trailing_zeros_are_spare(whole, digits[point..], fraction.size, steps.value(), 64)
   if fraction.is_empty() { "{whole}" } else { "{whole}.{fraction}" }
@@ -159,7 +155,6 @@ fn padded_digits(number: Nat) -> Text {
     and value_of_digits(result, 10) == number.value()
 
   digits = number.decimal()
-  proof decimal_back(number.value())
   proof leading_zeros_are_spare(65 - digits.bytes.char_count(), digits)
   digits.pad_start(fixed.max_width + 1, '0')
 }

@@ -61,15 +61,12 @@ fn entries(found: Survey, checked: Findings) -> List<Text> {
     prove all.has(drive_entry(comparison))
   }
 
-  prove every unreadable in found.unreadable { shows(all, unreadable.origin) } by {
-    prove all.has(unreadable_entry(unreadable))
-  }
+  prove every unreadable in found.unreadable { shows(all, unreadable.origin) }
 
   prove every serial, drive in found.drives {
     every origin in drive.superseded { shows(all, origin) }
   } by {
     prove lists_superseded(all, serial, drive)
-    prove all.has(superseded_entry(serial, origin, drive.latest.origin))
   }
 
   prove every _, drive in found.drives { shows(all, drive.latest.origin) }

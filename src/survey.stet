@@ -131,11 +131,7 @@ pub fn Survey.add_message(edit self, stored: mbox.Message) {
   }
 
   @message_count += 1
-  for at, attachment in contents.dumps {
-    invariant @attachments == old @attachments + contents.dumps[..at]
-
-    @add_dump(attachment)
-  }
+  for attachment in contents.dumps { @add_dump(attachment) }
 
   @warnings.extend(contents.warnings)
 }
@@ -202,20 +198,6 @@ proof fn adding_keeps_sorted(after: Drive, before: Drive?, readings: [Reading], 
   }
 
   claim is_sorted_from(after, readings + [added])
-
-  drive = before else {
-    prove is_latest(readings + [added], 0)
-    return
-  }
-
-  prove every at in 0..readings.size {
-    if is_latest(readings, at) and drive.latest == readings[at] {
-      is_latest(
-        readings + [added],
-        if is_at_least_as_new(added.origin, drive.latest.origin) { readings.size } else { at },
-      )
-    }
-  }
 }
 
 pub proof fn is_kept(found: Survey, attachment: Attachment) {
