@@ -22,6 +22,7 @@
 - The technician is the From header. Messages are numbered from 1 in the mailbox's order, leaving out a mail server's folder data, unless it has a dump or may hide one. One that's flagged as deleted counts for as long as it's in the file.
 - A Date header with no known time zone is read as UTC. Without a usable one, the mailbox's delivery time is used. With neither, the dump is older than any dated one. The report says which applied.
 - A dump in a message that's forwarded as an attachment has that message's own technician and date, so forwarding an old dump doesn't make it the latest.
-- Archives and encrypted mail aren't opened, and nesting is followed for 100 levels. Such mail, and malformed mail, is listed under "Dumps may have been missed".
+- Archives and encrypted mail aren't opened, and nesting is followed for 100 levels. Such mail is listed under "Dumps may have been missed". So is malformed mail, even if it's forwarded, and an attachment whose transfer encoding is unknown or damaged.
+- Archives and encrypted files are known by their names' endings or content types, which src/mail.stet lists, and PGP text by its BEGIN line. Outlook's .msg and winmail.dat count as archives.
 - A dump with a right checksum is still unreadable if it breaks the layout in any way, or has bytes after its end.
-- Drives are listed by serial number. Control characters in a sender's text are shown as U+FFFD.
+- Drives are listed by serial number, and a drive's superseded dumps by message. Control characters in a sender's text are shown as U+FFFD.

@@ -50,16 +50,31 @@ A part of a message is a dump if it begins with the four bytes below, or if its 
 A record is the gain's name, a byte that's 1 if it's signed and 0 if not, a byte for m, a byte for n, and the raw integer in 8 bytes, sign-extended if it's signed. A name is a byte for its length and then 1 to 255 visible ASCII characters other than `#`. No two records have the same name.
 
 ## What's proved
+**Values**
 - Two values compare as their true rational values do, in every pair of formats.
 - Given a dump's gains and its drive's reference values, the deviations that are found are just the gains that differ or that one side lacks. A gain that equals its reference is never among them.
-- Whenever a dump decodes, re-encoding its records gives the original bytes. No bytes can crash the decoder.
-- A dump that's truncated or fails its checksum is put on the unreadable list, and changes no drive's result.
-- The dump that's kept for comparing is at least as new as each one that it supersedes. Adding a dump to a drive loses neither it nor the one before, and leaves the other drives alone.
+- A format's name, a decimal or a 0x word is read as exactly what it spells, and no value that its format can hold is refused. The text for a value, a difference or a format is exact too.
+- Given the reference file's lines, each value goes to its own drive and gain, and there are no others. A line is refused only if it's invalid or repeats a gain.
+
+**Dumps**
+- Bytes decode just when they're a valid dump, and then give the serial number and gains that they hold. No bytes can crash or hang the decoder.
+- Whenever a dump decodes, re-encoding its records gives the original bytes.
+- A valid dump that's cut off anywhere is refused as truncated.
+
+**A whole mailbox,** given the dumps that are found in each message
+- Every message that the mbox reader returns is taken once, in order. Its dumps have its number.
+- The unreadable dumps are just those that aren't valid, whether they're truncated, fail their checksum or break the layout. None of them is compared.
+- Each valid dump goes to its own drive, with its own message and technician. The latest by date, or the last of those that tie, is compared with that drive's reference values. Each of the others is superseded.
+- The report has an entry for every drive, every superseded or unreadable dump and every warning. A drive's entry has all its deviations, and no dump's origin is left out.
+- When the command succeeds in checking a mailbox, it prints just that report. It exits with 0 just when every dump that was found is valid, there's no warning that one may have been missed, the reference has just the drives that sent a dump, and each one's latest agrees with it. Otherwise it exits with 1.
+
+Apart from the comparison and the decoder, these speak of runs that finish. They don't rule out a crash, or running out of memory.
 
 ## What's only tested
-- That every valid dump does decode, and the reason that's given for an unreadable one.
-- Finding the dumps in the mail, and reading each message's date and technician.
-- Reading the reference file, and printing values and differences.
-- The report: pairing each drive with its reference values, printing all that was found, and the exit code.
+- Splitting the mailbox into messages, finding the dumps in them, warning of mail that may hide one, and reading each message's date and technician. A dump that isn't found is outside every proof above.
+- Splitting the reference file into lines, and the reason that's given for a bad one.
+- That the checksum is zlib's, the reason that's given for other unreadable dumps, and the drive that such a dump seems to name.
+- The words within each entry of the report, the entries' order, the summary's counts, and the remarks on a tie or on a drive that may be out of date.
+- The command line, and exit codes 2 and 3.
 
-test/model.py checks the whole report against an independent model, on mailboxes of up to 10,000 messages.
+test/model.py checks the whole report against an independent model, on mailboxes of up to 10,000 messages. They have every kind of date and of damage, forwarded and nested mail, three transfer encodings, renamed and unnamed dumps, and archives. Malformed mail is tested by examples in src/mail.tests.
