@@ -187,3 +187,15 @@ test "forwarding that's too deep to follow has a warning" {
   contents = read_text(forwarding_part("").repeat(1000) + sample_part())
   expect contents.dumps.is_empty() and not contents.warnings.is_empty()
 }
+
+const unread_dump = "it has a dump that isn't attached in a way that can be read"
+
+test "a dump in a saved message that isn't named .eml has a warning" {
+  saved = file_part(each("Retune", "mail.txt"), message_with(from_bo, [sample_part()]))
+  expect reasons_for(saved) == [unread_dump]
+}
+
+test "a uuencoded dump that's cut off in its first line has a warning" {
+  contents = read_text(from_ann + "\nbegin 644 a.qdump\nMB5%$4`$````0`4$")
+  expect contents.warnings.map(warning => warning.reason) == [unread_dump]
+}

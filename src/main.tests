@@ -36,6 +36,26 @@ test "a mailbox in which every drive matches exits with 0" with scenarios {
   })
 }
 
+const separator = "From ann@example.com Mon Jan  4 09:15:02 2027\n"
+
+fn mail_with_gain(raw: i128) -> Text {
+  separator + message_with("", [file_part("a.qdump", dump_of("A", q(8, 8, raw)))]) + "\n"
+}
+
+test "a message that the one before it has swallowed needs attention" with scenarios {
+  with_tool(() => {
+    retuned = mail_with_gain(0x200)
+    swallower = each(
+      "{separator}Subject: Lunch\n\nThe disk filled up he",
+      "{separator}Content-Length: {retuned.size + 3}\n\nHi\n\n",
+    )
+    write_file("mail", mail_with_gain(0x100) + swallower + retuned)
+    write_file("ref", "A kp Q8.8 1\n")
+    outcome = run_command("mail ref")
+    expect outcome.exit_code == 1 and outcome.stdout.count("Dumps may have been missed") == 1
+  })
+}
+
 test "an empty mailbox has no dump for any drive" with scenarios {
   with_tool(() => {
     write_file("mail", "")
