@@ -199,3 +199,110 @@ test "a uuencoded dump that's cut off in its first line has a warning" {
   contents = read_text(from_ann + "\nbegin 644 a.qdump\nMB5%$4`$````0`4$")
   expect contents.warnings.map(warning => warning.reason) == [unread_dump]
 }
+
+// ## However a dump is sent, it's found or there's a warning
+
+type Encoding = base64 | quoted_printable | all_escaped | uuencode | uuencode_with_spaces
+
+fn uuencoded(bytes: [u8]) -> Text {
+  var text = "begin 644 a.qdump\n"
+  for line in bytes.chunks(45) {
+    text.push_char(Char(u8(32 + line.size)))
+    for group in line.chunks(3) {
+      bits = concat([group, "\0\0\0"]).be32(0) else panic("the group was padded")
+      for shift in [26, 20, 14, 8] { text.push_char(Char(u8(32 + ((bits >> shift) & 63)))) }
+    }
+
+    text.add("\n")
+  }
+
+  text + "`\nend\n"
+}
+
+fn encoded_part(bytes: [u8], encoding: Encoding) -> Text {
+  (name, body) = match encoding {
+    :base64 => ("base64", codec.base64(bytes) + "\n")
+    :quoted_printable => ("quoted-printable", escaped(bytes, byte => not byte.is_letter()))
+    :all_escaped => ("quoted-printable", escaped(bytes, _ => true))
+    :uuencode => ("x-uuencode", uuencoded(bytes).replace(" ", "`").replace("`644`", " 644 "))
+    :uuencode_with_spaces => ("x-uuencode", uuencoded(bytes))
+  }
+
+  "Content-Type: application/octet-stream\nContent-Transfer-Encoding: {name}\n\n{body}"
+}
+
+fn escaped(bytes: [u8], is_escaped: fn(u8) -> Bool) -> Text {
+  bytes
+      .map(byte => if is_escaped(byte) { "={byte.hex(2).upper_ascii()}" } else { "{Char(byte)}" })
+      .join("")
+    + "=\n"
+}
+
+// Each of these turns a part into another that carries it.
+type Carrier = nested | forwarded | eml
+
+fn carried(part: Text, carrier: Carrier) -> Text {
+  match carrier {
+    :nested => message_with("", [part])
+    :forwarded => forwarding_part(from_bo + part)
+    :eml => file_part("old.eml", from_bo + part)
+  }
+}
+
+// Each of these leaves a part in the mail, but not as a part.
+type Mishap =
+  | saved_as_file
+  | saved_as_text
+  | pasted
+  | quoted
+  | header_lost
+  | encoding_lost
+  | before_first_boundary
+  | after_final_boundary
+  | after_another_dump
+
+fn mislaid(part: Text, mishap: Mishap, encoding: Encoding) -> Text {
+  message = message_with(from_bo, [part])
+  match mishap {
+    :saved_as_file => encoded_part(message, encoding)
+    :saved_as_text =>
+      encoded_part(message, encoding).replace("application/octet-stream", "text/plain")
+    :pasted => "\nSee below.\n\n{message}"
+    :quoted => "\n> " + message.replace("\n", "\n> ") + "\n"
+    :header_lost => "\n" + (part.cut_text("\n\n").1 else panic("a part has a header"))
+    :encoding_lost => part.replace("Content-Transfer-Encoding", "X-Encoding")
+    :before_first_boundary =>
+      "Content-Type: multipart/mixed; boundary=z\n\n{part}--z\n\nHello.\n--z--\n"
+    :after_final_boundary => message_with("", []) + part
+    :after_another_dump => encoded_part(sample(), encoding) + message
+  }
+}
+
+type Carriers = List<Carrier> where it.size <= 3
+
+fn read_carried(take part: Text, carriers: Carriers) -> Contents {
+  for carrier in carriers { part = carried(part, carrier) }
+  read_text(message_with(from_ann, [sample_part(), part, file_part("photo.jpg", "JFIF")]))
+}
+
+test "a dump in a part of its own is found, with no warning" (
+  encoding: Encoding,
+  carriers: Carriers,
+  raw: i16,
+) {
+  bytes = dump_of("B", q(8, 8, raw))
+  contents = read_carried(encoded_part(bytes, encoding), carriers)
+  expect contents.dumps.map(found => found.bytes) == [sample(), bytes]
+  expect contents.warnings.is_empty()
+}
+
+test "a dump that's anywhere else is found, or has a warning" (carriers: Carriers, raw: i16) {
+  bytes = dump_of("B", q(8, 8, raw))
+  part = mislaid(encoded_part(bytes, each(Encoding.all)), each(Mishap.all), each(Encoding.all))
+  contents = read_carried(part, carriers)
+  expect contents.dumps.any(found => found.bytes == bytes) or not contents.warnings.is_empty()
+}
+
+test "a file that has a dump's bytes inside it has a warning" (encoding: Encoding) {
+  expect reasons_for(encoded_part(concat(["packed", sample()]), encoding)) == [unread_dump]
+}
