@@ -4,6 +4,7 @@ import zone
 import extra/mbox
 import extra/mime
 import ./dump
+import ./sniff
 
 pub type Date =
   | stated(Moment)
@@ -32,6 +33,7 @@ pub data Warning { message: Message, reason: Text }
 pub data Contents { dumps: List<Attachment> = [], warnings: List<Warning> = [] }
 
 const dump_extension = ".qdump"
+const unread_dump = "it has a dump that isn't attached in a way that can be read"
 const message_types: List<Text> = ["message/rfc822", "message/global"]
 
 // A kind of file, which is known by its name's ending or by its content type.
@@ -118,6 +120,14 @@ fn Contents.add_problems(edit self, message: Message, problems: [mime.Recoverabl
   for problem in problems { @warnings.push(Warning { message, reason: "{problem}" }) }
 }
 
+// Several parts in a row may give the same reason, as the two of PGP/MIME do.
+fn Contents.warn_once(edit self, message: Message, reason: Str) {
+  claim if (old self).is_all_from(message.number) { @is_all_from(message.number) }
+
+  warning = Warning { message, reason }
+  if @warnings.last() != warning { @warnings.push(warning) }
+}
+
 // `depth` counts the messages that this one is forwarded in.
 fn Contents.add_attachments(edit self, message: Message, root: mime.Part, depth: Int) {
   claim if (old self).is_all_from(message.number) { @is_all_from(message.number) }
@@ -127,18 +137,23 @@ fn Contents.add_attachments(edit self, message: Message, root: mime.Part, depth:
     return
   }
 
+  // A dump that no file accounts for is in text, in a header or between the parts.
+  var unread = sniff.count_dumps(root.body)
   for part in files_in(root) {
     if part.parts is [inner] {
       forwarded = forwarded_in(message, inner)
       if why_incomplete(part.body, inner) is some(problem) { @add_problems(forwarded, [problem]) }
       @add_attachments(forwarded, inner, depth + 1)
+      unread -= sniff.count_dumps(part.body)
     } else {
-      @add_file(message, part, depth)
+      unread -= @add_file(message, part, depth)
     }
   }
+
+  if unread > 0 { @warn_once(message, unread_dump) }
 }
 
-// Returns the attachments in order, along with any text that's really a dump or is encrypted.
+// Returns the attachments in order, along with any text that is a dump or may hide one.
 fn files_in(root: mime.Part) -> List<mime.Part> {
   var files = root.attachments()
   add_mislabeled(edit files, root, Set.of(files.map(file => file.start)))
@@ -154,13 +169,21 @@ fn add_mislabeled(edit files: List<mime.Part>, part: mime.Part, known_starts: Se
     for inner in part.parts { add_mislabeled(edit files, inner, known_starts) }
   } else {
     bytes = part.decoded_body_lossy()
-    if dump.has_magic(bytes) or has_pgp_text(bytes) { files.push(copy part) }
+    if dump.has_magic(bytes) or has_pgp_text(bytes) or encoding_hides_dump(part, bytes) {
+      files.push(copy part)
+    }
   }
 }
 
 fn has_pgp_text(bytes: [u8]) -> Bool { bytes.contains("-----BEGIN PGP MESSAGE-----") }
 
-fn Contents.add_file(edit self, message: Message, part: mime.Part, depth: Int) {
+// Whether the part's decoded bytes have a dump that may not show in its body as it was sent.
+fn encoding_hides_dump(part: mime.Part, bytes: [u8]) -> Bool {
+  part.headers.transfer_encoding() is not :identity and sniff.count_dumps(bytes) > 0
+}
+
+// Returns how many of the dumps that show in the part's body are now listed or warned of.
+fn Contents.add_file(edit self, message: Message, part: mime.Part, depth: Int) -> Int {
   claim if (old self).is_all_from(message.number) { @is_all_from(message.number) }
 
   var damage: mime.DecodeError? = none
@@ -175,7 +198,7 @@ fn Contents.add_file(edit self, message: Message, part: mime.Part, depth: Int) {
   if dump.has_magic(bytes) or lower_name.ends_with(dump_extension) {
     // If bad Base64 loses any of a dump's bytes, the dump's own size or checksum shows it.
     @dumps.push(Attachment { origin: Origin { message, file_name }, bytes })
-    return
+    return min(sniff.count_dumps(part.body), 1)
   }
 
   if damage is some(error) { @warnings.push(Warning { message, reason: error.message }) }
@@ -188,10 +211,13 @@ fn Contents.add_file(edit self, message: Message, part: mime.Part, depth: Int) {
     name = file_name else "(unnamed)"
     @warnings.push(Warning { message, reason: "the archive {name} wasn't opened" })
   } else if sealed_files.has(lower_name, content_type) or has_pgp_text(bytes) {
-    // PGP/MIME has two such parts in a row.
-    warning = Warning { message, reason: "its S/MIME or PGP content wasn't opened" }
-    if @warnings.last() != warning { @warnings.push(warning) }
+    @warn_once(message, "its S/MIME or PGP content wasn't opened")
+  } else if damage is none {
+    if not encoding_hides_dump(part, bytes) { return 0 }
+    @warn_once(message, unread_dump)
   }
+
+  sniff.count_dumps(part.body)
 }
 
 fn forwarded_in(carrier: Message, inner: mime.Part) -> Message {

@@ -121,8 +121,12 @@ test "a malformed message has the same warning when it's forwarded" {
     "Content-Type: message/partial; id=a; number=1\n\n{whole}",
     "not a header\n{whole}",
   )
-  reasons = read_text(malformed).warnings.map(warning => warning.reason)
-  expect reasons.size == if malformed == cut_in_the_photo { 2 } else { 1 }
+  direct = read_text(malformed)
+  reasons = direct.warnings.map(warning => warning.reason)
+  expect reasons.count(reason => reason != unread_dump)
+    == if malformed == cut_in_the_photo { 2 } else { 1 }
+  expect reasons.count(reason => reason == unread_dump)
+    == malformed.count(codec.base64(sample())) - direct.dumps.size
 
   part = each(forwarding_part(malformed), file_part("old.eml", malformed))
   contents = read_text(message_with(from_bo, [part + "\n"]))
@@ -187,8 +191,6 @@ test "forwarding that's too deep to follow has a warning" {
   contents = read_text(forwarding_part("").repeat(1000) + sample_part())
   expect contents.dumps.is_empty() and not contents.warnings.is_empty()
 }
-
-const unread_dump = "it has a dump that isn't attached in a way that can be read"
 
 test "a dump in a saved message that isn't named .eml has a warning" {
   saved = file_part(each("Retune", "mail.txt"), message_with(from_bo, [sample_part()]))
@@ -305,4 +307,17 @@ test "a dump that's anywhere else is found, or has a warning" (carriers: Carrier
 
 test "a file that has a dump's bytes inside it has a warning" (encoding: Encoding) {
   expect reasons_for(encoded_part(concat(["packed", sample()]), encoding)) == [unread_dump]
+}
+
+test "dumps that are uuencoded in a message's text are found, with no warning" {
+  label = each("", "Content-Type: text/plain; name=notes.txt\n")
+  file = uuencoded(sample())
+  contents = read_text("{from_ann}{label}\nBefore:\n{file}After:\n{file}")
+  expect contents.dumps.map(found => found.bytes) == [sample(), sample()]
+  expect contents.warnings.is_empty()
+}
+
+test "a dump that's uuencoded in an attached text has a warning" {
+  expect reasons_for("Content-Type: text/plain; name=notes.txt\n\n{uuencoded(sample())}")
+    == [unread_dump]
 }
