@@ -321,3 +321,17 @@ test "a dump that's uuencoded in an attached text has a warning" {
   expect reasons_for("Content-Type: text/plain; name=notes.txt\n\n{uuencoded(sample())}")
     == [unread_dump]
 }
+
+// ## Messages that have run together, as after an interrupted delivery
+
+const separator = "From x@example.com Thu Jan  7 12:00:00 2027\n"
+
+fn read_run_together(first: Str, second: Str) -> List<Contents> {
+  mbox.parse(separator + first + separator + second).map(stored => read(stored, 7))
+}
+
+test "a dump with the header of the message before it has a warning" {
+  all = read_run_together(from_ann + "Subject: Lun", message_with(from_bo, [sample_part()]))
+  expect all.flat_map(contents => contents.warnings.map(warning => warning.reason))
+    == ["it has two senders or dates, so it may be two messages run together"]
+}
