@@ -335,3 +335,17 @@ test "a dump with the header of the message before it has a warning" {
   expect all.flat_map(contents => contents.warnings.map(warning => warning.reason))
     == ["it has two senders or dates, so it may be two messages run together"]
 }
+
+test "wherever a message is cut, the next one's dump has its own origin or there's a warning" {
+  first = each(from_ann + "\nLunch?\n", from_ann + sample_part(), message_with(from_ann, []))
+  bytes = dump_of("B", q(8, 8, 2))
+  second = message_with(from_bo, [file_part("b.qdump", bytes)])
+  all = read_run_together(first[..each(0..=first.size)], second)
+  own = Attachment { origin: Origin { message: message_of(from_bo), file_name: "b.qdump" }, bytes }
+  expect all.any(contents => contents.dumps.has(own) or not contents.warnings.is_empty())
+}
+
+test "a header that repeats itself, or that has no dump, has no warning" {
+  text = each(from_ann + from_ann + sample_part(), from_ann + from_bo + "\nLunch?\n")
+  expect read_text(text).warnings.is_empty()
+}
