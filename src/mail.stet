@@ -88,7 +88,19 @@ pub fn read(stored: mbox.Message, number: Int) -> Contents {
 
   contents.add_problems(message, problems)
   contents.add_attachments(message, root, 0)
+  if not contents.dumps.is_empty() and has_two_origins(root.headers) {
+    contents.warn_once(
+      message,
+      "it has two senders or dates, so it may be two messages run together",
+    )
+  }
+
   contents
+}
+
+// A message that's cut off in its header takes in the header of the next.
+fn has_two_origins(headers: mime.Headers) -> Bool {
+  Set.of(headers.get_all("from")).size > 1 or Set.of(headers.get_all("date")).size > 1
 }
 
 fn describe(headers: mime.Headers, number: Int) -> Message {
@@ -198,7 +210,7 @@ fn Contents.add_file(edit self, message: Message, part: mime.Part, depth: Int) -
   if dump.has_magic(bytes) or lower_name.ends_with(dump_extension) {
     // If bad Base64 loses any of a dump's bytes, the dump's own size or checksum shows it.
     @dumps.push(Attachment { origin: Origin { message, file_name }, bytes })
-    return min(sniff.count_dumps(part.body), 1)
+    return if sniff.starts_with_dump(bytes) { min(sniff.count_dumps(part.body), 1) } else { 0 }
   }
 
   if damage is some(error) { @warnings.push(Warning { message, reason: error.message }) }
