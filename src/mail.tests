@@ -349,3 +349,11 @@ test "a header that repeats itself, or that has no dump, has no warning" {
   text = each(from_ann + from_ann + sample_part(), from_ann + from_bo + "\nLunch?\n")
   expect read_text(text).warnings.is_empty()
 }
+
+// ## A dump that isn't named .qdump
+
+test "a renamed dump whose first byte was taken for text is kept, to be listed as unreadable" {
+  bytes = concat([each("?", "\t", "‰"), sample()[1..]])
+  contents = read_text(message_with(from_ann, [file_part("a.qdump.txt", bytes)]))
+  expect contents.dumps.map(found => found.bytes) == [bytes]
+}
