@@ -357,3 +357,28 @@ test "a renamed dump whose first byte was taken for text is kept, to be listed a
   contents = read_text(message_with(from_ann, [file_part("a.qdump.txt", bytes)]))
   expect contents.dumps.map(found => found.bytes) == [bytes]
 }
+
+fn is_kept_unnamed(bytes: [u8], content_type: Str) -> Bool {
+  part = encoded_part(bytes, :base64).replace("application/octet-stream", content_type)
+  read_text(from_ann + part).dumps.map(found => found.bytes) == [copy bytes]
+}
+
+test "an unnamed dump is kept if any one byte is changed, or either end is lost" (
+  raw: i16,
+  changed_to: u8,
+) {
+  var bytes = dump_of("B", q(8, 8, raw))
+  match each("changed", "end lost", "start lost") {
+    "changed" => bytes[each(0..bytes.size)] = changed_to
+    "end lost" => bytes.truncate(each(1..bytes.size))
+    else => bytes.remove_range(0, each(1..=4))
+  }
+
+  expect is_kept_unnamed(bytes, each("application/octet-stream", "text/plain"))
+}
+
+test "a file that only looks a little like a dump isn't kept" {
+  wrong_checksum = concat(["RIFF", sample()[4..sample().size - 1], "x"])
+  bytes = each(concat([""]), concat(["QDP notes"]), concat([[u8(0x89)], "PNG"]), wrong_checksum)
+  expect not is_kept_unnamed(bytes, "application/octet-stream")
+}
