@@ -35,7 +35,7 @@ pub table Damage  | message: Str {
 // A payload's size has to fit in 32 bits.
 pub type TooLarge {}
 
-pub fn has_magic(bytes: [u8]) -> Bool { bytes.starts_with(magic) }
+fn has_magic(bytes: [u8]) -> Bool { bytes.starts_with(magic) }
 
 // ## The layout, for claims
 
@@ -156,6 +156,27 @@ pub fn decode(bytes: [u8]) -> Dump {
   dump = read_payload(checked_payload(bytes)) catch cursor.Error(_) { fail Damage.partial_record }
   if has_repeated_name(dump.gains) { fail Damage.repeated_gain }
   dump
+}
+
+// Whether the bytes are a dump, or can be seen to have been one.
+pub fn is_recognizable(bytes: [u8]) -> Bool {
+  if bytes.is_empty() { return false }
+  if has_magic(bytes) or magic.starts_with(bytes) { return true }
+
+  // A program that takes the dump for text may turn its first byte into as many as three others.
+  if bytes.first_items(7).contains([magic[1], magic[2], magic[3], version]) { return true }
+  for skipped in 0..=min(magic.size, bytes.size) {
+    if lacks_only_magic(bytes[skipped..]) { return true }
+  }
+
+  false
+}
+
+// Whether the size and the checksum would be right if the magic came first.
+fn lacks_only_magic(rest: [u8]) -> Bool {
+  payload_size = rest.be32(1) else return false
+  end = header_size - magic.size + Int(payload_size)
+  rest.size == end + checksum_size and rest.be32(end) == crc.crc32(crc.crc32(0, magic), rest[..end])
 }
 
 // Returns the serial number that a damaged dump seems to have. Nothing vouches for it.

@@ -181,7 +181,7 @@ fn add_mislabeled(edit files: List<mime.Part>, part: mime.Part, known_starts: Se
     for inner in part.parts { add_mislabeled(edit files, inner, known_starts) }
   } else {
     bytes = part.decoded_body_lossy()
-    if dump.has_magic(bytes) or has_pgp_text(bytes) or encoding_hides_dump(part, bytes) {
+    if dump.is_recognizable(bytes) or has_pgp_text(bytes) or encoding_hides_dump(part, bytes) {
       files.push(copy part)
     }
   }
@@ -207,7 +207,7 @@ fn Contents.add_file(edit self, message: Message, part: mime.Part, depth: Int) -
   content_type = part.headers.content_type()
   file_name = part.headers.file_name()
   lower_name = (file_name else "").lower_ascii()
-  if dump.has_magic(bytes) or lower_name.ends_with(dump_extension) {
+  if dump.is_recognizable(bytes) or lower_name.ends_with(dump_extension) {
     // If bad Base64 loses any of a dump's bytes, the dump's own size or checksum shows it.
     @dumps.push(Attachment { origin: Origin { message, file_name }, bytes })
     return if sniff.starts_with_dump(bytes) { min(sniff.count_dumps(part.body), 1) } else { 0 }

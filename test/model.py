@@ -87,10 +87,11 @@ DAMAGES = [NOT_A_DUMP, TRUNCATED, BAD_CHECKSUM, EXTRA_BYTES, UNKNOWN_VERSION, *B
 def encode(rng, serial, gains, damage):
     payload = bytes([len(serial)]) + serial.encode() + b"".join(record(*gain) for gain in gains.items())
     payload += BAD_RECORDS.get(damage, b"")
-    magic = b"\x89QDQ" if damage == NOT_A_DUMP else b"\x89QDP"
-    covered = magic + struct.pack(">BI", 1 + (damage == UNKNOWN_VERSION), len(payload)) + payload
+    covered = b"\x89QDP" + struct.pack(">BI", 1 + (damage == UNKNOWN_VERSION), len(payload)) + payload
     checksum = zlib.crc32(covered) ^ (damage == BAD_CHECKSUM) << rng.randrange(32)
     whole = covered + struct.pack(">I", checksum) + b"\0" * (damage == EXTRA_BYTES)
+    if damage == NOT_A_DUMP:
+        return b"\x89QDQ" + whole[4:]
     return whole[: rng.randrange(len(whole))] if damage == TRUNCATED else whole
 
 
@@ -185,7 +186,7 @@ class Mail:
         damage = rng.choice([TRUNCATED, BAD_CHECKSUM, *DAMAGES]) if rng.random() < self.trouble else None
         data = encode(rng, serial, gains, damage)
         has_magic = data.startswith(b"\x89QDP")
-        name = rng.choice([f"{index}.qdump", f"{index}.QDUMP"] + [f"{index}.bin", None] * has_magic)
+        name = rng.choice([f"{index}.qdump", f"{index}.QDUMP"] + [f"{index}.bin", None] * bool(data))
         shows_serial = has_magic and len(data) >= 10 + len(serial)
         self.dumps.append(Dump(serial if shows_serial else None, gains, damage, sender, name or "(unnamed)"))
         return file_part(rng, data, name, rng.choice(["application/octet-stream", "text/plain"]))
