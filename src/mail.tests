@@ -6,6 +6,7 @@ const from_ann = "From: Ann Lee <ann@example.com>\nDate: Mon, 4 Jan 2027 10:00:0
 const from_bo = "From: bo@example.com\nDate: Wed, 6 Jan 2027 08:00:00 +0000\n"
 
 fn at(text: Str) -> Moment { time.parse(text) else panic("the test has a bad time") }
+fn unhex(text: Str) -> List<u8> { codec.from_hex(text) else panic("the test has bad hex") }
 fn sample() -> List<u8> { dump_of("A", q(8, 8, 1)) }
 fn sample_part() -> Text { file_part("a.qdump", sample()) }
 
@@ -161,6 +162,12 @@ test "an archive is known by its name or by its type" {
 
   kind = each("application/zip", "application/gzip", "application/ms-tnef")
   expect reasons_for("Content-Type: {kind}\n\npacked\n") == ["the archive (unnamed) wasn't opened"]
+}
+
+test "a zip that was renamed to pass a mail filter has a warning" {
+  name = each("dumps.zi_", "dumps.zip.txt")
+  expect reasons_for(file_part(name, unhex("504b030414000000")))
+    == ["the archive {name} wasn't opened"]
 }
 
 test "other files have no warning" {
