@@ -157,10 +157,10 @@ test "an archive has a warning" {
 }
 
 test "an archive is known by its name or by its type" {
-  name = each("a.qdump.xz", "a.tar.bz2", "a.zst", "Outlook.msg", "WINMAIL.DAT")
+  name = each("a.qdump.xz", "a.tar.bz2", "a.zst", "Outlook.msg", "site.mbox", "WINMAIL.DAT")
   expect reasons_for(file_part(name, "packed")) == ["the archive {name} wasn't opened"]
 
-  kind = each("application/zip", "application/gzip", "application/ms-tnef")
+  kind = each("application/zip", "application/gzip", "application/ms-tnef", "application/mbox")
   expect reasons_for("Content-Type: {kind}\n\npacked\n") == ["the archive (unnamed) wasn't opened"]
 }
 
@@ -168,6 +168,13 @@ test "a zip that was renamed to pass a mail filter has a warning" {
   name = each("dumps.zi_", "dumps.zip.txt")
   expect reasons_for(file_part(name, unhex("504b030414000000")))
     == ["the archive {name} wasn't opened"]
+}
+
+test "an archive that the model can't make is known by its first bytes too" {
+  // 7z, RAR, Zstandard, a cabinet and winmail.dat
+  start = each("377abcaf271c", "526172211a07", "28b52ffd", "4d53434600000000", "789f3e22")
+  expect reasons_for(file_part("dumps", concat([unhex(start), "packed"])))
+    == ["the archive dumps wasn't opened"]
 }
 
 test "other files have no warning" {

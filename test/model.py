@@ -5,11 +5,16 @@ The model follows README.md and NOTES.md, and shares nothing with the program: P
 writes the mail, and the values are Fractions.
 """
 import binascii
+import bz2
+import gzip
+import io
+import lzma
 import mailbox
 import os
 import random
 import struct
 import subprocess
+import zipfile
 import zlib
 from collections import namedtuple
 from datetime import datetime, timedelta, timezone
@@ -120,6 +125,26 @@ def file_part(rng, data, name, content_type="application/octet-stream"):
     return part
 
 
+def zipped(*names):
+    out = io.BytesIO()
+    with zipfile.ZipFile(out, "w", zipfile.ZIP_DEFLATED) as archive:
+        for name in names:
+            archive.writestr(zipfile.ZipInfo(name), "packed")
+    return out.getvalue()
+
+
+ARCHIVES = [zipped("a.qdump"), gzip.compress(b"packed", mtime=0), lzma.compress(b"packed")]
+ARCHIVES += [bz2.compress(b"packed", level) for level in (1, 9)]
+
+# These aren't dumps or archives, though all but the first are packed as an archive is.
+OTHER_FILES = [
+    ("photo.png", b"\x89PNG\r\n\x1a\n"),
+    ("notes.docx", zipped("_rels/.rels", "[Content_Types].xml")),
+    ("notes.odt", zipped("mimetype", "content.xml")),
+    ("image001.emz", gzip.compress(b"a logo", mtime=0)),
+]
+
+
 def random_time(rng):
     """Returns one of a few times, so that they often tie."""
     year = rng.choice([2027] * 20 + [1971, 9998])
@@ -168,7 +193,7 @@ class Mail:
 
     def part(self, sender, index):
         rng = self.rng
-        kind = rng.choice(["dump"] * 12 + ["attached", "eml", "nested", "photo"])
+        kind = rng.choice(["dump"] * 12 + ["attached", "eml", "nested", "other"])
         if kind == "attached":
             return MIMEMessage(self.message(sender.number, None, is_forwarded=True))
         if kind == "eml":
@@ -176,8 +201,9 @@ class Mail:
         if kind == "nested":
             parts = [self.part(sender, index) for _ in range(rng.randint(1, 2))]
             return MIMEMultipart(rng.choice(["mixed", "related", "alternative"]), _subparts=parts)
-        if kind == "photo":
-            return file_part(rng, b"\x89PNG" + rng.randbytes(60), "photo.png", "image/png")
+        if kind == "other":
+            name, start = rng.choice(OTHER_FILES)
+            return file_part(rng, start + rng.randbytes(60), name, rng.choice(["image/png", "application/octet-stream"]))
         return self.dump_part(sender, index)
 
     def dump_part(self, sender, index):
@@ -192,6 +218,11 @@ class Mail:
         return file_part(rng, data, name, rng.choice(["application/octet-stream", "text/plain"]))
 
     def unopened_part(self, sender):
+        if self.rng.random() < 0.5:
+            name = self.rng.choice(["dumps.zi_", "dumps.zip.txt", "dumps", None])
+            self.missed.append(Missed(f"the archive {name or '(unnamed)'} wasn't opened", sender))
+            content_type = self.rng.choice(["application/octet-stream", "text/plain"])
+            return file_part(self.rng, self.rng.choice(ARCHIVES), name, content_type)
         name, content_type, reason = self.rng.choice([
             ("dumps.zip", "application/octet-stream", "the archive dumps.zip wasn't opened"),
             (None, "application/zip", "the archive (unnamed) wasn't opened"),
