@@ -42,15 +42,19 @@ data FileKind { endings: List<Text>, types: List<Text> }
 const archives = FileKind {
   endings: [
     ".zip", ".7z", ".rar", ".tar", ".gz", ".tgz", ".bz2", ".xz", ".zst", ".cab", ".msg",
-    "winmail.dat",
+    "winmail.dat", ".mbox",
   ],
   types: [
     "application/zip", "application/x-zip-compressed", "application/x-7z-compressed",
     "application/vnd.rar", "application/x-rar-compressed", "application/x-tar", "application/gzip",
     "application/x-gzip", "application/x-bzip2", "application/x-xz", "application/zstd",
     "application/ms-tnef", "application/vnd.ms-tnef", "application/vnd.ms-outlook",
+    "application/mbox",
   ],
 }
+
+// These begin as a gzip file does. Outlook attaches the first two for pictures in a signature.
+const packed_pictures = FileKind { endings: [".emz", ".wmz", ".svgz"], types: [] }
 
 const sealed_files = FileKind {
   endings: [".p7m", ".pgp", ".gpg"],
@@ -181,10 +185,15 @@ fn add_mislabeled(edit files: List<mime.Part>, part: mime.Part, known_starts: Se
     for inner in part.parts { add_mislabeled(edit files, inner, known_starts) }
   } else {
     bytes = part.decoded_body_lossy()
-    if dump.is_recognizable(bytes) or has_pgp_text(bytes) or encoding_hides_dump(part, bytes) {
-      files.push(copy part)
-    }
+    may_hide_dump =
+      sniff.is_archive(bytes) or has_pgp_text(bytes) or encoding_hides_dump(part, bytes)
+    if dump.is_recognizable(bytes) or may_hide_dump { files.push(copy part) }
   }
+}
+
+fn is_archive(lower_name: Str, content_type: Text, bytes: [u8]) -> Bool {
+  archives.has(lower_name, content_type)
+    or (sniff.is_archive(bytes) and not packed_pictures.has(lower_name, content_type))
 }
 
 fn has_pgp_text(bytes: [u8]) -> Bool { bytes.contains("-----BEGIN PGP MESSAGE-----") }
@@ -219,7 +228,7 @@ fn Contents.add_file(edit self, message: Message, part: mime.Part, depth: Int) -
     forwarded = forwarded_in(message, inner)
     @add_problems(forwarded, problems)
     @add_attachments(forwarded, inner, depth + 1)
-  } else if archives.has(lower_name, content_type) {
+  } else if is_archive(lower_name, content_type, bytes) {
     name = file_name else "(unnamed)"
     @warnings.push(Warning { message, reason: "the archive {name} wasn't opened" })
   } else if sealed_files.has(lower_name, content_type) or has_pgp_text(bytes) {

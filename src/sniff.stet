@@ -25,3 +25,26 @@ fn count(bytes: [u8], start: [u8]) -> Int {
 
   found
 }
+
+const archive_starts: List<List<u8>> = [
+  [0x1f, 0x8b, 8],                     // gzip
+  [0xfd, '7', 'z', 'X', 'Z', 0],       // xz
+  [0x28, 0xb5, 0x2f, 0xfd],            // Zstandard
+  ['7', 'z', 0xbc, 0xaf, 0x27, 0x1c],  // 7z
+  ['R', 'a', 'r', '!', 0x1a, 7],       // RAR
+  ['M', 'S', 'C', 'F', 0, 0, 0, 0],    // a cabinet
+  [0x78, 0x9f, 0x3e, 0x22],            // winmail.dat
+]
+
+const zip_start: [u8; 4] = ['P', 'K', 3, 4]
+
+pub fn is_archive(bytes: [u8]) -> Bool {
+  if bytes.starts_with(zip_start) { return bytes.contains(".qdump") or not is_document(bytes) }
+  is_bzip2 = bytes.starts_with("BZh") and bytes.slice(4, 10) == "1AY&SY".bytes
+  is_bzip2 or archive_starts.any(start => bytes.starts_with(start))
+}
+
+// Office's and OpenDocument's files are zips, each with an entry of a fixed name.
+fn is_document(zip: [u8]) -> Bool {
+  zip.contains("[Content_Types].xml") or zip.slice(30, 38) == "mimetype".bytes
+}

@@ -134,7 +134,7 @@ def zipped(*names):
 
 
 ARCHIVES = [zipped("a.qdump"), gzip.compress(b"packed", mtime=0), lzma.compress(b"packed")]
-ARCHIVES += [bz2.compress(b"packed", level) for level in (1, 9)]
+ARCHIVES += [zipped("[Content_Types].xml", "a.qdump")] + [bz2.compress(b"packed", level) for level in (1, 9)]
 
 # These aren't dumps or archives, though all but the first are packed as an archive is.
 OTHER_FILES = [
