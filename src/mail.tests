@@ -98,6 +98,19 @@ test "a forwarded dump keeps its own technician and date" {
     == [Message { ..message_of(from_ann), is_forwarded: true }]
 }
 
+test "a Mac's notes on a dump aren't a second dump" {
+  notes = file_part("a.qdump", unhex("0005160700020000")).replace("octet-stream", "applefile")
+  pair = message_with("", [notes, sample_part()]).replace("/mixed", "/appledouble")
+  contents = read_text(message_with(from_ann, [pair]))
+  expect contents.dumps.map(found => found.bytes) == [sample()] and contents.warnings.is_empty()
+}
+
+test "a forwarded message that's named for its dump is opened" {
+  part = file_part("Fwd a.qdump", message_with(from_ann, [sample_part()]))
+    .replace("application/octet-stream", "message/rfc822")
+  expect read_text(message_with(from_bo, [part])).dumps.map(found => found.bytes) == [sample()]
+}
+
 test "forwarding doesn't give an undated dump a new date" {
   text = message_with(from_bo, [forwarding_part(sample_part())])
   expect read_text(text, at("2027-01-07T12:00:00Z")).dumps[0].origin.message.date == :unknown
