@@ -193,11 +193,18 @@ class Mail:
 
     def part(self, sender, index):
         rng = self.rng
-        kind = rng.choice(["dump"] * 12 + ["attached", "eml", "nested", "other"])
+        kind = rng.choice(["dump"] * 12 + ["attached", "eml", "nested", "other", "apple"])
         if kind == "attached":
             return MIMEMessage(self.message(sender.number, None, is_forwarded=True))
         if kind == "eml":
-            return file_part(rng, self.message(sender.number, None, is_forwarded=True).as_bytes(), "old.eml")
+            data = self.message(sender.number, None, is_forwarded=True).as_bytes()
+            name = rng.choice(["old.eml", "Fwd", "Fwd a.qdump"])
+            content_type = "application/octet-stream" if name == "old.eml" else "message/rfc822"
+            return file_part(rng, data, name, content_type)
+        if kind == "apple":
+            part = self.dump_part(sender, index)
+            notes = file_part(rng, b"\0\5\x16\7" + rng.randbytes(60), part.get_filename(), "application/applefile")
+            return MIMEMultipart("appledouble", _subparts=[notes, part])
         if kind == "nested":
             parts = [self.part(sender, index) for _ in range(rng.randint(1, 2))]
             return MIMEMultipart(rng.choice(["mixed", "related", "alternative"]), _subparts=parts)
