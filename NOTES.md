@@ -28,5 +28,6 @@
 - Archives and encrypted files are known by their names' endings or content types, which src/mail.stet lists, and PGP text by its BEGIN line. Outlook's .msg and winmail.dat, and an attached mailbox, count as archives.
 - Under any other name, an archive is known by its first bytes, which src/sniff.stet lists. An Office or OpenDocument file isn't one unless it has an entry named .qdump, and nor is an .emz, .wmz or .svgz picture.
 - A file of any name is an unreadable dump if it's just the first one to three bytes of one, if it has "QDP" and the version in its first seven bytes, or if its size and checksum would be right with its first four bytes put back.
+- A forwarded message, or a Mac's notes on a file (application/applefile), isn't a dump just because its name ends in .qdump.
 - A dump with a right checksum is still unreadable if it breaks the layout in any way, or has bytes after its end.
 - Drives are listed by serial number, and a drive's superseded dumps by message. Control characters in a sender's text are shown as U+FFFD.

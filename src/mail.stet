@@ -191,6 +191,13 @@ fn add_mislabeled(edit files: List<mime.Part>, part: mime.Part, known_starts: Se
   }
 }
 
+// A forwarded message may be named for its subject, and a Mac's notes on a file have its name.
+fn is_named_as_dump(lower_name: Str, content_type: Text) -> Bool {
+  lower_name.ends_with(dump_extension)
+    and not message_types.has(content_type)
+    and content_type != "application/applefile"
+}
+
 fn is_archive(lower_name: Str, content_type: Text, bytes: [u8]) -> Bool {
   archives.has(lower_name, content_type)
     or (sniff.is_archive(bytes) and not packed_pictures.has(lower_name, content_type))
@@ -216,7 +223,7 @@ fn Contents.add_file(edit self, message: Message, part: mime.Part, depth: Int) -
   content_type = part.headers.content_type()
   file_name = part.headers.file_name()
   lower_name = (file_name else "").lower_ascii()
-  if dump.is_recognizable(bytes) or lower_name.ends_with(dump_extension) {
+  if dump.is_recognizable(bytes) or is_named_as_dump(lower_name, content_type) {
     // If bad Base64 loses any of a dump's bytes, the dump's own size or checksum shows it.
     @dumps.push(Attachment { origin: Origin { message, file_name }, bytes })
     return if sniff.starts_with_dump(bytes) { min(sniff.count_dumps(part.body), 1) } else { 0 }
