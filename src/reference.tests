@@ -12,6 +12,10 @@ test "comments, blank lines and what Windows editors add are ignored" {
   expect parse(file) == parse("A kp Q8.8 1.5")
 }
 
+test "a comment ends at a bare CR" {
+  expect parse("A kp Q8.8 1 # tuned\rB kp Q8.8 2\r").by_serial.keys() == ["A", "B"]
+}
+
 fn problem_of_third_line(line: Str) -> Text {
   _ = parse("A kp Q8.8 1\n\n{line}\n") catch e {
     expect e.line_number == 3
