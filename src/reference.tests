@@ -16,6 +16,25 @@ test "a comment ends at a bare CR" {
   expect parse("A kp Q8.8 1 # tuned\rB kp Q8.8 2\r").by_serial.keys() == ["A", "B"]
 }
 
+table Ending | text: Str {
+  lf         | "\n"
+  cr_lf      | "\r\n"
+  cr         | "\r"
+}
+
+test "every line counts, however each ends" (lines: List<(Bool, Ending)>) {
+  var file = ""
+  for index, (has_comment, ending) in lines {
+    file.add("D{index} kp Q8.8 1" + (if has_comment { " # tuned" } else { "" }) + ending.text)
+  }
+
+  expect parse(file).by_serial.keys() == List.filled_by(lines.size, index => "D{index}")
+  expect parse(file + "bad") fails InvalidLine {
+    line_number: lines.size + 1,
+    problem: :wrong_word_count,
+  }
+}
+
 fn problem_of_third_line(line: Str) -> Text {
   _ = parse("A kp Q8.8 1\n\n{line}\n") catch e {
     expect e.line_number == 3
