@@ -18,6 +18,7 @@
 - Serial numbers and gain names match exactly, and their case matters.
 - There's no tolerance. A gain that only the dump or only the reference has is a deviation too.
 - A drive that isn't in the reference, or that has no readable dump, is listed and needs attention.
+- A reference line ends at LF, CR LF or CR.
 - A second reference line for the same drive and gain is an error, even with the same value.
 - The technician is the From header. Messages are numbered from 1 in the mailbox's order, leaving out a mail server's folder data, unless it has a dump or may hide one. One that's flagged as deleted counts for as long as it's in the file.
 - A Date header with no known time zone is read as UTC. Without a usable one, the mailbox's delivery time is used. With neither, the dump is older than any dated one. The report says which applied.

@@ -79,7 +79,7 @@ const byte_order_mark: [u8; 3] = [0xef, 0xbb, 0xbf]
 pub fn parse(file: [u8]) -> Reference {
   // Only comments can be other than ASCII, so their charset doesn't matter.
   text = (file.strip_prefix(byte_order_mark) else file).utf8_lossy()
-  parse_lines(text.lines())
+  parse_lines(text.replace("\r\n", "\n").replace("\r", "\n").lines())
 }
 
 fn parse_lines(lines: [Str]) -> Reference {
