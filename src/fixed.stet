@@ -60,6 +60,8 @@ pub spec fn is_smaller_value(a: Fixed, b: Fixed) -> Bool {
 pub fn compare(a: Fixed, b: Fixed) -> Order {
   claim (result is :equal) == is_same_value(a, b)
   claim (result is :below) == is_smaller_value(a, b)
+  claim never panics
+  claim terminates
 
   // Each gains the other's fraction bits, which lines up their binary points.
   left = shifted_magnitude(a.raw, b.format.fraction_bits)

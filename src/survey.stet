@@ -120,7 +120,13 @@ pub fn Survey.add_message(edit self, stored: mbox.Message) {
   claim @messages == old @messages + [stored]
   claim @attachments == old @attachments + mail.read(stored, old @message_count + 1).dumps
   claim @warnings == old @warnings + mail.read(stored, old @message_count + 1).warnings
-  claim stored.is_folder_data() or @message_count == old @message_count + 1
+
+  // No two messages' dumps or warnings share a number.
+  claim @message_count == old @message_count + 1
+    or (stored.is_folder_data()
+      and @message_count == old @message_count
+      and @attachments == old @attachments
+      and @warnings == old @warnings)
 
   @messages = proof_only(@messages + [stored])
   contents = mail.read(stored, @message_count + 1)
