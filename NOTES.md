@@ -2,8 +2,14 @@
 
 ## Open questions about the spec
 - **What if a drive's newest dump is unreadable?** Nothing in a damaged dump can be trusted, not even its serial number, so it supersedes nothing. The latest *readable* dump is compared. If a newer unreadable one seems to name that drive, the drive's entry warns of it.
-- **What if two dumps for a drive have the same date?** The one that comes later in the mailbox is compared, and the other is listed as superseded, with a remark that the dates tie.
-- **What if a technician's clock is wrong?** The Date header is believed, even far in the future, so that dump stays the latest until its message is removed from the mailbox.
+- **What if two dumps for a drive have the same date?** The one that comes later in the mailbox is compared, and the other is listed as superseded, with a remark that the dates tie. The exit code can be 0 even if the two differ. A tie could need attention instead.
+- **What if a technician's clock is wrong?** The Date header is believed, even far in the future, so that dump stays the latest until its message is removed from the mailbox. Until then, a later dump that deviates is only listed as superseded, and the exit code can be 0. The same goes for a forwarded dump with no usable date, which loses to any dated one. Either could need attention instead.
+- **How much mail should get a warning, when nothing in it can be seen to be a dump?** The cases below pass silently, so an older dump is compared and the exit code can be 0. Each could get a warning, but so would some ordinary mail, and it would give exit code 1 until it's removed.
+  - A file that isn't named .qdump and is empty, or has lost more than its first four bytes.
+  - A dump that's uuencoded in a message's text, if its first six bytes are cut or damaged.
+  - An archive or an encoded .eml file inside mail that isn't opened, such as pasted mail or a message that has run into the one before it. The mailbox's Content-Length fields are trusted, as mutt and Dovecot need, so a sender who guesses the next message's size can bring that about.
+  - A dump inside an Office document, in BinHex, behind a link, or in an archive whose name, type and first bytes are all unknown.
+  - A mailbox that's cut off before the last message's parts begin.
 - **Is this the firm's format?** The spec gives no layout for dumps or for the reference file, so both are invented here.
 
 ## Rules that must always hold

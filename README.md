@@ -36,7 +36,7 @@ Each line has a drive's serial number, a gain's name, a format and a value. `#` 
 A value is a decimal, or the format's own bits in hexadecimal. A decimal that the format can't hold exactly, such as 0.1, is refused and never rounded.
 
 ## Dumps
-A part of a message is a dump if it begins with the four bytes below, or if its name ends in `.qdump`. Numbers are big-endian.
+A part of a message is a dump if it begins with the four bytes below, or if its name ends in `.qdump`. NOTES.md says how a damaged or mislaid one is known. Numbers are big-endian.
 
 | Bytes | Field |
 |-|-|
@@ -62,7 +62,7 @@ A record is the gain's name, a byte that's 1 if it's signed and 0 if not, a byte
 - A valid dump that's cut off anywhere is refused as truncated.
 
 **A whole mailbox,** given the dumps that are found in each message
-- Every message that the mbox reader returns is taken once, in order. Its dumps have its number.
+- Every message that the mbox reader returns is taken once, in order. Its dumps have its number, which no other message's have.
 - The unreadable dumps are just those that aren't valid, whether they're truncated, fail their checksum or break the layout. None of them is compared.
 - Each valid dump goes to its own drive, with its own message and technician. The latest by date, or the last of those that tie, is compared with that drive's reference values. Each of the others is superseded.
 - The report has an entry for every drive, every superseded or unreadable dump and every warning. A drive's entry has all its deviations, and no dump's origin is left out.
@@ -74,7 +74,7 @@ Apart from the comparison and the decoder, these speak of runs that finish. They
 - Splitting the mailbox into messages, finding the dumps in them, warning of mail that may hide one, and reading each message's date and technician. A dump that isn't found is outside every proof above.
 - Splitting the reference file into lines, and the reason that's given for a bad one.
 - That the checksum is zlib's, the reason that's given for other unreadable dumps, and the drive that such a dump seems to name.
-- The words within each entry of the report, the entries' order, the summary's counts, and the remarks on a tie or on a drive that may be out of date.
+- The words within each entry of the report, including which file name, technician, date and values it shows. So are the entries' order, the summary's counts, and the remarks on a tie or on a drive that may be out of date.
 - The command line, and exit codes 2 and 3.
 
-test/model.py checks the whole report against an independent model, on mailboxes of up to 10,000 messages. They have every kind of date and of damage, forwarded and nested mail, three transfer encodings, renamed and unnamed dumps, and archives. Malformed mail is tested by examples in src/mail.tests.
+test/model.py checks the whole report against an independent model, on mailboxes of up to 10,000 messages. They have every kind of date and of damage, forwarded and nested mail, three transfer encodings, renamed and unnamed dumps, and archives under any name. src/mail.tests has examples of malformed mail, and draws dumps that are mislaid in a message or damaged at any byte.
