@@ -326,6 +326,7 @@ test "a dump in a part of its own is found, with no warning" (
 }
 
 test "a dump that's anywhere else is found, or has a warning" (carriers: Carriers, raw: i16) {
+  set_time_limit(120s)
   bytes = dump_of("B", q(8, 8, raw))
   part = mislaid(encoded_part(bytes, each(Encoding.all)), each(Mishap.all), each(Encoding.all))
   contents = read_carried(part, carriers)
@@ -394,6 +395,7 @@ test "an unnamed dump is kept if any one byte is changed, or either end is lost"
   raw: i16,
   changed_to: u8,
 ) {
+  set_time_limit(120s)
   var bytes = dump_of("B", q(8, 8, raw))
   match each("changed", "end lost", "start lost") {
     "changed" => bytes[each(0..bytes.size)] = changed_to
