@@ -1,26 +1,30 @@
 # Notes
 
 ## Open questions about the spec
-- **What if a drive's newest dump is unreadable?** Nothing in a damaged dump can be trusted, not even its serial number, so it supersedes nothing. The latest *readable* dump is compared. If a newer unreadable one seems to name that drive, the drive's entry warns of it.
-- **What if two dumps for a drive have the same date?** The one that comes later in the mailbox is compared, and the other is listed as superseded, with a remark that the dates tie. The exit code can be 0 even if the two differ. A tie could need attention instead.
-- **What if a technician's clock is wrong?** The Date header is believed, even far in the future, so that dump stays the latest until its message is removed from the mailbox. Until then, a later dump that deviates is only listed as superseded, and the exit code can be 0. The same goes for a forwarded dump with no usable date, which loses to any dated one. Either could need attention instead.
-- **How much mail should get a warning, when nothing in it can be seen to be a dump?** The cases below pass silently, so an older dump is compared and the exit code can be 0. Each could get a warning, but so would some ordinary mail, and it would give exit code 1 until it's removed.
-  - A file that isn't named .qdump and is empty, or has lost more than its first four bytes.
-  - A dump that's uuencoded in a message's text, if its first six bytes are cut or damaged.
-  - An archive or an encoded .eml file inside mail that isn't opened, such as pasted mail or a message that has run into the one before it. The mailbox's Content-Length fields are trusted, as mutt and Dovecot need, so a sender who guesses the next message's size can bring that about.
-  - A dump inside an Office document, in BinHex, behind a link, or in an archive whose name, type and first bytes are all unknown.
-  - A mailbox that's cut off before the last message's parts begin.
-- **Is this the firm's format?** The spec gives no layout for dumps or for the reference file, so both are invented here.
+None.
 
 ## Rules that must always hold
 1. Two gains compare by their true values. No bit is dropped or rounded, whatever their Q formats.
 2. A gain that equals its reference is never reported as a deviation, and one that differs always is.
 3. Decoding a dump and re-encoding its records gives the original bytes.
-4. Only a drive's latest dump, by its message's date, is compared. Its others are listed as superseded.
+4. Only a drive's latest dump, by its message's date, is ever compared with the reference. Its others are listed as superseded.
 5. A dump that is truncated or fails its checksum is listed as unreadable, and is never compared.
 6. No dump goes missing from the report, and each is shown with its own message and technician.
+7. The exit code is never 0 while a superseded dump casts doubt on a drive.
+8. A superseded dump with the same gains as the compared one never casts doubt, and a difference of one bit is enough, even at the widest formats.
 
 ## Other rules
+- Of a drive's dumps that tie for the latest date, the last in the mailbox is compared. The others are listed as superseded, with a remark that the dates tie.
+- A superseded dump casts doubt on its drive's compared dump if it holds different gains, and one of these reasons applies:
+  1. `the dates tie`: the two have the same date, or neither has one.
+  2. `it has no date`: the superseded dump's date is unknown, and it comes after the compared dump in the mailbox.
+  3. `the date above is later than its delivery`: the compared dump's date is more than 24 hours after its delivery time, and the superseded dump's delivery time is later than the compared dump's.
+- A dump's delivery time is the one on the mailbox's From line, and a forwarded dump has that of the message that carries it. If either dump has none, reason 3 doesn't apply.
+- A clock that's slow, or at most 24 hours fast, is believed.
+- Two dumps hold the same gains if they have the same gain names with exactly equal values, whatever their order and Q formats. The reference and unreadable dumps play no part in a doubt.
+- A drive in doubt gets one "may not be the latest" warning, even if it isn't in the reference. It names the last dump in the mailbox that casts doubt, with the first reason that applies to it. It follows the date and any "may be out of date" warning, and comes before the gains. It doesn't change the entry's first line or the summary.
+- An unreadable dump supersedes nothing, since not even its serial number can be trusted. If it seems to name a drive, and isn't older than that drive's compared dump, the drive's entry warns that it "may be out of date".
+- The layouts of the dump and the reference are those in README.md.
 - Serial numbers and gain names match exactly, and their case matters.
 - There's no tolerance. A gain that only the dump or only the reference has is a deviation too.
 - A drive that isn't in the reference, or that has no readable dump, is listed and needs attention.
@@ -37,4 +41,10 @@
 - A file of any name is an unreadable dump if it's just the first one to three bytes of one, if it has "QDP" and the version in its first seven bytes, or if its size and checksum would be right with its first four bytes put back.
 - A forwarded message, or a Mac's notes on a file (application/applefile), isn't a dump just because its name ends in .qdump.
 - A dump with a right checksum is still unreadable if it breaks the layout in any way, or has bytes after its end.
+- Mail in which nothing can be seen to be a dump passes silently, so an older dump is compared and the exit code can be 0. The cases are:
+  - A file that isn't named .qdump and is empty, or has lost more than its first four bytes.
+  - A dump that's uuencoded in a message's text, if its first six bytes are cut or damaged.
+  - An archive or an encoded .eml file inside mail that isn't opened, such as pasted mail or a message that has run into the one before it. The mailbox's Content-Length fields are trusted, as mutt and Dovecot need, so a sender who guesses the next message's size can bring that about.
+  - A dump inside an Office document, in BinHex, behind a link, or in an archive whose name, type and first bytes are all unknown.
+  - A mailbox that's cut off before the last message's parts begin.
 - Drives are listed by serial number, and a drive's superseded dumps by message. Control characters in a sender's text are shown as U+FFFD.
