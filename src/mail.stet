@@ -12,7 +12,8 @@ pub type Date =
   | delivered(Moment)  // There's no usable Date header, so this is the mailbox's delivery time.
   | unknown
 
-// A forwarded message has its own sender and date, and the number of the message that carries it.
+// A forwarded message has its own sender and date, and the number and delivery time of the message
+// that carries it.
 pub data Message {
   number: Int,
   is_forwarded: Bool = false,
@@ -20,6 +21,7 @@ pub data Message {
   subject: Text?,
   id: Text?,
   date: Date,
+  delivered_at: Moment?,  // from the mailbox's From line
 }
 
 // Where a dump came from.
@@ -85,7 +87,7 @@ pub fn read(stored: mbox.Message, number: Int) -> Contents {
   claim result.is_all_from(number)
 
   (root, problems) = mime.parse(stored.bytes, limits)
-  var message = describe(root.headers, number), contents = Contents {}
+  var message = describe(root.headers, number, stored.received_at), contents = Contents {}
   if message.date is :unknown and stored.received_at is some(moment) {
     message.date = :delivered(moment)
   }
@@ -107,13 +109,14 @@ fn has_two_origins(headers: mime.Headers) -> Bool {
   Set.of(headers.get_all("from")).size > 1 or Set.of(headers.get_all("date")).size > 1
 }
 
-fn describe(headers: mime.Headers, number: Int) -> Message {
+fn describe(headers: mime.Headers, number: Int, delivered_at: Moment?) -> Message {
   Message {
     number,
     technician: sender(headers),
     subject: headers.get_text("subject"),
     id: mime.parse_message_ids(headers.get("message-id") else []).first(),
     date: header_date(headers),
+    delivered_at,
   }
 }
 
@@ -249,7 +252,7 @@ fn Contents.add_file(edit self, message: Message, part: mime.Part, depth: Int) -
 }
 
 fn forwarded_in(carrier: Message, inner: mime.Part) -> Message {
-  Message { ..describe(inner.headers, carrier.number), is_forwarded: true }
+  Message { ..describe(inner.headers, carrier.number, carrier.delivered_at), is_forwarded: true }
 }
 
 // `mime.parse` lets these pass in an attached message, though each can hide a dump.

@@ -26,6 +26,7 @@ test "a dump comes with its message and technician" {
     subject: "Förderband",
     id: "1@example.com",
     date: :stated(at("2027-01-04T09:00:00Z")),
+    delivered_at: none,
   }
 
   text = message_with(headers, [sample_part()]).replace("\n", each("\n", "\r\n"))
@@ -114,6 +115,20 @@ test "a forwarded message that's named for its dump is opened" {
 test "forwarding doesn't give an undated dump a new date" {
   text = message_with(from_bo, [forwarding_part(sample_part())])
   expect read_text(text, at("2027-01-07T12:00:00Z")).dumps[0].origin.message.date == :unknown
+}
+
+test "a dump has the delivery time of the message that carries it, however it's forwarded" {
+  delivery = at("2027-01-07T12:00:00Z")
+  original = message_with(each(from_ann, ""), [sample_part()])
+  part = each(
+    sample_part(),
+    forwarding_part(original),
+    file_part("old.eml", original),
+    forwarding_part(message_with(from_bo, [file_part("old.eml", original)])),
+  )
+  text = message_with(from_bo, [part])
+  expect read_text(text, delivery).dumps[0].origin.message.delivered_at == delivery
+  expect read_text(text).dumps[0].origin.message.delivered_at is none
 }
 
 test "a message that's cut off has a warning, and what's left of its dump" {
@@ -369,7 +384,8 @@ test "wherever a message is cut, the next one's dump has its own origin or there
   bytes = dump_of("B", q(8, 8, 2))
   second = message_with(from_bo, [file_part("b.qdump", bytes)])
   all = read_run_together(first[..each(0..=first.size)], second)
-  own = Attachment { origin: Origin { message: message_of(from_bo), file_name: "b.qdump" }, bytes }
+  message = message_of(from_bo, at("2027-01-07T12:00:00Z"))
+  own = Attachment { origin: Origin { message, file_name: "b.qdump" }, bytes }
   expect all.any(contents => contents.dumps.has(own) or not contents.warnings.is_empty())
 }
 
