@@ -38,9 +38,9 @@ spec fn is_drive_well(serial: Name, found: Survey, wanted: Reference) -> Bool {
 // The drive's latest dump was compared with that same drive's reference values.
 spec fn is_right(comparison: Comparison, found: Survey, wanted: Reference) -> Bool {
   drive = found.drives.get(comparison.serial) else return false
-  comparison.origin == drive.latest.origin and match wanted.by_serial.get(comparison.serial) {
-    some(values) =>
-      comparison.deviations is some(list) and deviations.are_just(list, drive.latest.gains, values)
+  comparison.origin == drive.latest().origin and match wanted.by_serial.get(comparison.serial) {
+    some(values) => comparison.deviations is some(list)
+      and deviations.are_just(list, drive.latest().gains, values)
     none => comparison.deviations is none
   }
 }
@@ -82,7 +82,7 @@ fn compare(serial: Name, found: Survey, wanted: Reference, suspect: read Origin?
   proved require found.drives.has(serial)
   claim result.serial == serial and is_right(result, found, wanted)
 
-  latest = found.drives[serial].latest
+  latest = found.drives[serial].latest()
   Comparison {
     serial,
     origin: latest.origin,
@@ -132,7 +132,7 @@ proof fn verdict_is_right(comparison: Comparison, found: Survey, wanted: Referen
   require is_right(comparison, found, wanted)
   claim comparison.is_match() == is_drive_well(comparison.serial, found, wanted)
 
-  latest = found.drives[comparison.serial].latest
+  latest = found.drives[comparison.serial].latest()
 
   if wanted.by_serial.get(comparison.serial) is some(values)
       and comparison.deviations is some(list) {

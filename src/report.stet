@@ -29,15 +29,15 @@ spec fn shows(all: [Text], origin: Origin) -> Bool {
 
 spec fn lists_superseded(all: [Text], serial: Name, drive: Drive) -> Bool {
   every origin in drive.superseded {
-    superseded_entry(serial, origin, drive.latest.origin) returns _
-      and all.has(superseded_entry(serial, origin, drive.latest.origin))
+    superseded_entry(serial, origin, drive.latest().origin) returns _
+      and all.has(superseded_entry(serial, origin, drive.latest().origin))
   }
 }
 
 fn entries(found: Survey, checked: Findings) -> List<Text> {
   proved require every serial, drive in found.drives {
     any comparison in checked.compared {
-      comparison.serial == serial and comparison.origin == drive.latest.origin
+      comparison.serial == serial and comparison.origin == drive.latest().origin
     }
   }
 
@@ -69,7 +69,7 @@ fn entries(found: Survey, checked: Findings) -> List<Text> {
     prove lists_superseded(all, serial, drive)
   }
 
-  prove every _, drive in found.drives { shows(all, drive.latest.origin) }
+  prove every _, drive in found.drives { shows(all, drive.latest().origin) }
   prove every attachment in found.attachments { shows(all, attachment.origin) } by {
     survey.is_kept(found, attachment)
   }
@@ -87,7 +87,7 @@ fn superseded_entries(found: Survey) -> List<Text> {
 
     drive = found.drives[serial]
     in_order = drive.superseded.sorted_by(origin => origin.message.number)
-    all.append(in_order.map(origin => superseded_entry(serial, origin, drive.latest.origin)))
+    all.append(in_order.map(origin => superseded_entry(serial, origin, drive.latest().origin)))
   }
 
   all

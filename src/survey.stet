@@ -5,10 +5,16 @@ import ./mail { Attachment, Origin }
 
 pub data Reading { origin: Origin, gains: List<Gain> }
 
-// A superseded dump's gains aren't kept, so nothing can compare them.
-pub type Drive { pub readonly latest: Reading, pub readonly superseded: List<Origin> = [] }
+// Every dump's gains are kept, since one that's still to come may be put in doubt by any of them.
+pub type Drive {
+  pub readonly readings: List<Reading>,  // in the mailbox's order
+  pub readonly latest_at: Size = 0,
+  pub readonly superseded: List<Origin> = [],  // in the order that each was found to be superseded
+} where latest_at < readings.size
   // No superseded dump has a later date than the one that's compared.
-  claim every other in @superseded { is_at_least_as_new(@latest.origin, other) }
+  claim every other in @superseded { is_at_least_as_new(@latest().origin, other) }
+
+pub fn Drive.latest(self) -> read Reading { @readings[@latest_at] }
 
 pub data Unreadable { origin: Origin, damage: Damage, apparent_serial: Name? }
 
@@ -68,12 +74,14 @@ pub spec fn is_latest(readings: [Reading], at: Int) -> Bool {
   }
 }
 
-// The drive keeps the latest of these readings, and lists each of the others once as superseded.
+// The drive keeps these readings, knows the latest, and lists each of the others once as
+// superseded.
 pub spec fn is_sorted_from(drive: Drive, readings: [Reading]) -> Bool {
   opaque
-  (any at in 0..readings.size { is_latest(readings, at) and drive.latest == readings[at] })
+  drive.readings == readings
+    and is_latest(readings, drive.latest_at)
     and is_permutation(
-      drive.superseded + [drive.latest.origin],
+      drive.superseded + [drive.latest().origin],
       readings.map(reading => reading.origin),
     )
 }
@@ -94,23 +102,27 @@ pub fn is_older(a: Origin, b: Origin) -> Bool {
 
 // Neither dump is lost, and if their dates tie, the one that's added wins.
 spec fn is_after_adding(after: Drive, before: Drive, added: Reading) -> Bool {
-  if is_at_least_as_new(added.origin, before.latest.origin) {
-    after.latest == added and after.superseded == before.superseded + [before.latest.origin]
-  } else {
-    after.latest == before.latest and after.superseded == before.superseded + [added.origin]
-  }
+  after.readings == before.readings + [added]
+    and if is_at_least_as_new(added.origin, before.latest().origin) {
+      after.latest_at == before.readings.size
+        and after.superseded == before.superseded + [before.latest().origin]
+    } else {
+      after.latest_at == before.latest_at and after.superseded == before.superseded + [added.origin]
+    }
 }
 
 fn Drive.add(edit self, take reading: Reading) {
   claim is_after_adding(self, old self, old reading)
 
-  older = if is_older(reading.origin, @latest.origin) {
-    reading
+  added_at = @readings.size
+  @readings.push(reading)
+  older_at = if is_older(@readings[added_at].origin, @latest().origin) {
+    added_at
   } else {
-    replace(edit @latest, reading)
+    replace(edit @latest_at, added_at)
   }
 
-  @superseded.push(older.origin)
+  @superseded.push(@readings[older_at].origin)
 }
 
 pub fn Survey.new() -> Survey { Survey {} }
@@ -183,7 +195,7 @@ fn Survey.add_dump(edit self, attachment: Attachment) {
 fn add_reading(edit drives: Map<Name, Drive>, serial: Name, take reading: Reading) {
   claim drives.get(serial) is some(after) and match (old drives).get(serial) {
     some(before) => is_after_adding(after, before, old reading)
-    none => after.latest == old reading and after.superseded.is_empty()
+    none => after.readings == [old reading] and after.superseded.is_empty()
   }
 
   claim every other: Name {
@@ -193,14 +205,14 @@ fn add_reading(edit drives: Map<Name, Drive>, serial: Name, take reading: Readin
   if edit drives.get(serial) is some(drive) {
     drive.add(reading)
   } else {
-    drives[serial] = Drive { latest: reading }
+    drives[serial] = Drive { readings: [reading] }
   }
 }
 
 proof fn adding_keeps_sorted(after: Drive, before: Drive?, readings: [Reading], added: Reading) {
   require match before {
     some(drive) => is_sorted_from(drive, readings) and is_after_adding(after, drive, added)
-    none => readings.is_empty() and after.latest == added and after.superseded.is_empty()
+    none => readings.is_empty() and after.readings == [added] and after.superseded.is_empty()
   }
 
   claim is_sorted_from(after, readings + [added])
@@ -210,7 +222,7 @@ pub proof fn is_kept(found: Survey, attachment: Attachment) {
   require found.attachments.has(attachment)
   claim match contents_of(attachment.bytes) {
     some(valid) => found.drives.get(valid.serial) is some(drive)
-      and (drive.latest.origin == attachment.origin or drive.superseded.has(attachment.origin))
+      and (drive.latest().origin == attachment.origin or drive.superseded.has(attachment.origin))
     none => found.unreadable.any(item => item.origin == attachment.origin)
   }
 

@@ -15,9 +15,8 @@ fn survey_of(messages: [(Text, List<u8>)]) -> Survey {
 
 // Returns the number of the message whose dump is compared.
 fn latest_of(dates: [Text]) -> Int {
-  survey_of(
-    dates.map(date => (date, dump_of("A", q(8, 8, 0))))
-  ).drives["A"].latest.origin.message.number
+  survey_of(dates.map(date => (date, dump_of("A", q(8, 8, 0))))).drives["A"]
+    .latest().origin.message.number
 }
 
 test "the date decides, and not the mailbox's order" {
@@ -74,8 +73,9 @@ test "each dump is the latest, superseded or unreadable, as a model says" (maile
     expect survey.drives.has(serial.name) == not own.is_empty()
     latest = own.max_by(i => (mailed[i].day, i)) else continue
     drive = survey.drives[serial.name]
-    expect drive.latest.origin.message.number - 1 == latest
-    expect drive.latest.gains == [Gain { name: "kp", value: q(32, 0, latest) }]
+    expect drive.latest().origin.message.number - 1 == latest
+    expect drive.latest().gains == [Gain { name: "kp", value: q(32, 0, latest) }]
+    expect drive.readings.map(reading => reading.gains[0].value) == own.map(i => q(32, 0, i))
     expect drive.superseded.map(origin => origin.message.number - 1).sorted()
       == own.filter(i => i != latest)
   }
