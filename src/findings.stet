@@ -1,5 +1,6 @@
 // Compares each drive's latest dump with the reference, and decides what needs attention.
 import ./deviations { Deviation }
+import ./doubt { Doubt }
 import ./dump { Name }
 import ./mail { Origin }
 import ./reference { Reference }
@@ -9,13 +10,16 @@ pub data Comparison {
   serial: Name,
   origin: Origin,
   deviations: List<Deviation>?,  // none if the drive isn't in the reference
-  doubted_by: Int?,              // a message whose unreadable dump may be this drive's latest
+  unreadable_in: Int?,           // a message whose unreadable dump may be this drive's latest
+  doubt: Doubt?,                 // a superseded dump that may be
 }
 
 // Both lists are in order of serial number.
 pub data Findings { compared: List<Comparison>, without_dump: List<Name>, needs_attention: Bool }
 
 pub fn Comparison.is_match(self) -> Bool { @deviations is some([]) }
+
+fn Comparison.is_well(self) -> Bool { @is_match() and @doubt is none }
 
 // ## What the findings have to be, for claims
 
@@ -71,7 +75,7 @@ pub fn check(found: Survey, wanted: Reference) -> Findings {
   prove compared.map(item => item.serial) == serials
   without_dump = wanted.by_serial.keys().filter(serial => not found.drives.has(serial)).sorted()
   proof when_all_is_well(compared, without_dump, found, wanted)
-  is_well = compared.all(item => item.is_match())
+  is_well = compared.all(item => item.is_well())
     and without_dump.is_empty()
     and found.unreadable.is_empty()
     and found.warnings.is_empty()
@@ -82,16 +86,18 @@ fn compare(serial: Name, found: Survey, wanted: Reference, suspect: read Origin?
   proved require found.drives.has(serial)
   claim result.serial == serial and is_right(result, found, wanted)
 
-  latest = found.drives[serial].latest()
+  drive = found.drives[serial]
+  latest = drive.latest()
   Comparison {
     serial,
     origin: latest.origin,
     deviations: wanted.by_serial.get(serial).map(values => deviations.find(latest.gains, values)),
-    doubted_by: if suspect is some(other) and not survey.is_older(other, latest.origin) {
+    unreadable_in: if suspect is some(other) and not survey.is_older(other, latest.origin) {
       other.message.number
     } else {
       none
     },
+    doubt: doubt.find(drive),
   }
 }
 

@@ -2,6 +2,7 @@
 import printf
 import time
 import ./deviations { Deviation }
+import ./doubt { Doubt }
 import ./dump { Name }
 import ./findings { Comparison, Findings }
 import ./fixed { Fixed }
@@ -10,7 +11,8 @@ import ./notation
 import ./reference { Reference }
 import ./survey { Drive, Survey, Unreadable }
 
-// `needs_attention` is false if the report has only matching drives and superseded dumps.
+// `needs_attention` is false if the report has only matching drives and superseded dumps, and no
+// drive is in doubt.
 pub data Report { text: Text, needs_attention: Bool }
 
 pub fn build(found: Survey, wanted: Reference) -> Report {
@@ -106,12 +108,18 @@ fn drive_entry(comparison: Comparison) -> Text {
   }
 
   var text = line("Drive {comparison.serial}: {verdict}") + origin_lines(comparison.origin)
-  if comparison.doubted_by is some(number) {
+  if comparison.unreadable_in is some(number) {
     text.add(field("warning", "may be out of date, see the unreadable dump in message {number}"))
   }
 
+  if comparison.doubt is some(doubt) { text.add(doubt_line(doubt)) }
   if comparison.deviations is some(list) { text.add(list.map(deviation_lines).join("")) }
   text
+}
+
+fn doubt_line(doubt: Doubt) -> Text {
+  place = "{file_name(doubt.origin)} in message {doubt.origin.message.number}"
+  field("warning", "may not be the latest, see {place} ({doubt.reason.message})")
 }
 
 fn deviation_lines(deviation: Deviation) -> Text {
@@ -167,8 +175,10 @@ fn summary(found: Survey, checked: Findings) -> Text {
 }
 
 fn origin_lines(origin: Origin) -> Text {
-  field("file", origin.file_name else "(unnamed)") + message_lines(origin.message)
+  field("file", file_name(origin)) + message_lines(origin.message)
 }
+
+fn file_name(origin: Origin) -> Text { origin.file_name else "(unnamed)" }
 
 fn message_lines(message: Message) -> Text {
   var title = "{message.number}"

@@ -53,6 +53,25 @@ test "a tie is pointed out" {
     == ["Drive A: 1 deviation", "Superseded: drive A, by message 2 (the dates tie)", "Summary"]
 }
 
+test "a drive in doubt has a warning that names the other dump, and needs attention" {
+  (other, name) = each(
+    (mailed(4, wrong(), "before.qdump"), "before.qdump"),
+    (mailed(4, wrong()).replace("; name=\"a.qdump\"", ""), "(unnamed)"),
+    (mailed(4, wrong()).replace("name=\"a.qdump\"", "name*=utf-8''a%0Ab"), "(unnamed)"),
+    (mailed(4, wrong(), "a\u{202e}b"), "a\u{fffd}b"),
+  )
+  report = report_on([other, mailed(4, right())])
+  expect report.text.lines()[0] == "Drive A: matches the reference"
+  expect report.text.lines()[5]
+    == "  warning     may not be the latest, see {name} in message 1 (the dates tie)"
+  expect report.text.contains("1 of 1 matching") and report.needs_attention
+}
+
+test "mail that's sent twice needs no attention" {
+  report = report_on([mailed(4, right()), mailed(4, right())])
+  expect not report.text.contains("warning") and not report.needs_attention
+}
+
 test "a drive that only one side has needs attention" {
   unknown = report_on([mailed(4, right())], "")
   expect headings(unknown) == ["Drive A: not in the reference", "Summary"]

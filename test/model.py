@@ -30,7 +30,7 @@ from fractions import Fraction
 getcontext().prec = 100  # A value has at most 20 digits before the point, and 64 after.
 
 Value = namedtuple("Value", "signed m n raw")
-Sender = namedtuple("Sender", "number title technician date date_text")
+Sender = namedtuple("Sender", "number title technician delivery date date_text")
 Dump = namedtuple("Dump", "serial gains damage sender file_name")
 Missed = namedtuple("Missed", "reason sender")
 
@@ -38,10 +38,15 @@ UNDATED = datetime.min.replace(tzinfo=timezone.utc)
 NOT_A_DUMP, TRUNCATED = "it doesn't begin as a dump does", "it's truncated"
 BAD_CHECKSUM, EXTRA_BYTES = "it fails its checksum", "it has bytes after its checksum"
 UNKNOWN_VERSION = "its format version isn't known"
+TIE, NO_DATE, FAST_CLOCK = "the dates tie", "it has no date", "the date above is later than its delivery"
 
 
 def exact(value):
     return Fraction(value.raw, 2**value.n)
+
+
+def exact_gains(dump):
+    return {name: exact(value) for name, value in dump.gains.items()}
 
 
 def decimal(fraction):
@@ -146,9 +151,10 @@ OTHER_FILES = [
 
 
 def random_time(rng):
-    """Returns one of a few times, so that they often tie."""
+    """Returns one of a few times, so that they often tie, or are about 24 hours apart."""
     year = rng.choice([2027] * 20 + [1971, 9998])
-    return datetime(year, 1, 4, tzinfo=timezone.utc) + timedelta(hours=rng.randrange(12))
+    offset = timedelta(hours=rng.choice([0, 6, 24, 24, 30]), seconds=rng.choice([0, 0, 1]))
+    return datetime(year, 1, 4, tzinfo=timezone.utc) + offset
 
 
 def add_date(rng, message, delivery):
@@ -183,7 +189,7 @@ class Mail:
             message["Subject"] = f"Förderband {tag}"
             message["Message-ID"] = f"<{tag}@example.com>"
             title += f' "Förderband {tag}" <{tag}@example.com>'
-        sender = Sender(number, title, technician, *add_date(rng, message, delivery))
+        sender = Sender(number, title, technician, delivery, *add_date(rng, message, None if is_forwarded else delivery))
         message.attach(MIMEText("From the site, with thanks.\n"))
         for index in range(rng.randint(0, 2)):
             message.attach(self.part(sender, index))
@@ -195,9 +201,9 @@ class Mail:
         rng = self.rng
         kind = rng.choice(["dump"] * 12 + ["attached", "eml", "nested", "other", "apple"])
         if kind == "attached":
-            return MIMEMessage(self.message(sender.number, None, is_forwarded=True))
+            return MIMEMessage(self.message(sender.number, sender.delivery, is_forwarded=True))
         if kind == "eml":
-            data = self.message(sender.number, None, is_forwarded=True).as_bytes()
+            data = self.message(sender.number, sender.delivery, is_forwarded=True).as_bytes()
             name = rng.choice(["old.eml", "Fwd", "Fwd a.qdump"])
             content_type = "application/octet-stream" if name == "old.eml" else "message/rfc822"
             return file_part(rng, data, name, content_type)
@@ -215,7 +221,8 @@ class Mail:
 
     def dump_part(self, sender, index):
         rng, serial = self.rng, self.rng.choice(self.serials)
-        gains = {n: similar_value(rng, v) for n, v in self.drives[serial].items() if rng.random() < 0.95}
+        shuffled = rng.sample(list(self.drives[serial].items()), len(self.drives[serial]))
+        gains = {n: similar_value(rng, v) for n, v in shuffled if rng.random() < 0.95}
         damage = rng.choice([TRUNCATED, BAD_CHECKSUM, *DAMAGES]) if rng.random() < self.trouble else None
         data = encode(rng, serial, gains, damage)
         has_magic = data.startswith(b"\x89QDP")
@@ -289,12 +296,33 @@ def in_listed_order(own):
     return [own[at] for at in sorted(range(len(own)), key=lambda at: (own[at].sender.number, superseded_at(at)))]
 
 
+def doubt_warnings(own, latest):
+    """Yields a warning for each of a drive's dumps that casts doubt, in the mailbox's order."""
+    compared, comes_after = latest.sender, False
+    for dump in own:
+        if dump is latest:
+            comes_after = True
+            continue
+        other = dump.sender
+        applies = {
+            TIE: other.date == compared.date,
+            NO_DATE: other.date == UNDATED and comes_after,
+            FAST_CLOCK: compared.delivery
+            and other.delivery
+            and compared.date - compared.delivery > timedelta(hours=24)
+            and other.delivery > compared.delivery,
+        }
+        reasons = [reason for reason in applies if applies[reason]]
+        if reasons and exact_gains(dump) != exact_gains(latest):
+            yield f"  warning     may not be the latest, see {dump.file_name} in message {other.number} ({reasons[0]})"
+
+
 def expected_outcome(reference, dumps, missed, message_count):
     readable, damaged = {}, {}
     for dump in dumps:
         (damaged if dump.damage else readable).setdefault(dump.serial, []).append(dump)
 
-    compared, superseded, matching = [], [], 0
+    compared, superseded, matching, in_doubt = [], [], 0, 0
     for serial, own in sorted(readable.items()):
         latest = sorted(own, key=lambda dump: dump.sender.date)[-1]
         found, verdict = [], "not in the reference"
@@ -307,6 +335,9 @@ def expected_outcome(reference, dumps, missed, message_count):
         doubts = sorted((other.date, other.number) for other in suspects if other.date >= latest.sender.date)
         if doubts:
             lines.append(f"  warning     may be out of date, see the unreadable dump in message {doubts[-1][1]}")
+        last_doubt = list(doubt_warnings(own, latest))[-1:]
+        in_doubt += len(last_doubt)
+        lines += last_doubt
         compared.append(sum(found, lines))
         for dump in in_listed_order(own):
             if dump is not latest:
@@ -329,7 +360,7 @@ def expected_outcome(reference, dumps, missed, message_count):
         f"  dumps       {len(compared)} latest, {len(superseded)} superseded, {len(unreadable)} unreadable",
     ]
     entries = compared + silent + superseded + unreadable + warnings + [summary]
-    exit_code = 0 if matching == drive_count and not unreadable and not missed else 1
+    exit_code = 0 if matching == drive_count and not unreadable and not missed and not in_doubt else 1
     return exit_code, "\n\n".join("\n".join(entry) for entry in entries) + "\n"
 
 
@@ -362,8 +393,10 @@ check("a large fleet", drive_count=2_000, gain_count=20, message_count=10_000, t
 
 # The small mailboxes have to reach every kind of line, or the comparison shows less than it seems to.
 assert any(exit_code == 0 and "Superseded" in report for exit_code, report in outcomes)
+assert any(exit_code == 0 and f"({TIE})" in report for exit_code, report in outcomes)
 for phrase in DAMAGES + [
     "(forwarded)", "(assumed", "(of delivery", "date        (unknown)", "(the dates tie)", "(unnamed)", "(missing)",
     "may be out of date", "may have been missed", "not in the reference", "no readable dump", "9998-",
+    f"({NO_DATE})", f"({FAST_CLOCK})", "may not be the latest, see (unnamed)",
 ]:
     assert any(phrase in report for _, report in outcomes), f"no report has {phrase!r}"
