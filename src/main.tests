@@ -1,6 +1,7 @@
 // These tests run the real main on a simulated machine.
 import server/scenarios { CommandResult, run_command, start_command, write_file }
-import ./samples { dump_of, file_part, message_with, q }
+import ./dump { Dump, Gain, Name }
+import ./samples { dump_of, file_part, message_with, q, uq }
 
 const example_mailbox: Str = embed "../example/mail.mbox"
 const example_reference: Str = embed "../example/reference.txt"
@@ -81,4 +82,358 @@ test "a reader that goes away ends the tool with 141" with scenarios {
     process.close_output()
     expect process.wait_for_exit(1m) == 141
   })
+}
+
+// ## Whole reports on a drive whose compared dump may not be the latest
+
+const ann = "From: Ann <ann@example.com>\n"
+const bo = "From: Bo <bo@example.com>\n"
+
+fn dated(sender: Str, date: Str) -> Text { "{sender}Date: {date} +0000\n" }
+
+// `delivery` is a day and a time in 2027.
+fn delivered(delivery: Str, headers: Str, parts: [Text]) -> Text {
+  "From mail@example.com {delivery} 2027\n{message_with(headers, parts)}\n"
+}
+
+// A message that's dated and delivered at 09:00 on this day, from 3 to 7 January 2027.
+fn sent_on(day: Int, sender: Str, parts: [Text]) -> Text {
+  weekday = ["Sun", "Mon", "Tue", "Wed", "Thu"][day - 3]
+  headers = dated(sender, "{weekday}, 0{day} Jan 2027 09:00:00")
+  delivered("{weekday} Jan  {day} 09:00:00", headers, parts)
+}
+
+fn sent_by_a_laptop_in_2037(part: Text) -> Text {
+  delivered("Mon Jan  4 09:00:00", dated(ann, "Sun, 04 Jan 2037 09:00:00"), [part])
+}
+
+fn forwarded_undated(part: Text) -> Text {
+  "Content-Type: message/rfc822\n\n{message_with(ann, [part])}"
+}
+
+// A dump whose kp is `raw` in Q8.8.
+fn kp_file(name: Str, raw: i128, serial: Name = "A") -> Text {
+  file_part("{name}.qdump", dump_of(serial, q(8, 8, raw)))
+}
+
+fn gains_file(name: Str, gains: List<Gain>) -> Text {
+  file_part("{name}.qdump", dump.encode(Dump { serial: "A", gains }))
+}
+
+fn expect_report(messages: [Text], exit_code: u8, stdout: Str, values: Str = "A kp Q8.8 1.5\n") {
+  scenarios.run(
+    main,
+    autostart: false,
+    files: [("mail", messages.join("")), ("ref", values)],
+    () => {
+      expect run_command("mail ref") == CommandResult { exit_code, stdout }
+    },
+  )
+}
+
+test "a date far in the future is doubted for the last dump that differs" with scenarios {
+  messages = [
+    sent_by_a_laptop_in_2037(kp_file("a", 0x180)),
+    sent_on(5, bo, [kp_file("b", 0x1c0)]),
+    sent_on(6, bo, [kp_file("c", 0x200)]),
+    sent_on(7, bo, [kp_file("d", 0x180)]),
+  ]
+  expected = """
+    Drive A: matches the reference
+      file        a.qdump
+      message     1
+      technician  Ann <ann@example.com>
+      date        2037-01-04 09:00:00 UTC
+      warning     may not be the latest, see c.qdump in message 3 (the date above is later than its delivery)
+
+    Superseded: drive A, by message 1
+      file        b.qdump
+      message     2
+      technician  Bo <bo@example.com>
+      date        2027-01-05 09:00:00 UTC
+
+    Superseded: drive A, by message 1
+      file        c.qdump
+      message     3
+      technician  Bo <bo@example.com>
+      date        2027-01-06 09:00:00 UTC
+
+    Superseded: drive A, by message 1
+      file        d.qdump
+      message     4
+      technician  Bo <bo@example.com>
+      date        2027-01-07 09:00:00 UTC
+
+    Summary
+      messages    4
+      drives      1 of 1 matching the reference
+      dumps       1 latest, 3 superseded, 0 unreadable
+
+    """
+  expect_report(messages, 1, expected)
+}
+
+test "a before and an after dump in one message need attention" with scenarios {
+  messages = [sent_on(4, ann, [kp_file("before", 0x1c0), kp_file("after", 0x180)])]
+  expected = """
+    Drive A: matches the reference
+      file        after.qdump
+      message     1
+      technician  Ann <ann@example.com>
+      date        2027-01-04 09:00:00 UTC
+      warning     may not be the latest, see before.qdump in message 1 (the dates tie)
+
+    Superseded: drive A, by message 1 (the dates tie)
+      file        before.qdump
+      message     1
+      technician  Ann <ann@example.com>
+      date        2027-01-04 09:00:00 UTC
+
+    Summary
+      messages    1
+      drives      1 of 1 matching the reference
+      dumps       1 latest, 1 superseded, 0 unreadable
+
+    """
+  expect_report(messages, 1, expected)
+}
+
+test "a tie with the same gains in another order and format needs none" with scenarios {
+  narrow = [
+    Gain { name: "kp", value: q(8, 8, 0x180) },
+    Gain { name: "ki", value: q(1, 15, 0x2000) },
+  ]
+  wide = [
+    Gain { name: "ki", value: uq(0, 64, 0x4000_0000_0000_0000) },
+    Gain { name: "kp", value: q(32, 32, 0x1_8000_0000) },
+  ]
+  messages = [sent_on(4, ann, [gains_file("a", narrow)]), sent_on(4, bo, [gains_file("b", wide)])]
+  expected = """
+    Drive A: matches the reference
+      file        b.qdump
+      message     2
+      technician  Bo <bo@example.com>
+      date        2027-01-04 09:00:00 UTC
+
+    Superseded: drive A, by message 2 (the dates tie)
+      file        a.qdump
+      message     1
+      technician  Ann <ann@example.com>
+      date        2027-01-04 09:00:00 UTC
+
+    Summary
+      messages    2
+      drives      1 of 1 matching the reference
+      dumps       1 latest, 1 superseded, 0 unreadable
+
+    """
+  expect_report(messages, 0, expected, "A kp Q8.8 1.5\nA ki Q1.15 0.25\n")
+}
+
+test "a fresh dump clears a tie and a missing date" with scenarios {
+  messages = [
+    sent_on(4, ann, [kp_file("a", 0x1c0)]),
+    sent_on(4, bo, [kp_file("b", 0x200)]),
+    sent_on(5, bo, [forwarded_undated(kp_file("c", 0x1c0))]),
+    sent_on(6, ann, [kp_file("d", 0x180)]),
+  ]
+  expected = """
+    Drive A: matches the reference
+      file        d.qdump
+      message     4
+      technician  Ann <ann@example.com>
+      date        2027-01-06 09:00:00 UTC
+
+    Superseded: drive A, by message 4
+      file        a.qdump
+      message     1
+      technician  Ann <ann@example.com>
+      date        2027-01-04 09:00:00 UTC
+
+    Superseded: drive A, by message 4
+      file        b.qdump
+      message     2
+      technician  Bo <bo@example.com>
+      date        2027-01-04 09:00:00 UTC
+
+    Superseded: drive A, by message 4
+      file        c.qdump
+      message     3 (forwarded)
+      technician  Ann <ann@example.com>
+      date        (unknown)
+
+    Summary
+      messages    4
+      drives      1 of 1 matching the reference
+      dumps       1 latest, 3 superseded, 0 unreadable
+
+    """
+  expect_report(messages, 0, expected)
+}
+
+test "the warning comes after that of an unreadable dump, and before the gains" with scenarios {
+  whole = dump_of("A", q(8, 8, 0x180))
+  messages = [
+    sent_on(4, ann, [kp_file("a", 0x1c0)]),
+    sent_on(5, bo, [forwarded_undated(kp_file("b", 0x180))]),
+    sent_on(6, bo, [file_part("c.qdump", whole[..whole.size - 1])]),
+  ]
+  expected = """
+    Drive A: 1 deviation
+      file        a.qdump
+      message     1
+      technician  Ann <ann@example.com>
+      date        2027-01-04 09:00:00 UTC
+      warning     may be out of date, see the unreadable dump in message 3
+      warning     may not be the latest, see b.qdump in message 2 (it has no date)
+      gain kp
+        dump        1.75 (Q8.8)
+        reference   1.5 (Q8.8)
+        difference  +0.25
+
+    Superseded: drive A, by message 1
+      file        b.qdump
+      message     2 (forwarded)
+      technician  Ann <ann@example.com>
+      date        (unknown)
+
+    Unreadable: it's truncated
+      drive       A (unverified)
+      file        c.qdump
+      message     3
+      technician  Bo <bo@example.com>
+      date        2027-01-06 09:00:00 UTC
+
+    Summary
+      messages    3
+      drives      0 of 1 matching the reference
+      dumps       1 latest, 1 superseded, 1 unreadable
+
+    """
+  expect_report(messages, 1, expected)
+}
+
+test "a clock is doubted from one second past 24 hours fast" with scenarios {
+  retuned = [kp_file("a2", 0x1c0), kp_file("b2", 0x1c0, "B")]
+  messages = [
+    delivered("Mon Jan  4 09:00:00", dated(ann, "Tue, 05 Jan 2027 09:00:00"), [
+      kp_file("a", 0x180),
+    ]),
+    delivered("Mon Jan  4 09:00:00", dated(ann, "Tue, 05 Jan 2027 09:00:01"), [
+      kp_file("b", 0x180, "B"),
+    ]),
+    delivered("Mon Jan  4 12:00:00", dated(bo, "Mon, 04 Jan 2027 12:00:00"), retuned),
+  ]
+  expected = """
+    Drive A: matches the reference
+      file        a.qdump
+      message     1
+      technician  Ann <ann@example.com>
+      date        2027-01-05 09:00:00 UTC
+
+    Drive B: matches the reference
+      file        b.qdump
+      message     2
+      technician  Ann <ann@example.com>
+      date        2027-01-05 09:00:01 UTC
+      warning     may not be the latest, see b2.qdump in message 3 (the date above is later than its delivery)
+
+    Superseded: drive A, by message 1
+      file        a2.qdump
+      message     3
+      technician  Bo <bo@example.com>
+      date        2027-01-04 12:00:00 UTC
+
+    Superseded: drive B, by message 2
+      file        b2.qdump
+      message     3
+      technician  Bo <bo@example.com>
+      date        2027-01-04 12:00:00 UTC
+
+    Summary
+      messages    3
+      drives      2 of 2 matching the reference
+      dumps       2 latest, 2 superseded, 0 unreadable
+
+    """
+  expect_report(messages, 1, expected, "A kp Q8.8 1.5\nB kp Q8.8 1.5\n")
+}
+
+test "a fast clock isn't doubted for dumps that were delivered no later" with scenarios {
+  messages = [
+    sent_by_a_laptop_in_2037(kp_file("a", 0x180)),
+    sent_on(3, bo, [kp_file("b", 0x1c0)]),
+    delivered("Mon Jan  4 09:00:00", dated(bo, "Mon, 04 Jan 2027 08:00:00"), [kp_file("c", 0x200)]),
+  ]
+  expected = """
+    Drive A: matches the reference
+      file        a.qdump
+      message     1
+      technician  Ann <ann@example.com>
+      date        2037-01-04 09:00:00 UTC
+
+    Superseded: drive A, by message 1
+      file        b.qdump
+      message     2
+      technician  Bo <bo@example.com>
+      date        2027-01-03 09:00:00 UTC
+
+    Superseded: drive A, by message 1
+      file        c.qdump
+      message     3
+      technician  Bo <bo@example.com>
+      date        2027-01-04 08:00:00 UTC
+
+    Summary
+      messages    3
+      drives      1 of 1 matching the reference
+      dumps       1 latest, 2 superseded, 0 unreadable
+
+    """
+  expect_report(messages, 0, expected)
+}
+
+test "one bit or one more gain casts doubt, even on a drive that isn't in the reference"
+    with scenarios {
+  w1 = file_part("w1.qdump", dump_of("W", uq(0, 64, 0x8000_0000_0000_0001)))
+  w2 = file_part("w2.qdump", dump_of("W", q(1, 63, 0x4000_0000_0000_0000)))
+  gains = [Gain { name: "kp", value: q(8, 8, 0x180) }, Gain { name: "ki", value: q(8, 8, 0) }]
+  messages = [
+    sent_on(4, ann, [w1, gains_file("a1", gains)]),
+    sent_on(4, bo, [w2, kp_file("a2", 0x180)]),
+  ]
+  expected = """
+    Drive A: matches the reference
+      file        a2.qdump
+      message     2
+      technician  Bo <bo@example.com>
+      date        2027-01-04 09:00:00 UTC
+      warning     may not be the latest, see a1.qdump in message 1 (the dates tie)
+
+    Drive W: not in the reference
+      file        w2.qdump
+      message     2
+      technician  Bo <bo@example.com>
+      date        2027-01-04 09:00:00 UTC
+      warning     may not be the latest, see w1.qdump in message 1 (the dates tie)
+
+    Superseded: drive A, by message 2 (the dates tie)
+      file        a1.qdump
+      message     1
+      technician  Ann <ann@example.com>
+      date        2027-01-04 09:00:00 UTC
+
+    Superseded: drive W, by message 2 (the dates tie)
+      file        w1.qdump
+      message     1
+      technician  Ann <ann@example.com>
+      date        2027-01-04 09:00:00 UTC
+
+    Summary
+      messages    2
+      drives      1 of 2 matching the reference
+      dumps       2 latest, 2 superseded, 0 unreadable
+
+    """
+  expect_report(messages, 1, expected)
 }
