@@ -19,13 +19,14 @@ const max_clock_lead = 24h
 
 // Returns the last dump in the mailbox that casts doubt on the drive's compared dump.
 pub fn find(drive: Drive) -> Doubt? {
+  if drive.superseded.is_empty() { return none }
   compared = drive.latest()
-  values = by_name(compared.gains)
+  values = by_name(compared.gains())
   for at, other in reverse drive.readings {
-    if at == drive.latest_at { continue }
+    if other.bytes == compared.bytes { continue }  // It's the compared dump, or a copy of it.
     comes_after = at > drive.latest_at
     reason = first_reason(other.origin.message, compared.origin.message, comes_after) else continue
-    if not deviations.find(other.gains, values).is_empty() {
+    if not deviations.find(other.gains(), values).is_empty() {
       return Doubt { origin: other.origin, reason }
     }
   }

@@ -35,7 +35,7 @@ spec fn is_drive_well(serial: Name, found: Survey, wanted: Reference) -> Bool {
   readings = readings_for(serial, found.attachments)
   values = wanted.by_serial.get(serial) else return readings.is_empty()
   any at in 0..readings.size {
-    is_latest(readings, at) and deviations.agree(readings[at].gains, values)
+    is_latest(readings, at) and deviations.agree(readings[at].gains(), values)
   }
 }
 
@@ -44,7 +44,7 @@ spec fn is_right(comparison: Comparison, found: Survey, wanted: Reference) -> Bo
   drive = found.drives.get(comparison.serial) else return false
   comparison.origin == drive.latest().origin and match wanted.by_serial.get(comparison.serial) {
     some(values) => comparison.deviations is some(list)
-      and deviations.are_just(list, drive.latest().gains, values)
+      and deviations.are_just(list, drive.latest().gains(), values)
     none => comparison.deviations is none
   }
 }
@@ -91,7 +91,7 @@ fn compare(serial: Name, found: Survey, wanted: Reference, suspect: read Origin?
   Comparison {
     serial,
     origin: latest.origin,
-    deviations: wanted.by_serial.get(serial).map(values => deviations.find(latest.gains, values)),
+    deviations: wanted.by_serial.get(serial).map(values => deviations.find(latest.gains(), values)),
     unreadable_in: if suspect is some(other) and not survey.is_older(other, latest.origin) {
       other.message.number
     } else {
@@ -142,6 +142,6 @@ proof fn verdict_is_right(comparison: Comparison, found: Survey, wanted: Referen
 
   if wanted.by_serial.get(comparison.serial) is some(values)
       and comparison.deviations is some(list) {
-    deviations.none_if_they_agree(list, latest.gains, values)
+    deviations.none_if_they_agree(list, latest.gains(), values)
   }
 }

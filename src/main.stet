@@ -31,7 +31,7 @@ fn read_reference(file: cli.File) -> Reference {
   }
 }
 
-// Holds one message at a time, so the mailbox can be larger than memory.
+// Holds one message at a time, and keeps only its dumps, so the mailbox can be larger than memory.
 fn read_mailbox(file: cli.File) -> Survey {
   // The survey has had each message once, in order, to the mailbox's end.
   claim if succeeds { last mbox.Reader.next returned none }

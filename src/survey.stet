@@ -3,9 +3,20 @@ import extra/mbox
 import ./dump { Damage, Dump, Gain, Name }
 import ./mail { Attachment, Origin }
 
-pub data Reading { origin: Origin, gains: List<Gain> }
+// A valid dump. It's kept as bytes, which take about a quarter of the memory that its gains would.
+pub type Reading { pub readonly origin: Origin, pub readonly bytes: List<u8> }
+  claim contents_of(@bytes) is not none
 
-// Every dump's gains are kept, since one that's still to come may be put in doubt by any of them.
+pub fn Reading.gains(self) -> List<Gain> {
+  claim contents_of(@bytes) is some(valid) and result == valid.gains
+  claim never panics
+  claim terminates
+
+  valid = contents_of(@bytes) else panic("only a valid dump is kept")
+  valid.gains
+}
+
+// Every dump is kept, since any of them may cast doubt on one that's still to come.
 pub type Drive {
   pub readonly readings: List<Reading>,  // in the mailbox's order
   pub readonly latest_at: Size = 0,
@@ -37,7 +48,7 @@ pub type Survey {
     }
   }
 
-// What the bytes hold, or none if they aren't a valid dump. This is for claims.
+// What the bytes hold, or none if they aren't a valid dump.
 pub fn contents_of(bytes: [u8]) -> Dump? {
   claim every valid: Dump { (result == valid) == dump.is_encoding_of(bytes, valid) }
   claim never panics
@@ -53,7 +64,7 @@ spec fn invalid_origins(attachments: [Attachment]) -> [Origin] {
 spec fn reading_for(serial: Name, attachment: Attachment) -> [Reading] {
   found = contents_of(attachment.bytes) else return []
   if found.serial == serial {
-    [Reading { origin: attachment.origin, gains: found.gains }]
+    [Reading { origin: attachment.origin, bytes: attachment.bytes }]
   } else {
     []
   }
@@ -177,8 +188,8 @@ fn Survey.add_dump(edit self, attachment: Attachment) {
     return
   }
 
-  Dump { serial, gains } = take decoded
-  reading = Reading { origin, gains }
+  serial = decoded.serial
+  reading = Reading { origin, bytes: attachment.bytes }
   spec added = reading
   add_reading(edit @drives, serial, reading)
   spec earlier = readings_for(serial, old @attachments)
@@ -228,7 +239,7 @@ pub proof fn is_kept(found: Survey, attachment: Attachment) {
 
   if contents_of(attachment.bytes) is some(valid) {
     prove readings_for(valid.serial, found.attachments)
-      .has(Reading { origin: attachment.origin, gains: valid.gains })
+      .has(Reading { origin: attachment.origin, bytes: attachment.bytes })
   } else {
     prove invalid_origins(found.attachments).has(attachment.origin)
   }

@@ -74,8 +74,8 @@ test "each dump is the latest, superseded or unreadable, as a model says" (maile
     latest = own.max_by(i => (mailed[i].day, i)) else continue
     drive = survey.drives[serial.name]
     expect drive.latest().origin.message.number - 1 == latest
-    expect drive.latest().gains == [Gain { name: "kp", value: q(32, 0, latest) }]
-    expect drive.readings.map(reading => reading.gains[0].value) == own.map(i => q(32, 0, i))
+    expect drive.latest().gains() == [Gain { name: "kp", value: q(32, 0, latest) }]
+    expect drive.readings.map(reading => reading.gains()[0].value) == own.map(i => q(32, 0, i))
     expect drive.superseded.map(origin => origin.message.number - 1).sorted()
       == own.filter(i => i != latest)
   }
