@@ -1,9 +1,10 @@
 // Finds a superseded dump that may really be its drive's latest.
 import ./deviations
 import ./dump { Gain }
+import ./fixed { is_same_value }
 import ./mail { Message, Origin }
 import ./reference { Values }
-import ./survey { Drive }
+import ./survey { Drive, Reading }
 
 pub table Reason | message: Str {
   dates_tie      | "the dates tie"
@@ -17,24 +18,95 @@ pub data Doubt { origin: Origin, reason: Reason }
 // A clock that's fast by no more than this is believed.
 const max_clock_lead = 24h
 
+// ## What a doubt is, for claims
+
+spec fn has_each(gains: [Gain], wanted: [Gain]) -> Bool {
+  every gain in wanted {
+    any other in gains {
+      other.name == gain.name and is_same_value(gain.value, other.value)
+    }
+  }
+}
+
+pub spec fn are_same(a: [Gain], b: [Gain]) -> Bool { has_each(a, b) and has_each(b, a) }
+
+spec fn applies(reason: Reason, superseded: Message, compared: Message, comes_after: Bool) -> Bool {
+  match reason {
+    :dates_tie => superseded.date.moment() == compared.date.moment()
+    :no_date => superseded.date.moment() is none and comes_after
+    :fast_clock => compared.date.moment() is some(date)
+      and compared.delivered_at is some(delivery)
+      and superseded.delivered_at is some(other_delivery)
+      and date - delivery > 24h
+      and other_delivery > delivery
+  }
+}
+
+// `readings` are a drive's, in the mailbox's order, and the one at `latest_at` is compared.
+spec fn casts_doubt(readings: [Reading], latest_at: Int, at: Int, reason: Reason) -> Bool {
+  0 <= latest_at < readings.size
+    and 0 <= at < readings.size
+    and at != latest_at
+    and not are_same(readings[at].gains(), readings[latest_at].gains())
+    and applies(
+      reason,
+      readings[at].origin.message,
+      readings[latest_at].origin.message,
+      at > latest_at,
+    )
+}
+
+// No reading at or after `start` casts doubt.
+pub spec fn is_clear_from(readings: [Reading], latest_at: Int, start: Int) -> Bool {
+  every at in start..readings.size {
+    every reason: Reason { not casts_doubt(readings, latest_at, at, reason) }
+  }
+}
+
+// `found` is the last of the drive's dumps that casts doubt, with the first reason that applies.
+pub spec fn is_right(found: Doubt?, drive: Drive) -> Bool {
+  doubt = found else return is_clear_from(drive.readings, drive.latest_at, 0)
+  any at in 0..drive.readings.size {
+    doubt.origin == drive.readings[at].origin
+      and casts_doubt(drive.readings, drive.latest_at, at, doubt.reason)
+      and is_clear_from(drive.readings, drive.latest_at, at + 1)
+      and every reason: Reason {
+        if casts_doubt(drive.readings, drive.latest_at, at, reason) {
+          Int(doubt.reason) <= Int(reason)
+        }
+      }
+  }
+}
+
+// ## Finding it
+
 // Returns the last dump in the mailbox that casts doubt on the drive's compared dump.
 pub fn find(drive: Drive) -> Doubt? {
-  if drive.superseded.is_empty() { return none }
+  claim is_right(result, drive)
+
+  if drive.readings.size == 1 { return none }
   compared = drive.latest()
   values = by_name(compared.gains())
   for at, other in reverse drive.readings {
+    invariant is_clear_from(drive.readings, drive.latest_at, at)
+
     if other.bytes == compared.bytes { continue }  // It's the compared dump, or a copy of it.
     comes_after = at > drive.latest_at
     reason = first_reason(other.origin.message, compared.origin.message, comes_after) else continue
-    if not deviations.find(other.gains(), values).is_empty() {
-      return Doubt { origin: other.origin, reason }
-    }
+    if not holds_just(other.gains(), values) { return Doubt { origin: other.origin, reason } }
   }
 
   none
 }
 
 fn first_reason(superseded: Message, compared: Message, comes_after: Bool) -> Reason? {
+  claim if result is some(reason) { applies(reason, superseded, compared, comes_after) }
+  claim every other: Reason {
+    if applies(other, superseded, compared, comes_after) {
+      result is some(reason) and Int(reason) <= Int(other)
+    }
+  }
+
   if superseded.date.moment() == compared.date.moment() { return :dates_tie }
   if superseded.date is :unknown and comes_after { return :no_date }
   delivery = try compared.delivered_at
@@ -42,4 +114,15 @@ fn first_reason(superseded: Message, compared: Message, comes_after: Bool) -> Re
   if is_fast and (try superseded.delivered_at) > delivery { :fast_clock } else { none }
 }
 
-fn by_name(gains: [Gain]) -> Values { Map.of(gains, gain => (gain.name, gain.value)) }
+fn holds_just(gains: [Gain], values: Values) -> Bool {
+  claim result == deviations.agree(gains, values)
+
+  deviations.find(gains, values).is_empty()
+}
+
+fn by_name(gains: [Gain]) -> Values {
+  proved require gains.all_distinct(gain => gain.name)
+  claim every other: List<Gain> { deviations.agree(other, result) == are_same(other, gains) }
+
+  Map.of(gains, gain => (gain.name, gain.value))
+}

@@ -24,7 +24,8 @@ fn Comparison.is_well(self) -> Bool { @is_match() and @doubt is none }
 // ## What the findings have to be, for claims
 
 // Every dump is valid, none may have been missed, and the reference has just the drives that sent
-// one. Each drive's latest dump has just its reference's gains, at the same values.
+// one. Each drive's latest dump has just its reference's gains, at the same values, and no
+// superseded dump casts doubt on it.
 pub spec fn is_all_well(found: Survey, wanted: Reference) -> Bool {
   found.warnings.is_empty()
     and found.attachments.all(attachment => survey.contents_of(attachment.bytes) is not none)
@@ -35,18 +36,22 @@ spec fn is_drive_well(serial: Name, found: Survey, wanted: Reference) -> Bool {
   readings = readings_for(serial, found.attachments)
   values = wanted.by_serial.get(serial) else return readings.is_empty()
   any at in 0..readings.size {
-    is_latest(readings, at) and deviations.agree(readings[at].gains(), values)
+    is_latest(readings, at)
+      and deviations.agree(readings[at].gains(), values)
+      and doubt.is_clear_from(readings, at, 0)
   }
 }
 
-// The drive's latest dump was compared with that same drive's reference values.
+// The drive's latest dump was compared with that same drive's reference values, and has its doubt.
 spec fn is_right(comparison: Comparison, found: Survey, wanted: Reference) -> Bool {
   drive = found.drives.get(comparison.serial) else return false
-  comparison.origin == drive.latest().origin and match wanted.by_serial.get(comparison.serial) {
-    some(values) => comparison.deviations is some(list)
-      and deviations.are_just(list, drive.latest().gains(), values)
-    none => comparison.deviations is none
-  }
+  comparison.origin == drive.latest().origin
+    and doubt.is_right(comparison.doubt, drive)
+    and match wanted.by_serial.get(comparison.serial) {
+      some(values) => comparison.deviations is some(list)
+        and deviations.are_just(list, drive.latest().gains(), values)
+      none => comparison.deviations is none
+    }
 }
 
 // Each drive is compared once, or else is listed as having no dump.
@@ -123,11 +128,11 @@ proof fn when_all_is_well(
 ) {
   require has_each_drive(compared, without_dump, found, wanted)
   claim (every serial: Name { is_drive_well(serial, found, wanted) })
-    == (compared.all(item => item.is_match()) and without_dump.is_empty())
+    == (compared.all(item => item.is_well()) and without_dump.is_empty())
   claim found.unreadable.is_empty()
     == found.attachments.all(attachment => survey.contents_of(attachment.bytes) is not none)
 
-  prove every item in compared { item.is_match() == is_drive_well(item.serial, found, wanted) } by {
+  prove every item in compared { item.is_well() == is_drive_well(item.serial, found, wanted) } by {
     verdict_is_right(item, found, wanted)
   }
 
@@ -136,7 +141,7 @@ proof fn when_all_is_well(
 
 proof fn verdict_is_right(comparison: Comparison, found: Survey, wanted: Reference) {
   require is_right(comparison, found, wanted)
-  claim comparison.is_match() == is_drive_well(comparison.serial, found, wanted)
+  claim comparison.is_well() == is_drive_well(comparison.serial, found, wanted)
 
   latest = found.drives[comparison.serial].latest()
 

@@ -97,6 +97,7 @@ fn superseded_entries(found: Survey) -> List<Text> {
 
 fn drive_entry(comparison: Comparison) -> Text {
   claim result.contains(origin_lines(comparison.origin))
+  claim if comparison.doubt is some(doubt) { result.contains(doubt_line(doubt)) }
   claim if comparison.deviations is some(list) {
     result.ends_with(list.map(deviation_lines).join(""))
   }

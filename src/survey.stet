@@ -9,6 +9,7 @@ pub type Reading { pub readonly origin: Origin, pub readonly bytes: List<u8> }
 
 pub fn Reading.gains(self) -> List<Gain> {
   claim contents_of(@bytes) is some(valid) and result == valid.gains
+  claim result.all_distinct(gain => gain.name)
   claim never panics
   claim terminates
 
