@@ -126,3 +126,37 @@ fn by_name(gains: [Gain]) -> Values {
 
   Map.of(gains, gain => (gain.name, gain.value))
 }
+
+// ## Lemmas
+
+pub proof fn rival_is_same(readings: [Reading], latest_at: Int, at: Int) {
+  require 0 <= at < readings.size and 0 <= latest_at < readings.size
+  require is_clear_from(readings, latest_at, 0)
+
+  spec date = readings[at].origin.message.date.moment()
+
+  require date == readings[latest_at].origin.message.date.moment()
+    or (date is none and at > latest_at)
+
+  claim are_same(readings[at].gains(), readings[latest_at].gains())
+
+  prove not casts_doubt(readings, latest_at, at, :dates_tie)
+  prove not casts_doubt(readings, latest_at, at, :no_date)
+}
+
+pub proof fn same_gains_agree(a: [Gain], b: [Gain], values: Values) {
+  require are_same(a, b) and deviations.agree(b, values)
+  claim deviations.agree(a, values)
+
+  prove every x in a {
+    every y in b {
+      if values.get(y.name) is some(z)
+          and is_same_value(x.value, y.value)
+          and is_same_value(y.value, z) {
+        is_same_value(x.value, z)
+      }
+    }
+  } by {
+    if values.get(y.name) is some(z) { fixed.same_value_is_transitive(x.value, y.value, z) }
+  }
+}

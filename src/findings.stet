@@ -118,6 +118,25 @@ fn newest_unreadable(dumps: [Unreadable]) -> Map<Name, Origin> {
   newest
 }
 
+// The harm that a tie or a missing date could do: all isn't well while a dump deviates that has its
+// drive's latest date, or that has no date and is the drive's last in the mailbox.
+pub proof fn no_deviation_is_hidden(found: Survey, wanted: Reference, serial: Name, at: Int) {
+  spec readings = readings_for(serial, found.attachments)
+
+  require is_all_well(found, wanted) and 0 <= at < readings.size
+  require (every other in readings { not survey.is_older(readings[at].origin, other.origin) })
+    or (readings[at].origin.message.date is :unknown and at == readings.size - 1)
+
+  claim wanted.by_serial.get(serial) is some(values)
+    and deviations.agree(readings[at].gains(), values)
+
+  drive = found.drives[serial]
+  prove is_drive_well(serial, found, wanted)
+  prove doubt.is_clear_from(readings, drive.latest_at, 0)
+  doubt.rival_is_same(readings, drive.latest_at, at)
+  doubt.same_gains_agree(readings[at].gains(), drive.latest().gains(), wanted.by_serial[serial])
+}
+
 // ## Lemmas
 
 proof fn when_all_is_well(

@@ -56,6 +56,22 @@ pub spec fn is_smaller_value(a: Fixed, b: Fixed) -> Bool {
   a.raw * pow2(b.format.fraction_bits) < b.raw * pow2(a.format.fraction_bits)
 }
 
+pub proof fn same_value_is_transitive(a: Fixed, b: Fixed, c: Fixed) {
+  claim if is_same_value(a, b) and is_same_value(b, c) { is_same_value(a, c) }
+
+  spec scale_a = pow2(a.format.fraction_bits)
+  spec scale_b = pow2(b.format.fraction_bits)
+  spec scale_c = pow2(c.format.fraction_bits)
+  cross_multiply(a.raw, scale_a, b.raw, scale_b, c.raw, scale_c)
+}
+
+proof fn cross_multiply(a: Int, p: Int, b: Int, q: Int, c: Int, r: Int) {
+  require q > 0
+  claim if a * q == b * p and b * r == c * q { a * r == c * p }
+
+  prove if a * q == b * p and b * r == c * q { (a * r - c * p) * q == 0 }
+}
+
 // Says where `a` is, relative to `b`.
 pub fn compare(a: Fixed, b: Fixed) -> Order {
   claim (result is :equal) == is_same_value(a, b)
