@@ -19,10 +19,28 @@ The first argument is an mbox file, and the second is the reference. That run pr
 
 | Exit code | Meaning |
 |-|-|
-| 0 | Every drive matches the reference, and nothing was unreadable or may have been missed |
+| 0 | Every drive matches the reference, none is in doubt, and nothing was unreadable or may have been missed |
 | 1 | Something in the report needs attention |
 | 2 | The arguments, the mailbox or the reference can't be used |
 | 3 | The report couldn't be written |
+
+## When a dump may not be the latest
+The dump that's compared is the latest by date, and the last in the mailbox of those that tie. If a superseded dump has different gains and may really be newer, the drive is in doubt. The exit code is 1, and its entry names the last such dump:
+
+      warning     may not be the latest, see before.qdump in message 1 (the dates tie)
+
+| Reason | Meaning | To clear it |
+|-|-|-|
+| the dates tie | The two have the same date, or neither has one | Have a fresh dump sent |
+| it has no date | The other dump has no date, and comes later in the mailbox | Have a fresh dump sent |
+| the date above is later than its delivery | The compared dump is dated more than 24 hours after its delivery, and the other was delivered later | Remove the message with the wrong clock. Until then, it supersedes any fresh dump with an earlier date |
+
+A delivery time is the one on the mailbox's From line, and the last reason needs one for both dumps. Gains are the same if their names and exact values are, in any order and any Q formats, so mail that's merely sent twice casts no doubt.
+
+## Limits
+- A clock that's slow, or at most 24 hours fast, is believed. The wrong dump may then be compared, with no warning.
+- Mail in which nothing can be seen to be a dump passes silently, so an older dump is compared and the exit code can be 0. NOTES.md lists the cases. A dump with extra bytes after it is unreadable.
+- Each readable dump's bytes stay in memory until the report is made. The rest of the mail doesn't.
 
 ## Q formats
 `Qm.n` is two's complement, with m integer bits that include the sign, and n fraction bits. `UQm.n` is unsigned. A format has 1 to 64 bits in all, so the widest include Q1.63, Q64.0, UQ0.64 and UQ64.0. A value is its raw integer divided by 2^n.
@@ -65,16 +83,18 @@ A record is the gain's name, a byte that's 1 if it's signed and 0 if not, a byte
 - Every message that the mbox reader returns is taken once, in order. Its dumps have its number, which no other message's have.
 - The unreadable dumps are just those that aren't valid, whether they're truncated, fail their checksum or break the layout. None of them is compared.
 - Each valid dump goes to its own drive, with its own message and technician. The latest by date, or the last of those that tie, is compared with that drive's reference values. Each of the others is superseded.
-- The report has an entry for every drive, every superseded or unreadable dump and every warning. A drive's entry has all its deviations, and no dump's origin is left out.
-- When the command succeeds in checking a mailbox, it prints just that report. It exits with 0 just when every dump that was found is valid, there's no warning that one may have been missed, the reference has just the drives that sent a dump, and each one's latest agrees with it. Otherwise it exits with 1.
+- A drive is in doubt just when a superseded dump has different gains and one of the three reasons applies. The same gains never cast doubt, and one bit is a difference in any format. The doubt is that of the last such dump in the mailbox, with its first reason.
+- The report has an entry for every drive, every superseded or unreadable dump and every warning. A drive's entry has all its deviations and the line for its doubt, and no dump's origin is left out.
+- When the command succeeds in checking a mailbox, it prints just that report. It exits with 0 just when every dump that was found is valid, there's no warning that one may have been missed, the reference has just the drives that sent a dump, each one's latest agrees with it, and none is in doubt. Otherwise it exits with 1.
+- So it never exits with 0 while a dump deviates that shares its drive's latest date, or that has no date and is its drive's last in the mailbox.
 
 Apart from the comparison and the decoder, these speak of runs that finish. They don't rule out a crash, or running out of memory.
 
 ## What's only tested
-- Splitting the mailbox into messages, finding the dumps in them, warning of mail that may hide one, and reading each message's date and technician. A dump that isn't found is outside every proof above.
+- Splitting the mailbox into messages, finding the dumps in them, warning of mail that may hide one, and reading each message's date, delivery time and technician. A dump that isn't found is outside every proof above.
 - Splitting the reference file into lines, and the reason that's given for a bad one.
 - That the checksum is zlib's, the reason that's given for other unreadable dumps, and the drive that such a dump seems to name.
-- The words within each entry of the report, including which file name, technician, date and values it shows. So are the entries' order, the summary's counts, and the remarks on a tie or on a drive that may be out of date.
+- The words within each entry of the report, including which file name, technician, date and values it shows, and the words and place of the line for a doubt. So are the entries' order, the summary's counts, and the remarks on a superseded dump's tie or on a drive that may be out of date.
 - The command line, and exit codes 2 and 3.
 
-test/model.py checks the whole report against an independent model, on mailboxes of up to 10,000 messages. They have every kind of date and of damage, forwarded and nested mail, three transfer encodings, renamed and unnamed dumps, and archives under any name. src/mail.tests has examples of malformed mail, and draws dumps that are mislaid in a message or damaged at any byte.
+test/model.py checks the whole report against an independent model, on mailboxes of up to 10,000 messages. They have every kind of date, of doubt and of damage, forwarded and nested mail, three transfer encodings, renamed and unnamed dumps, and archives under any name. src/mail.tests has examples of malformed mail, and draws dumps that are mislaid in a message or damaged at any byte.
