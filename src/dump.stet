@@ -210,7 +210,7 @@ fn checked_payload(bytes: [u8]) -> [u8] {
   // The size and the checksum that were read are the only bytes that encode those numbers.
   prove bytes[5..9] == big_endian_bytes(Int(payload_size), 4)
 
-  prove bytes[end..] == big_endian_bytes(Int(checksum), 4) by { loads_32(bytes, end) }
+  prove bytes[end..] == big_endian_bytes(Int(checksum), 4)
 
   bytes[header_size..end]
 }

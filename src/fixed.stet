@@ -69,6 +69,7 @@ proof fn cross_multiply(a: Int, p: Int, b: Int, q: Int, c: Int, r: Int) {
   require q > 0
   claim if a * q == b * p and b * r == c * q { a * r == c * p }
 
+  // The two equations make this product zero, and q isn't.
   prove if a * q == b * p and b * r == c * q { (a * r - c * p) * q == 0 }
 }
 

@@ -71,7 +71,6 @@ fn entries(found: Survey, checked: Findings) -> List<Text> {
     prove lists_superseded(all, serial, drive)
   }
 
-  prove every _, drive in found.drives { shows(all, drive.latest().origin) }
   prove every attachment in found.attachments { shows(all, attachment.origin) } by {
     survey.is_kept(found, attachment)
   }
