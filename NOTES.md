@@ -5,13 +5,15 @@ None.
 
 ## Rules that must always hold
 1. Two gains compare by their true values. No bit is dropped or rounded, whatever their Q formats.
-2. A gain that equals its reference is never reported as a deviation, and one that differs always is.
+2. A gain that equals its reference is never reported as a deviation, and one that differs always is, unless its line says `nearest` or `within`.
 3. Decoding a dump and re-encoding its records gives the original bytes.
 4. Only a drive's latest dump, by its message's date, is ever compared with the reference. Its others are listed as superseded.
 5. A dump that is truncated or fails its checksum is listed as unreadable, and is never compared.
 6. No dump goes missing from the report, and each is shown with its own message and technician.
 7. The exit code is never 0 while a superseded dump casts doubt on a drive.
 8. A superseded dump with the same gains as the compared one never casts doubt, and a difference of one bit is enough, even at the widest formats.
+9. `nearest` and `within` are decided on true values, with nothing rounded, even at the widest formats and the longest decimals. A value that they allow is never a deviation, and any other always is, however close.
+10. A profile gives each drive just the deviations that it would have with the lines that apply written out for it. One drive's own lines never affect another.
 
 ## Other rules
 - Of a drive's dumps that tie for the latest date, the last in the mailbox is compared. The others are listed as superseded, with a remark that the dates tie.
@@ -21,15 +23,22 @@ None.
   3. `the date above is later than its delivery`: the compared dump's date is more than 24 hours after its delivery time, and the superseded dump's delivery time is later than the compared dump's.
 - A dump's delivery time is the one on the mailbox's From line, and a forwarded dump has that of the message that carries it. If either dump has none, reason 3 doesn't apply.
 - A clock that's slow, or at most 24 hours fast, is believed.
-- Two dumps hold the same gains if they have the same gain names with exactly equal values, whatever their order and Q formats. The reference and unreadable dumps play no part in a doubt.
+- Two dumps hold the same gains if they have the same gain names with exactly equal values, whatever their order and Q formats. The reference and unreadable dumps play no part in a doubt. So one bit casts doubt even if both dumps would match, and equal values cast none even if only one of their formats would match a `nearest`.
 - A drive in doubt gets one "may not be the latest" warning, even if it isn't in the reference. It names the last dump in the mailbox that casts doubt, with the first reason that applies to it. It follows the date and any "may be out of date" warning, and comes before the gains. It doesn't change the entry's first line or the summary.
 - An unreadable dump supersedes nothing, since not even its serial number can be trusted. If it seems to name a drive, and isn't older than that drive's compared dump, the drive's entry warns that it "may be out of date".
 - The layouts of the dump and the reference are those in README.md.
 - Serial numbers and gain names match exactly, and their case matters.
-- There's no tolerance. A gain that only the dump or only the reference has is a deviation too.
+- A format and a value demand exact equality. A gain that only the dump or only the reference has is a deviation, whatever its line says.
+- `nearest X` matches a value at most half a step from X, where a step is 2^-n in the dumped gain's own format. Zero matches only if X is zero. `within LOW..HIGH` matches from LOW to HIGH, including both.
+- Their decimals have up to 100 digits each. Spare zeros count as digits, and a sign and a point don't. A decimal after a format has no such limit.
+- A drive's own line replaces its profile's for that gain, or adds a gain. A profile is never listed or counted as a drive.
+- A line's number of words says what it is, so `profile`, `uses`, `nearest` and `within` can all be names. Four words are a drive's gain, five are a profile's, and three are a `uses` line.
+- A deviation shows `nearest` or `within` with its decimals as written, and names the profile if its line applied. The difference is from X, or from the range's nearer end.
+- The gains that a dump lacks come last, in the order of the lines that apply, whether those are the drive's or its profile's.
 - A drive that isn't in the reference, or that has no readable dump, is listed and needs attention.
 - A reference line ends at LF, CR LF or CR.
-- A second reference line for the same drive and gain is an error, even with the same value.
+- A second reference line for the same drive and gain, or profile and gain, is an error, even with the same value. So is a second `uses` line for a drive, or one whose profile has no lines. An unused profile's lines are checked too.
+- A refusal names the first line that's invalid or repeats an earlier one, or failing that, the first whose profile is unknown.
 - The technician is the From header. Messages are numbered from 1 in the mailbox's order, leaving out a mail server's folder data, unless it has a dump or may hide one. One that's flagged as deleted counts for as long as it's in the file.
 - A Date header with no known time zone is read as UTC. Without a usable one, the mailbox's delivery time is used. With neither, the dump is older than any dated one. The report says which applied.
 - A dump in a message that's forwarded as an attachment has that message's own technician and date, so forwarding an old dump doesn't make it the latest.
