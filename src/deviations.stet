@@ -78,17 +78,11 @@ fn missing(gains: [Gain], values: Values) -> List<Deviation> {
   claim every found in result { is_real(found, gains, values) }
   claim has_each_missing(result, gains, values)
 
-  dumped_names = names(gains)
+  dumped_names = dump.names(gains)
   var deviations = List<Deviation>()
   for name, expected in values {
     if not dumped_names.has(name) { deviations.push(Deviation { name, dumped: none, expected }) }
   }
 
   deviations
-}
-
-fn names(gains: [Gain]) -> Set<Name> {
-  claim every name: Name { result.has(name) == gains.any(gain => gain.name == name) }
-
-  Set.of(gains.map(gain => gain.name))
 }

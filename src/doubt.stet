@@ -1,7 +1,7 @@
 // Finds a superseded dump that may really be its drive's latest.
 import ./deviations
-import ./dump { Gain }
-import ./fixed { is_same_value }
+import ./dump { Gain, Name }
+import ./fixed { Fixed, is_same_value }
 import ./mail { Message, Origin }
 import ./reference { Values }
 import ./survey { Drive, Reading }
@@ -29,6 +29,12 @@ spec fn has_each(gains: [Gain], wanted: [Gain]) -> Bool {
 }
 
 pub spec fn are_same(a: [Gain], b: [Gain]) -> Bool { has_each(a, b) and has_each(b, a) }
+
+spec fn are_values_of(values: Map<Name, Fixed>, gains: [Gain]) -> Bool {
+  (every gain in gains {
+    values.get(gain.name) is some(value) and is_same_value(gain.value, value)
+  }) and every name, _ in values { gains.any(gain => gain.name == name) }
+}
 
 spec fn applies(reason: Reason, superseded: Message, compared: Message, comes_after: Bool) -> Bool {
   match reason {
@@ -114,15 +120,19 @@ fn first_reason(superseded: Message, compared: Message, comes_after: Bool) -> Re
   if is_fast and (try superseded.delivered_at) > delivery { :fast_clock } else { none }
 }
 
-fn holds_just(gains: [Gain], values: Values) -> Bool {
-  claim result == deviations.agree(gains, values)
+// This goes by exact values alone, whatever the reference would allow.
+fn holds_just(gains: [Gain], values: Map<Name, Fixed>) -> Bool {
+  claim result == are_values_of(values, gains)
 
-  deviations.find(gains, values).is_empty()
+  names = dump.names(gains)
+  values.all((name, _) => names.has(name)) and gains.all(gain => {
+    values.get(gain.name) is some(value) and fixed.compare(gain.value, value) is :equal
+  })
 }
 
-fn by_name(gains: [Gain]) -> Values {
+fn by_name(gains: [Gain]) -> Map<Name, Fixed> {
   proved require gains.all_distinct(gain => gain.name)
-  claim every other: List<Gain> { deviations.agree(other, result) == are_same(other, gains) }
+  claim every other: List<Gain> { are_values_of(result, other) == are_same(other, gains) }
 
   Map.of(gains, gain => (gain.name, gain.value))
 }

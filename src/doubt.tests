@@ -1,7 +1,6 @@
 import time
 import extra/mbox
 import ./dump { Dump }
-import ./fixed { Fixed }
 import ./samples { file_part, message_with, q, uq }
 import ./survey { Survey }
 

@@ -35,6 +35,12 @@ pub table Damage  | message: Str {
 // A payload's size has to fit in 32 bits.
 pub type TooLarge {}
 
+pub fn names(gains: [Gain]) -> Set<Name> {
+  claim every name: Name { result.has(name) == gains.any(gain => gain.name == name) }
+
+  Set.of(gains.map(gain => gain.name))
+}
+
 fn has_magic(bytes: [u8]) -> Bool { bytes.starts_with(magic) }
 
 // ## The layout, for claims
