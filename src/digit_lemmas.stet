@@ -11,15 +11,15 @@ proof fn trailing_zeros_are_spare(
   fraction: [u8],
   kept: Int,
   numerator: Int,
-  bits: Int,
+  denominator: Int,
 ) {
   require 0 <= kept <= fraction.size, every at in kept..fraction.size { fraction[at] == '0' }
-  claim is_quotient(whole, fraction, numerator, bits)
-    == is_quotient(whole, fraction[..kept], numerator, bits)
+  claim is_quotient(whole, fraction, numerator, denominator)
+    == is_quotient(whole, fraction[..kept], numerator, denominator)
   decreases fraction.size
 
   if kept < fraction.size {
-    trailing_zeros_are_spare(whole, fraction[..fraction.size - 1], kept, numerator, bits)
+    trailing_zeros_are_spare(whole, fraction[..fraction.size - 1], kept, numerator, denominator)
   }
 }
 
@@ -33,7 +33,7 @@ proof fn ends_in_zero(n: Int, bits: Int, multiple: Int, places: Int) {
 }
 
 proof fn quotient_is_short(whole: [u8], fraction: [u8], numerator: Int, bits: Int) {
-  require bits >= 0, is_quotient(whole, fraction, numerator, bits)
+  require bits >= 0, is_quotient(whole, fraction, numerator, power(2, bits))
   require fraction.size == 0 or '1' <= fraction[fraction.size - 1] <= '9'
   claim value_of_digits(whole, 10) <= numerator
   claim fraction.size <= bits
@@ -58,8 +58,8 @@ proof fn leading_zeros_are_spare(count: Int, digits: [u8]) {
 }
 
 proof fn coarser_steps(text: [u8], raw: Int, bits: Int) {
-  require 0 <= bits <= 64, is_decimal_of(text, raw * power(2, 64 - bits), 64)
-  claim is_decimal_of(text, raw, bits)
+  require 0 <= bits <= 64, is_decimal_of(text, raw * power(2, 64 - bits), power(2, 64))
+  claim is_decimal_of(text, raw, power(2, bits))
 
   big.exponents_add(2, bits, 64 - bits)
 }

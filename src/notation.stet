@@ -1,6 +1,6 @@
 // Q formats and their values as text. Every fixed-point value has a finite decimal form, so nothing
 // here rounds.
-part digit_lemmas
+part numerals, digit_lemmas
 
 import big { Integer, Nat, power }
 import ./fixed { Bits, Fixed, Format, Raw }
@@ -17,25 +17,34 @@ spec fn are_digits(text: [u8], radix: Int) -> Bool {
   text.size > 0 and every byte in text { digit_of(byte) < radix }
 }
 
-// WHOLE.FRACTION is exactly numerator / 2^bits. The two are cross-multiplied, so nothing rounds.
-spec fn is_quotient(whole: [u8], fraction: [u8], numerator: Int, bits: Int) -> Bool {
+// WHOLE.FRACTION is exactly numerator / denominator. The two are cross-multiplied, so nothing
+// rounds.
+spec fn is_quotient(whole: [u8], fraction: [u8], numerator: Int, denominator: Int) -> Bool {
   scale = power(10, fraction.size)
-  (value_of_digits(whole, 10) * scale + value_of_digits(fraction, 10)) * power(2, bits)
+  (value_of_digits(whole, 10) * scale + value_of_digits(fraction, 10)) * denominator
     == numerator * scale
 }
 
-spec fn is_unsigned_decimal_of(text: [u8], numerator: Int, bits: Int) -> Bool {
+spec fn is_unsigned_decimal_of(text: [u8], numerator: Int, denominator: Int) -> Bool {
   (whole, after_point) = text.cut('.')
   are_digits(whole, 10) and match after_point {
-    some(fraction) => are_digits(fraction, 10) and is_quotient(whole, fraction, numerator, bits)
-    none => is_quotient(whole, [], numerator, bits)
+    some(fraction) =>
+      are_digits(fraction, 10) and is_quotient(whole, fraction, numerator, denominator)
+    none => is_quotient(whole, [], numerator, denominator)
   }
 }
 
-// The text is a decimal whose true value is numerator / 2^bits.
-spec fn is_decimal_of(text: [u8], numerator: Int, bits: Int) -> Bool {
-  if text.starts_with("-") { return is_unsigned_decimal_of(text[1..], -numerator, bits) }
-  is_unsigned_decimal_of(if text.starts_with("+") { text[1..] } else { text }, numerator, bits)
+// The text is a decimal whose true value is numerator / denominator.
+pub spec fn is_decimal_of(text: [u8], numerator: Int, denominator: Int) -> Bool {
+  if text.starts_with("-") {
+    return is_unsigned_decimal_of(text[1..], -numerator, denominator)
+  }
+
+  is_unsigned_decimal_of(
+    if text.starts_with("+") { text[1..] } else { text },
+    numerator,
+    denominator,
+  )
 }
 
 // The hexadecimal digits are the two's complement of `raw`, in the format's width.
@@ -44,13 +53,15 @@ spec fn is_word_of(digits: [u8], raw: Int, format: Format) -> Bool {
     and value_of_digits(digits, 16) == if raw < 0 { raw + (1 << format.width()) } else { raw }
 }
 
+pub spec fn steps_in_one(format: Format) -> Int { power(2, format.fraction_bits) }
+
 spec fn times_2_64(value: Fixed) -> Int { value.raw * power(2, 64 - value.format.fraction_bits) }
 
 pub spec fn spells_value(text: [u8], value: Fixed) -> Bool {
   if text.starts_with("0x") {
     is_word_of(text[2..], value.raw, value.format)
   } else {
-    is_decimal_of(text, value.raw, value.format.fraction_bits)
+    is_decimal_of(text, value.raw, steps_in_one(value.format))
   }
 }
 
@@ -83,7 +94,7 @@ pub fn parse_format(name: Str) -> Format? {
 }
 
 pub fn decimal(value: Fixed) -> Text {
-  claim is_decimal_of(result, value.raw, value.format.fraction_bits)
+  claim is_decimal_of(result, value.raw, steps_in_one(value.format))
 
   text = decimal_of_steps(in_finest_steps(value))
   proof coarser_steps(text, value.raw, value.format.fraction_bits)
@@ -92,7 +103,7 @@ pub fn decimal(value: Fixed) -> Text {
 
 // Returns a - b, with its sign. This can take 130 bits, so it isn't a Fixed.
 pub fn difference(a: Fixed, b: Fixed) -> Text {
-  claim is_decimal_of(result, times_2_64(a) - times_2_64(b), 64)
+  claim is_decimal_of(result, times_2_64(a) - times_2_64(b), power(2, 64))
 
   steps = in_finest_steps(a).sub(in_finest_steps(b))
   (if steps.sign() > 0 { "+" } else { "" }) + decimal_of_steps(steps)
@@ -126,37 +137,55 @@ fn in_finest_steps(value: Fixed) -> Integer {
 
 const five_to_max_width: Nat = Nat.from_u64(5).pow(fixed.max_width)
 
+// steps / 2^64 is steps * 5^64 / 10^64.
 fn decimal_of_steps(steps: Integer) -> Text {
-  claim is_decimal_of(result, steps.value(), 64)
+  claim is_decimal_of(result, steps.value(), power(2, 64))
   claim if steps.value() > 0 { digit_of(result[0]) < 10 }
 
-  magnitude = unsigned_decimal(steps.magnitude)
-  if steps.negative { "-{magnitude}" } else { magnitude }
+  signed_with_point(steps.negative, steps.magnitude.mul(five_to_max_width), fixed.max_width)
 }
 
-// steps / 2^64 is steps * 5^64 / 10^64, so the point goes 64 digits from the right.
-fn unsigned_decimal(steps: Nat) -> Text {
-  claim is_unsigned_decimal_of(result, steps.value(), 64)
+fn signed_with_point(is_negative: Bool, magnitude: Nat, places: Size) -> Text {
+  claim is_decimal_of(
+    result,
+    if is_negative { -magnitude.value() } else { magnitude.value() },
+    power(10, places),
+  )
+  claim is_negative or digit_of(result[0]) < 10
+
+  text = with_point(magnitude, places)
+  if is_negative { "-{text}" } else { text }
+}
+
+// Puts the point `places` digits from the right.
+fn with_point(number: Nat, places: Size) -> Text {
+  claim is_unsigned_decimal_of(result, number.value(), power(10, places))
   claim result.size > 0 and digit_of(result[0]) < 10
 
-  digits = padded_digits(steps.mul(five_to_max_width))
-  point = digits.size - fixed.max_width
+  digits = padded_digits(number, places + 1)
+  point = digits.size - places
   whole = digits[..point]
   fraction = without_trailing_zeros(digits[point..])
   proof digits_join(whole, digits[point..])
-  prove is_quotient(whole, digits[point..], steps.value(), 64)
-  proof trailing_zeros_are_spare(whole, digits[point..], fraction.size, steps.value(), 64)
+  prove is_quotient(whole, digits[point..], number.value(), power(10, places))
+  proof trailing_zeros_are_spare(
+    whole,
+    digits[point..],
+    fraction.size,
+    number.value(),
+    power(10, places),
+  )
   if fraction.is_empty() { "{whole}" } else { "{whole}.{fraction}" }
 }
 
-fn padded_digits(number: Nat) -> Text {
-  claim result.size > 64
+fn padded_digits(number: Nat, count: Size) -> Text {
+  claim result.size >= count
     and are_digits(result, 10)
     and value_of_digits(result, 10) == number.value()
 
   digits = number.decimal()
-  proof leading_zeros_are_spare(65 - digits.bytes.char_count(), digits)
-  digits.pad_start(fixed.max_width + 1, '0')
+  proof leading_zeros_are_spare(count - digits.bytes.char_count(), digits)
+  digits.pad_start(count, '0')
 }
 
 fn without_trailing_zeros(digits: Str) -> Str {
@@ -197,9 +226,9 @@ fn raw_from_word(digits: Str, format: Format) -> i128 {
 }
 
 fn raw_from_decimal(text: Str, format: Format) -> i128 {
-  claim if succeeds { is_decimal_of(text, result, format.fraction_bits) }
+  claim if succeeds { is_decimal_of(text, result, steps_in_one(format)) }
   claim every raw: Raw {
-    if is_decimal_of(text, raw, format.fraction_bits) { succeeds and result == raw }
+    if is_decimal_of(text, raw, steps_in_one(format)) { succeeds and result == raw }
   }
 
   unsigned = text.strip_prefix("-") else text.trim_prefix("+")
@@ -208,9 +237,9 @@ fn raw_from_decimal(text: Str, format: Format) -> i128 {
 }
 
 fn magnitude_from_decimal(text: Str, bits: Bits) -> u64 {
-  claim if succeeds { is_unsigned_decimal_of(text, result, bits) }
+  claim if succeeds { is_unsigned_decimal_of(text, result, power(2, bits)) }
   claim every raw: i128 {
-    if raw <= 0xffff_ffff_ffff_ffff and is_unsigned_decimal_of(text, raw, bits) {
+    if raw <= 0xffff_ffff_ffff_ffff and is_unsigned_decimal_of(text, raw, power(2, bits)) {
       succeeds and result == raw
     }
   }
@@ -221,9 +250,10 @@ fn magnitude_from_decimal(text: Str, bits: Bits) -> u64 {
   if not is_digits(fraction, 10) { fail ValueError.not_a_number }
   places = without_trailing_zeros(fraction)
   prove every raw: i128 {
-    is_quotient(whole, fraction, raw, bits) == is_quotient(whole, places, raw, bits)
+    is_quotient(whole, fraction, raw, power(2, bits))
+      == is_quotient(whole, places, raw, power(2, bits))
   } by {
-    trailing_zeros_are_spare(whole, fraction, places.size, raw, bits)
+    trailing_zeros_are_spare(whole, fraction, places.size, raw, power(2, bits))
   }
 
   magnitude_from_digits(whole, places, bits)
@@ -233,15 +263,15 @@ fn magnitude_from_digits(whole_digits: Str, fraction: Str, bits: Bits) -> u64 {
   proved require are_digits(whole_digits, 10)
   proved require fraction.size == 0
     or are_digits(fraction, 10) and fraction[fraction.size - 1] != '0'
-  claim if succeeds { is_quotient(whole_digits, fraction, result, bits) }
+  claim if succeeds { is_quotient(whole_digits, fraction, result, power(2, bits)) }
   claim every raw: i128 {
-    if raw <= 0xffff_ffff_ffff_ffff and is_quotient(whole_digits, fraction, raw, bits) {
+    if raw <= 0xffff_ffff_ffff_ffff and is_quotient(whole_digits, fraction, raw, power(2, bits)) {
       succeeds and result == raw
     }
   }
 
   prove every raw: i128 {
-    if is_quotient(whole_digits, fraction, raw, bits) {
+    if is_quotient(whole_digits, fraction, raw, power(2, bits)) {
       value_of_digits(whole_digits, 10) <= raw and fraction.size <= bits
     }
   } by {
@@ -259,7 +289,7 @@ fn magnitude_from_digits(whole_digits: Str, fraction: Str, bits: Bits) -> u64 {
   division = numerator.shl(bits).div_rem(Nat.from_u64(10).pow(fraction.size))
     else panic("a power of ten isn't zero")
   prove every raw: i128 {
-    if is_quotient(whole_digits, fraction, raw, bits) {
+    if is_quotient(whole_digits, fraction, raw, power(2, bits)) {
       division.quotient.value() == raw and division.remainder.value() == 0
     }
   } by {

@@ -62,3 +62,43 @@ test "other text isn't a number" {
   text = each("", "-", "1.", ".5", "1e3", "1,5", "-+1", "1.2.3", "0x", "-0x1", "0xg", "é")
   expect parsed("Q8.8", text) fails :not_a_number
 }
+
+// ## Numerals
+
+test "a numeral is a decimal that needn't fit any format, and is kept as written" {
+  text = each("0.1", "+002.50", "-0", "99999999999999999999999")
+  expect parse_numeral(text) == text
+}
+
+test "other text isn't a numeral" {
+  text = each("", "-", "1.", ".5", "1e3", "1,5", "-+1", "+-1", "1.2.3", "1.-2", "0x1", "1..2", "é")
+  expect parse_numeral(text) fails :not_a_decimal
+}
+
+test "a numeral has up to 100 digits, which include spare zeros but no sign or point" {
+  sign = each("", "-", "+")
+  digits = each("9".repeat(100), "0".repeat(100), "1." + "0".repeat(99))
+  expect parse_numeral(sign + digits) == sign + digits
+  expect parse_numeral(sign + each(digits + "0", "0" + digits)) fails :too_long
+}
+
+test "numerals compare by their values" {
+  expect is_above("10", "9.99") and not is_above("9.99", "10")
+  expect is_above("-1.4", "-1.6") and not is_above("-1.6", "-1.4")
+  expect not is_above("1.50", "+1.5") and not is_above("0", "-0.0")
+  expect is_above(parse_numeral("0." + "0".repeat(98) + "1"), "0")
+}
+
+test "a value's offset from a numeral is exact" {
+  expect offset(q(8, 8, 0x1c0), "1.6").text() == "+0.15"
+  expect offset(q(8, 0, -3), "7").text() == "-10"
+  expect offset(q(8, 8, -0x180), "-1.500").text() == "0"
+  expect offset(uq(0, 64, 1), parse_numeral("9".repeat(100))).text()
+    == "-" + "9".repeat(99) + "8.9999999999999999999457898913757247782996273599565029144287109375"
+  expect offset(uq(64, 0, 0xffff_ffff_ffff_ffff), parse_numeral("0." + "0".repeat(98) + "1")).text()
+    == "+18446744073709551614." + "9".repeat(99)
+}
+
+test "an offset from a value's decimal is the difference from that value" (a: Fixed, b: Fixed) {
+  expect offset(a, parse_numeral(decimal(b))).text() == difference(a, b)
+}
