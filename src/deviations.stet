@@ -1,27 +1,28 @@
 // How a dump's gains depart from its drive's reference values.
 import ./dump { Gain, Name }
-import ./fixed { Fixed, is_same_value }
+import ./fixed { Fixed }
 import ./reference { Values }
+import ./rules { Rule, meets, meets_in_some_format }
 
 // None stands for a side that doesn't have the gain.
-pub data Deviation { name: Name, dumped: Fixed?, expected: Fixed? }
+pub data Deviation { name: Name, dumped: Fixed?, expected: Rule? }
 
-spec fn equals_reference(name: Name, value: Fixed, values: Values) -> Bool {
-  values.get(name) is some(expected) and is_same_value(value, expected)
+spec fn meets_reference(name: Name, value: Fixed, values: Values) -> Bool {
+  values.get(name) is some(expected) and meets(value, expected)
 }
 
 // Whether the dump and the reference really have what `found` says, and really disagree.
 spec fn is_real(found: Deviation, gains: [Gain], values: Values) -> Bool {
   found.expected == values.get(found.name) and match found.dumped {
-    some(value) => gains.has(Gain { name: found.name, value })
-      and not equals_reference(found.name, value, values)
+    some(value) =>
+      gains.has(Gain { name: found.name, value }) and not meets_reference(found.name, value, values)
     none => values.has(found.name) and not gains.any(gain => gain.name == found.name)
   }
 }
 
 spec fn has_each_differing(found: [Deviation], gains: [Gain], values: Values) -> Bool {
   every gain in gains {
-    equals_reference(gain.name, gain.value, values) or found.has(Deviation {
+    meets_reference(gain.name, gain.value, values) or found.has(Deviation {
       name: gain.name,
       dumped: gain.value,
       expected: values.get(gain.name),
@@ -35,17 +36,24 @@ spec fn has_each_missing(found: [Deviation], gains: [Gain], values: Values) -> B
   }
 }
 
-// `found` has just the gains that differ, or that one side lacks.
+// `found` has just the gains that the reference doesn't allow, or that one side lacks.
 pub spec fn are_just(found: [Deviation], gains: [Gain], values: Values) -> Bool {
   (every deviation in found { is_real(deviation, gains, values) })
     and has_each_differing(found, gains, values)
     and has_each_missing(found, gains, values)
 }
 
-// The dump and the reference have the same gains, at the same values.
+// The dump and the reference have the same gains, and it allows each value.
 pub spec fn agree(gains: [Gain], values: Values) -> Bool {
-  (every gain in gains { equals_reference(gain.name, gain.value, values) })
+  (every gain in gains { meets_reference(gain.name, gain.value, values) })
     and every name, _ in values { gains.any(gain => gain.name == name) }
+}
+
+// The same, except that for `nearest`, a value may have to be put in another format first.
+pub spec fn agree_in_some_formats(gains: [Gain], values: Values) -> Bool {
+  (every gain in gains {
+    values.get(gain.name) is some(expected) and meets_in_some_format(gain.value, expected)
+  }) and every name, _ in values { gains.any(gain => gain.name == name) }
 }
 
 pub proof fn none_if_they_agree(found: [Deviation], gains: [Gain], values: Values) {
@@ -67,7 +75,7 @@ fn differing(gains: [Gain], values: Values) -> List<Deviation> {
   var deviations = List<Deviation>()
   for gain in gains {
     expected = values.get(gain.name)
-    if expected is some(value) and fixed.compare(gain.value, value) is :equal { continue }
+    if expected is some(rule) and rule.allows(gain.value) { continue }
     deviations.push(Deviation { name: gain.name, dumped: gain.value, expected })
   }
 

@@ -4,6 +4,7 @@ import ./dump { Gain, Name }
 import ./fixed { Fixed, is_same_value }
 import ./mail { Message, Origin }
 import ./reference { Values }
+import ./rules
 import ./survey { Drive, Reading }
 
 pub table Reason | message: Str {
@@ -156,17 +157,17 @@ pub proof fn rival_is_same(readings: [Reading], latest_at: Int, at: Int) {
 
 pub proof fn same_gains_agree(a: [Gain], b: [Gain], values: Values) {
   require are_same(a, b) and deviations.agree(b, values)
-  claim deviations.agree(a, values)
+  claim deviations.agree_in_some_formats(a, values)
 
   prove every x in a {
     every y in b {
-      if values.get(y.name) is some(z)
-          and is_same_value(x.value, y.value)
-          and is_same_value(y.value, z) {
-        is_same_value(x.value, z)
+      if values.get(y.name) is some(rule) and is_same_value(x.value, y.value) {
+        rules.meets_in_some_format(x.value, rule)
       }
     }
   } by {
-    if values.get(y.name) is some(z) { fixed.same_value_is_transitive(x.value, y.value, z) }
+    if values.get(y.name) is some(rule) and is_same_value(x.value, y.value) {
+      rules.same_value_meets(x.value, y.value, rule)
+    }
   }
 }

@@ -24,7 +24,7 @@ fn Comparison.is_well(self) -> Bool { @is_match() and @doubt is none }
 // ## What the findings have to be, for claims
 
 // Every dump is valid, none may have been missed, and the reference has just the drives that sent
-// one. Each drive's latest dump has just its reference's gains, at the same values, and no
+// one. Each drive's latest dump has just its reference's gains, at values that it allows, and no
 // superseded dump casts doubt on it.
 pub spec fn is_all_well(found: Survey, wanted: Reference) -> Bool {
   found.warnings.is_empty()
@@ -119,7 +119,8 @@ fn newest_unreadable(dumps: [Unreadable]) -> Map<Name, Origin> {
 }
 
 // The harm that a tie or a missing date could do: all isn't well while a dump deviates that has its
-// drive's latest date, or that has no date and is the drive's last in the mailbox.
+// drive's latest date, or that has no date and is the drive's last in the mailbox. A doubt ignores
+// formats and `nearest` doesn't, so there such a dump need only equal one that matches.
 pub proof fn no_deviation_is_hidden(found: Survey, wanted: Reference, serial: Name, at: Int) {
   spec readings = readings_for(serial, found.attachments)
 
@@ -128,7 +129,7 @@ pub proof fn no_deviation_is_hidden(found: Survey, wanted: Reference, serial: Na
     or (readings[at].origin.message.date is :unknown and at == readings.size - 1)
 
   claim wanted.by_serial.get(serial) is some(values)
-    and deviations.agree(readings[at].gains(), values)
+    and deviations.agree_in_some_formats(readings[at].gains(), values)
 
   drive = found.drives[serial]
   prove is_drive_well(serial, found, wanted)

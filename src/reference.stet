@@ -1,18 +1,16 @@
-// The reference file, which has a line of the form `SERIAL GAIN FORMAT VALUE` for each gain.
+// The reference file, which has a line of the form `SERIAL GAIN RULE` for each gain.
 import ./dump { Name }
-import ./fixed { Fixed }
-import ./notation
+import ./rules { Rule }
 
 // One drive's reference values, by the gain's name.
-pub type Values = Map<Name, Fixed>
+pub type Values = Map<Name, Rule>
 
 pub data Reference { by_serial: Map<Name, Values> }
 
 pub type Problem =
   | wrong_word_count
   | bad_name(Text)
-  | bad_format(Text)
-  | bad_value(Text, notation.ValueError)
+  | bad_rule(rules.Problem)
   | repeated_gain(serial: Name, gain: Name)
 
 pub data InvalidLine { line_number: Int, problem: Problem }
@@ -21,15 +19,13 @@ pub fn Problem.message(self) -> Text {
   match self {
     :wrong_word_count => "expected SERIAL GAIN FORMAT VALUE"
     :bad_name(word) => "{word} isn't a name of 1 to 255 visible ASCII characters"
-    :bad_format(word) =>
-      "{word} isn't a format Qm.n or UQm.n of 1 to 64 bits, where m counts any sign bit"
-    :bad_value(word, error) => "{word} {error.message}"
+    :bad_rule(problem) => problem.message()
     :repeated_gain(serial, gain) => "drive {serial} already has a value for {gain}"
   }
 }
 
 // What one line says.
-data Entry { serial: Name, gain: Name, value: Fixed }
+data Entry { serial: Name, gain: Name, rule: Rule }
 
 spec fn words_of(line: Str) -> List<List<u8>> { line.bytes.cut('#').0.word_list() }
 
@@ -40,12 +36,11 @@ spec fn is_line_for(line: Str, serial: Name, gain: Name) -> Bool {
 
 spec fn spells_entry(line: Str, entry: Entry) -> Bool {
   is_line_for(line, entry.serial, entry.gain)
-    and notation.spells_format(words_of(line)[2], entry.value.format)
-    and notation.spells_value(words_of(line)[3], entry.value)
+    and rules.spells_rule(words_of(line)[2], words_of(line)[3], entry.rule)
 }
 
 spec fn Reference.has_entry(self, entry: Entry) -> Bool {
-  @by_serial.get(entry.serial) is some(values) and values.get(entry.gain) == entry.value
+  @by_serial.get(entry.serial) is some(values) and values.get(entry.gain) == entry.rule
 }
 
 spec fn Reference.has_gain(self, serial: Name, gain: Name) -> Bool {
@@ -97,8 +92,8 @@ fn parse_lines(lines: [Str]) -> Reference {
     line_number = index + 1
     entry = parse_entry(line) catch problem { fail InvalidLine { line_number, problem } }
     prove if reference.by_serial.get(entry.serial) is some(values)
-        and values.get(entry.gain) is some(value) {
-      reference.has_entry(Entry { ..entry, value })
+        and values.get(entry.gain) is some(rule) {
+      reference.has_entry(Entry { ..entry, rule })
     }
 
     reference.add(entry) catch problem { fail InvalidLine { line_number, problem } }
@@ -128,13 +123,12 @@ fn parse_entry(line: Str) -> Entry {
     if spells_entry(line, entry) { succeeds and result == entry }
   }
 
-  [serial_word, gain_word, format_word, value_word] =
+  [serial_word, gain_word, kind, operand] =
     line.cut('#').0.words().list() else fail Problem.wrong_word_count
   serial = parse_name(serial_word)
   gain = parse_name(gain_word)
-  format = notation.parse_format(format_word) else fail Problem.bad_format(format_word)
-  value = notation.parse_value(value_word, format) catch e { fail Problem.bad_value(value_word, e) }
-  Entry { serial, gain, value }
+  rule = rules.parse(kind, operand) catch problem { fail Problem.bad_rule(problem) }
+  Entry { serial, gain, rule }
 }
 
 fn Reference.add(edit self, entry: Entry) {
@@ -147,7 +141,7 @@ fn Reference.add(edit self, entry: Entry) {
 
   edit values = @by_serial.get_or_insert(entry.serial, Map())
   if values.has(entry.gain) { fail Problem.repeated_gain(entry.serial, entry.gain) }
-  values[entry.gain] = entry.value
+  values[entry.gain] = entry.rule
 }
 
 fn parse_name(word: Str) -> Name { Name.of(word) else fail Problem.bad_name(word) }

@@ -3,8 +3,9 @@ import ./samples { q, uq }
 test "each drive has its own values" {
   reference = parse("A kp Q8.8 1.5\nB kp UQ0.16 0x4000\nA ki Q4.0 -2")
   expect reference.by_serial.keys() == ["A", "B"]
-  expect reference.by_serial["A"] == Map.of_pairs([("kp", q(8, 8, 0x180)), ("ki", q(4, 0, -2))])
-  expect reference.by_serial["B"] == Map.of_pairs([("kp", uq(0, 16, 0x4000))])
+  expect reference.by_serial["A"]
+    == Map.of_pairs([("kp", Rule.exactly(q(8, 8, 0x180))), ("ki", Rule.exactly(q(4, 0, -2)))])
+  expect reference.by_serial["B"] == Map.of_pairs([("kp", Rule.exactly(uq(0, 16, 0x4000)))])
 }
 
 test "comments, blank lines and what Windows editors add are ignored" {
@@ -51,5 +52,7 @@ test "a bad line is refused, with its number and the reason" {
     == "kï isn't a name of 1 to 255 visible ASCII characters"
   expect problem_of_third_line("A ki Q15 1").starts_with("Q15 isn't a format")
   expect problem_of_third_line("A ki Q8.8 0.1") == "0.1 can't be held exactly in its format"
-  expect problem_of_third_line("A kp Q8.8 1") == "drive A already has a value for kp"
+  expect problem_of_third_line("A ki within 2..1") == "2..1 has its low end above its high end"
+  expect problem_of_third_line(each("A kp Q8.8 1", "A kp nearest 1"))
+    == "drive A already has a value for kp"
 }

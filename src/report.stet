@@ -9,6 +9,7 @@ import ./fixed { Fixed }
 import ./mail { Message, Origin, Warning }
 import ./notation
 import ./reference { Reference }
+import ./rules { Rule }
 import ./survey { Drive, Survey, Unreadable }
 
 // `needs_attention` is false if the report has only matching drives and superseded dumps, and no
@@ -122,19 +123,28 @@ fn doubt_line(doubt: Doubt) -> Text {
   field("warning", "may not be the latest, see {place} ({doubt.reason.message})")
 }
 
+const missing = "(missing)"
+
 fn deviation_lines(deviation: Deviation) -> Text {
   var text = line("  gain {deviation.name}")
-  text.add(line("    dump        {describe_value(deviation.dumped)}"))
-  text.add(line("    reference   {describe_value(deviation.expected)}"))
+  text.add(line("    dump        {deviation.dumped.map(describe_value) else missing}"))
+  text.add(line("    reference   {deviation.expected.map(describe_rule) else missing}"))
   if deviation.dumped is some(dumped) and deviation.expected is some(expected) {
-    text.add(line("    difference  {notation.difference(dumped, expected)}"))
+    text.add(line("    difference  {expected.difference(dumped)}"))
   }
 
   text
 }
 
-fn describe_value(optional: Fixed?) -> Text {
-  value = optional else return "(missing)"
+fn describe_rule(rule: Rule) -> Text {
+  match rule {
+    :exactly(value) => describe_value(value)
+    :nearest(design) => "nearest {design}"
+    :within(low, high) => "within {low}..{high}"
+  }
+}
+
+fn describe_value(value: Fixed) -> Text {
   "{notation.decimal(value)} ({notation.format_name(value.format)})"
 }
 

@@ -41,6 +41,12 @@ test "a deviation is shown exactly, with its message and technician" {
   expect report_on([mailed(4, wrong())]) == Report { text, needs_attention: true }
 }
 
+test "a design value or a range is shown as it was written" {
+  (rule, difference) = each(("nearest +1.50", "+0.00390625"), ("within 01.6..2.0", "-0.09609375"))
+  expect report_on([mailed(4, wrong())], "A kp {rule.replace(" ", "\t ")}").text.lines()[7..9]
+    == ["    reference   {rule}", "    difference  {difference}"]
+}
+
 test "a superseded dump's deviations don't count" {
   report = report_on([mailed(5, right()), mailed(4, wrong())])
   expect headings(report)
