@@ -161,13 +161,13 @@ pub proof fn same_gains_agree(a: [Gain], b: [Gain], values: Values) {
 
   prove every x in a {
     every y in b {
-      if values.get(y.name) is some(rule) and is_same_value(x.value, y.value) {
-        rules.meets_in_some_format(x.value, rule)
+      if values.get(y.name) is some(line) and is_same_value(x.value, y.value) {
+        rules.meets_in_some_format(x.value, line.rule)
       }
     }
   } by {
-    if values.get(y.name) is some(rule) and is_same_value(x.value, y.value) {
-      rules.same_value_meets(x.value, y.value, rule)
+    if values.get(y.name) is some(line) and is_same_value(x.value, y.value) {
+      rules.same_value_meets(x.value, y.value, line.rule)
     }
   }
 }

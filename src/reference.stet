@@ -1,73 +1,54 @@
-// The reference file, which has a line of the form `SERIAL GAIN RULE` for each gain.
+// The reference file, whose lines give a gain of a drive or of a profile, or a drive's profile.
+part reference_lines
+
 import ./dump { Name }
 import ./rules { Rule }
 
-// One drive's reference values, by the gain's name.
-pub type Values = Map<Name, Rule>
+// What one line asks of a gain. `profile` is none for a drive's own line.
+pub data Expected { rule: Rule, line_number: Int, profile: Name? }
+
+// One drive's or profile's lines, by the gain's name.
+pub type Gains = Map<Name, Expected>
+
+// One drive's reference values. All the drives that use a profile share its gains.
+pub data Values { own: Gains = Map(), shared: Frozen<Gains>? = none }
 
 pub data Reference { by_serial: Map<Name, Values> }
 
-pub type Problem =
-  | wrong_word_count
-  | bad_name(Text)
-  | bad_rule(rules.Problem)
-  | repeated_gain(serial: Name, gain: Name)
-
 pub data InvalidLine { line_number: Int, problem: Problem }
 
-pub fn Problem.message(self) -> Text {
-  match self {
-    :wrong_word_count => "expected SERIAL GAIN FORMAT VALUE"
-    :bad_name(word) => "{word} isn't a name of 1 to 255 visible ASCII characters"
-    :bad_rule(problem) => problem.message()
-    :repeated_gain(serial, gain) => "drive {serial} already has a value for {gain}"
+// Returns the line that applies, which is the drive's own if it has one.
+pub fn Values.get(self, gain: Name) -> read Expected? { @own.get(gain) else @shared?.get(gain) }
+
+// Returns the lines that apply to any other gains, in the file's order.
+pub fn Values.other_than(self, names: Set<Name>) -> List<(Name, Expected)> {
+  claim every (name, expected) in result { not names.has(name) and @get(name) == expected }
+  claim every name: Name {
+    if not names.has(name) and @get(name) is some(expected) { result.has((name, expected)) }
   }
-}
 
-// What one line says.
-data Entry { serial: Name, gain: Name, rule: Rule }
-
-spec fn words_of(line: Str) -> List<List<u8>> { line.bytes.cut('#').0.word_list() }
-
-spec fn is_line_for(line: Str, serial: Name, gain: Name) -> Bool {
-  words = words_of(line)
-  words.size == 4 and words[0] == serial.bytes and words[1] == gain.bytes
-}
-
-spec fn spells_entry(line: Str, entry: Entry) -> Bool {
-  is_line_for(line, entry.serial, entry.gain)
-    and rules.spells_rule(words_of(line)[2], words_of(line)[3], entry.rule)
-}
-
-spec fn Reference.has_entry(self, entry: Entry) -> Bool {
-  @by_serial.get(entry.serial) is some(values) and values.get(entry.gain) == entry.rule
-}
-
-spec fn Reference.has_gain(self, serial: Name, gain: Name) -> Bool {
-  @by_serial.get(serial) is some(values) and values.has(gain)
-}
-
-// Each line's value is under its own drive and gain, and there are no other values.
-spec fn is_read_from(reference: Reference, lines: [Str]) -> Bool {
-  (every line in lines {
-    is_ignored(line)
-      or any entry: Entry { spells_entry(line, entry) and reference.has_entry(entry) }
-  })
-    and every entry: Entry {
-      if reference.has_entry(entry) {
-        any line in lines { spells_entry(line, entry) }
-      }
-    }
-}
-
-// The line is invalid, or one of those above it has the same drive and gain.
-spec fn is_refusable(line: Str, above: [Str]) -> Bool {
-  not is_ignored(line) and every entry: Entry {
-    if spells_entry(line, entry) {
-      any other in above { is_line_for(other, entry.serial, entry.gain) }
-    }
+  var lines = List<(Name, Expected)>()
+  for name, expected in @own {
+    if not names.has(name) { lines.push((name, expected)) }
   }
+
+  shared = @shared else return lines
+  for name, expected in shared {
+    if not names.has(name) and not @own.has(name) { lines.push((name, expected)) }
+  }
+
+  lines.sort_by(line => line.1.line_number)
+  lines
 }
+
+// The lines that have been read. A profile's may be anywhere, so no drive has its shared gains yet.
+data Draft {
+  by_serial: Map<Name, Values> = Map(),
+  profiles: Map<Name, Gains> = Map(),
+  uses: Map<Name, Use> = Map(),  // by serial number
+}
+
+data Use { profile: Name, line_number: Int }
 
 const byte_order_mark: [u8; 3] = [0xef, 0xbb, 0xbf]
 
@@ -79,69 +60,126 @@ pub fn parse(file: [u8]) -> Reference {
 
 fn parse_lines(lines: [Str]) -> Reference {
   claim if succeeds { is_read_from(result, lines) }
-  claim if fails InvalidLine { line_number, .. } {
-    1 <= line_number <= lines.size
-      and is_refusable(lines[line_number - 1], lines[..line_number - 1])
+  claim if succeeds {
+    are_sound(lines, lines.size) and are_known(lines, lines.size)
   }
 
-  var reference = Reference { by_serial: Map() }
-  for index, line in lines {
-    invariant is_read_from(reference, lines[..index])
+  claim if fails InvalidLine { line_number, .. } { is_first_refusable(lines, line_number) }
 
+  draft = read_draft(lines)
+  unknown = draft.uses.values().filter(use => not draft.profiles.has(use.profile))
+  if unknown.min_by(use => use.line_number) is some(Use { profile, line_number }) {
+    fail InvalidLine { line_number, problem: :unknown_profile(profile) }
+  }
+
+  draft.share_profiles()
+}
+
+fn read_draft(lines: [Str]) -> Draft {
+  var draft = Draft {}
+  for index, line in lines {
     if is_ignored(line) { continue }
     line_number = index + 1
-    entry = parse_entry(line) catch problem { fail InvalidLine { line_number, problem } }
-    prove if reference.by_serial.get(entry.serial) is some(values)
-        and values.get(entry.gain) is some(rule) {
-      reference.has_entry(Entry { ..entry, rule })
-    }
-
-    reference.add(entry) catch problem { fail InvalidLine { line_number, problem } }
-  }
-
-  reference
-}
-
-fn is_ignored(line: Str) -> Bool {
-  claim if result {
-    every byte in line.bytes.cut('#').0 { not '!' <= byte <= '~' }
-  }
-
-  entry = line.cut('#').0
-  prove every at in 0..entry.size {
-    if entry[at] < 128 { utf8_chars(entry).has(entry[at]) }
-  } by {
-    if entry[at] < 128 { utf8_chars_cut(entry, at) }
-  }
-
-  entry.is_blank()
-}
-
-fn parse_entry(line: Str) -> Entry {
-  claim if succeeds { spells_entry(line, result) }
-  claim every entry: Entry {
-    if spells_entry(line, entry) { succeeds and result == entry }
-  }
-
-  [serial_word, gain_word, kind, operand] =
-    line.cut('#').0.words().list() else fail Problem.wrong_word_count
-  serial = parse_name(serial_word)
-  gain = parse_name(gain_word)
-  rule = rules.parse(kind, operand) catch problem { fail Problem.bad_rule(problem) }
-  Entry { serial, gain, rule }
-}
-
-fn Reference.add(edit self, entry: Entry) {
-  claim fails == (old self).has_gain(entry.serial, entry.gain)
-  claim if succeeds {
-    every other: Entry {
-      @has_entry(other) == (other == entry or (old self).has_entry(other))
+    draft.add(parse_entry(line), line_number) catch problem {
+      fail InvalidLine { line_number, problem }
     }
   }
 
-  edit values = @by_serial.get_or_insert(entry.serial, Map())
-  if values.has(entry.gain) { fail Problem.repeated_gain(entry.serial, entry.gain) }
-  values[entry.gain] = entry.rule
+  draft
 }
 
-fn parse_name(word: Str) -> Name { Name.of(word) else fail Problem.bad_name(word) }
+fn Draft.add(edit self, take entry: Entry, line_number: Int) {
+  match take entry {
+    :own(serial, gain, rule) => {
+      edit gains = @by_serial.get_or_insert(serial, Values {}).own
+      if gains.has(gain) { fail Problem.repeated_gain(serial, gain) }
+      gains[gain] = Expected { rule, line_number, profile: none }
+    }
+    :shared(profile, gain, rule) => {
+      edit gains = @profiles.get_or_insert(profile, Map())
+      if gains.has(gain) { fail Problem.repeated_profile_gain(profile, gain) }
+      gains[gain] = Expected { rule, line_number, profile }
+    }
+    :uses(serial, profile) => {
+      if @uses.get(serial) is some(use) { fail Problem.repeated_use(serial, use.profile) }
+      @uses[serial] = Use { profile, line_number }
+    }
+  }
+}
+
+fn Draft.share_profiles(take self) -> Reference {
+  proved require every _, use in @uses { @profiles.has(use.profile) }
+
+  Draft { by_serial: own, profiles, uses } = take self
+  shared = Map.of(profiles.keys(), name => (name, Frozen.of(profiles[name])))
+  var by_serial = own
+  for serial, use in uses {
+    by_serial.get_or_insert(serial, Values {}).shared = shared[use.profile]
+  }
+
+  Reference { by_serial }
+}
+
+// ## What a file means, for claims
+
+// The line with this number, counting from 1, is valid and is for this entry.
+spec fn says(lines: [Str], number: Int, entry: Entry) -> Bool {
+  1 <= number <= lines.size
+    and not is_ignored(lines[number - 1])
+    and spells_entry(lines[number - 1], entry)
+}
+
+// The line is the drive's own, or else it's of the drive's profile and the drive has none for the
+// gain.
+spec fn applies(lines: [Str], serial: Name, gain: Name, expected: Expected) -> Bool {
+  match expected.profile {
+    none => says(lines, expected.line_number, :own(serial, gain, expected.rule))
+    some(profile) => says(lines, expected.line_number, :shared(profile, gain, expected.rule))
+      and (any number: Int { says(lines, number, :uses(serial, profile)) })
+      and not any number: Int, rule: Rule { says(lines, number, :own(serial, gain, rule)) }
+  }
+}
+
+// The drives are those with a line of their own or a `uses` line, and each has just the lines that
+// apply to it.
+spec fn is_read_from(reference: Reference, lines: [Str]) -> Bool {
+  (every serial: Name {
+    reference.by_serial.has(serial)
+      == any number: Int, entry: Entry { says(lines, number, entry) and entry.is_for_drive(serial) }
+  })
+    and every serial: Name, gain: Name, expected: Expected {
+      (reference.by_serial.get(serial) is some(values) and values.get(gain) == expected)
+        == applies(lines, serial, gain, expected)
+    }
+}
+
+// Each of the first `count` lines is blank, or is valid and repeats none of those above it.
+spec fn are_sound(lines: [Str], count: Int) -> Bool {
+  (every at in 0..min(count, lines.size) {
+    is_ignored(lines[at]) or any entry: Entry { says(lines, at + 1, entry) }
+  })
+    and every above: Int, number: Int, first: Entry, second: Entry {
+      if above < number <= count and says(lines, above, first) and says(lines, number, second) {
+        not second.repeats(first)
+      }
+    }
+}
+
+// Each profile that the first `count` lines use has a line somewhere.
+spec fn are_known(lines: [Str], count: Int) -> Bool {
+  every number: Int, serial: Name, profile: Name {
+    if number <= count and says(lines, number, :uses(serial, profile)) {
+      any other: Int, gain: Name, rule: Rule { says(lines, other, :shared(profile, gain, rule)) }
+    }
+  }
+}
+
+// It's the first line that's invalid or repeats one, or failing that, whose profile is unknown.
+spec fn is_first_refusable(lines: [Str], number: Int) -> Bool {
+  1 <= number <= lines.size
+    and if are_sound(lines, lines.size) {
+      are_known(lines, number - 1) and not are_known(lines, number)
+    } else {
+      are_sound(lines, number - 1) and not are_sound(lines, number)
+    }
+}

@@ -8,7 +8,7 @@ import ./findings { Comparison, Findings }
 import ./fixed { Fixed }
 import ./mail { Message, Origin, Warning }
 import ./notation
-import ./reference { Reference }
+import ./reference { Expected, Reference }
 import ./rules { Rule }
 import ./survey { Drive, Survey, Unreadable }
 
@@ -128,12 +128,17 @@ const missing = "(missing)"
 fn deviation_lines(deviation: Deviation) -> Text {
   var text = line("  gain {deviation.name}")
   text.add(line("    dump        {deviation.dumped.map(describe_value) else missing}"))
-  text.add(line("    reference   {deviation.expected.map(describe_rule) else missing}"))
+  text.add(line("    reference   {deviation.expected.map(describe_expected) else missing}"))
   if deviation.dumped is some(dumped) and deviation.expected is some(expected) {
-    text.add(line("    difference  {expected.difference(dumped)}"))
+    text.add(line("    difference  {expected.rule.difference(dumped)}"))
   }
 
   text
+}
+
+fn describe_expected(expected: Expected) -> Text {
+  rule = describe_rule(expected.rule)
+  if expected.profile is some(profile) { "{rule}, from profile {profile}" } else { rule }
 }
 
 fn describe_rule(rule: Rule) -> Text {

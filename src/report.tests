@@ -47,6 +47,12 @@ test "a design value or a range is shown as it was written" {
     == ["    reference   {rule}", "    difference  {difference}"]
 }
 
+test "a profile is named just when its line applied" {
+  (own, shown) = each(("", "1.5 (Q8.8), from profile p"), ("A kp Q8.8 1.5", "1.5 (Q8.8)"))
+  expect report_on([mailed(4, wrong())], "A uses p\nprofile p kp Q8.8 1.5\n{own}").text.lines()[7]
+    == "    reference   {shown}"
+}
+
 test "a superseded dump's deviations don't count" {
   report = report_on([mailed(5, right()), mailed(4, wrong())])
   expect headings(report)
