@@ -35,10 +35,10 @@ pub table Damage  | message: Str {
 // A payload's size has to fit in 32 bits.
 pub type TooLarge {}
 
-pub fn names(gains: [Gain]) -> Set<Name> {
+pub fn names(gains: [Gain]) -> Set<Str> {
   claim every name: Name { result.has(name) == gains.any(gain => gain.name == name) }
 
-  Set.of(gains.map(gain => gain.name))
+  Set.of(gains.map(gain => gain.name[..]))
 }
 
 fn has_magic(bytes: [u8]) -> Bool { bytes.starts_with(magic) }
@@ -300,5 +300,5 @@ fn read_format(edit input: Cursor) -> Format {
 fn has_repeated_name(gains: [Gain]) -> Bool {
   claim result == not gains.all_distinct(gain => gain.name)
 
-  Set.of(gains.map(gain => gain.name)).size < gains.size
+  Set.of(gains.map(gain => gain.name[..])).size < gains.size
 }

@@ -21,7 +21,7 @@ pub data InvalidLine { line_number: Int, problem: Problem }
 pub fn Values.get(self, gain: Name) -> read Expected? { @own.get(gain) else @shared?.get(gain) }
 
 // Returns the lines that apply to any other gains, in the file's order.
-pub fn Values.other_than(self, names: Set<Name>) -> List<(Name, Expected)> {
+pub fn Values.other_than(self, names: Set<Str>) -> List<(Name, Expected)> {
   claim every (name, expected) in result { not names.has(name) and @get(name) == expected }
   claim every name: Name {
     if not names.has(name) and @get(name) is some(expected) { result.has((name, expected)) }
