@@ -27,9 +27,11 @@ from email.mime.text import MIMEText
 from email.utils import format_datetime
 from fractions import Fraction
 
-getcontext().prec = 100  # A value has at most 20 digits before the point, and 64 after.
+getcontext().prec = 200  # A difference has at most 101 digits before the point, or 99 after.
 
 Value = namedtuple("Value", "signed m n raw")
+# `owner` is a serial number or "profile NAME". `rule` is a Value, or text such as "nearest 0.1".
+Line = namedtuple("Line", "owner gain rule")
 Sender = namedtuple("Sender", "number title technician delivery date date_text")
 Dump = namedtuple("Dump", "serial gains damage sender file_name")
 Missed = namedtuple("Missed", "reason sender")
@@ -105,12 +107,63 @@ def encode(rng, serial, gains, damage):
     return whole[: rng.randrange(len(whole))] if damage == TRUNCATED else whole
 
 
-def write_reference(rng, reference):
+def numeral_near(rng, value):
+    """Returns a decimal that's often on an edge of what would allow the value, or just beside one."""
+    edge = exact(value) + Fraction(rng.choice([0, 0, 1, -1, 1, -1, 2, -2]), 2 ** (value.n + 1))
+    last_place = 100 - len(str(int(abs(edge)) + 1))
+    number = edge + Fraction(rng.choice([0, 0, 1, -1]), 10 ** rng.choice([last_place, rng.randint(0, last_place)]))
+    text = decimal(rng.choice([number] * 20 + [Fraction(0), Fraction(10**100 - 1), Fraction(1 - 10**100)]))
+    if rng.random() < 0.2 and len(text) < 90 and text[0] != "-":
+        return f"+0{text}{'0' if '.' in text else '.0'}"
+    return text
+
+
+def random_rule(rng, value):
+    ends = sorted([numeral_near(rng, value), numeral_near(rng, value)], key=Fraction)
+    return rng.choice([value, value, f"nearest {rng.choice(ends)}", f"within {ends[0]}..{ends[1]}"])
+
+
+def random_reference(rng, drives):
+    """Returns the lines that give gains, in the file's order, and the profile that each drive uses."""
+    lines, uses, profiles = [], {}, []
+    for serial, gains in drives.items():
+        shared = [Line(f"profile {serial}", name, random_rule(rng, v)) for name, v in gains.items() if rng.random() < 0.9]
+        if shared and rng.random() < 0.6:
+            lines += shared
+            profiles.append(serial)
+        if profiles and rng.random() < 0.5:
+            uses[serial] = rng.choice([profiles[-1], rng.choice(profiles)])
+        share = 0.3 if serial in uses else 0.9
+        lines += [Line(serial, name, random_rule(rng, v)) for name, v in gains.items() if rng.random() < share]
+    rng.shuffle(lines)
+    return lines, uses
+
+
+def write_reference(rng, lines, uses):
+    texts = []
+    for owner, name, rule in lines:
+        if isinstance(rule, Value):
+            rule = f"{format_name(rule)} {rng.choice([decimal(exact(rule)), hex(rule.raw % 2 ** (rule.m + rule.n))])}"
+        texts.append(f"{owner} {name} {rule}\n")
+    for serial, profile in uses.items():
+        texts.insert(rng.randint(0, len(texts)), f"{serial} uses {profile}\n")
     with open("reference", "w") as file:
-        for serial, gains in reference.items():
-            for name, v in gains.items():
-                text = rng.choice([decimal(exact(v)), hex(v.raw % 2 ** (v.m + v.n))])
-                file.write(f"{serial} {name} {format_name(v)} {text}\n")
+        file.writelines(texts)
+
+
+def written_out(lines, uses):
+    """Returns the lines that apply to each drive, by gain and in the file's order."""
+    own, reference = {(line.owner, line.gain) for line in lines}, {}
+    users = {}
+    for serial, profile in uses.items():
+        users.setdefault(f"profile {profile}", []).append(serial)
+    for line in lines:
+        if " " not in line.owner:
+            reference.setdefault(line.owner, {})[line.gain] = line
+        for serial in users.get(line.owner, []):
+            if (serial, line.gain) not in own:
+                reference.setdefault(serial, {})[line.gain] = line
+    return reference
 
 
 def file_part(rng, data, name, content_type="application/octet-stream"):
@@ -272,15 +325,33 @@ def origin_lines(dump):
     return [f"  file        {dump.file_name}", *sender_lines(dump.sender)]
 
 
+def judge(value, rule):
+    """Returns whether the rule allows the value, and the number that a difference is from."""
+    if isinstance(rule, Value):
+        return exact(value) == exact(rule), exact(rule)
+    keyword, operand = rule.split()
+    ends = [Fraction(end) for end in operand.split("..")]
+    nearer = min(ends, key=lambda end: abs(exact(value) - end))
+    if keyword == "within":
+        return ends[0] <= exact(value) <= ends[1], nearer
+    is_close = abs(exact(value) - nearer) <= Fraction(1, 2**value.n) / 2
+    return is_close and (value.raw != 0 or nearer == 0), nearer
+
+
+def shown(side):
+    return f"{decimal(exact(side))} ({format_name(side)})" if isinstance(side, Value) else side or "(missing)"
+
+
 def deviation_entries(gains, expected):
     for name in {**gains, **expected}:
-        a, b = gains.get(name), expected.get(name)
-        if a and b and exact(a) == exact(b):
-            continue
-        shown = [f"{decimal(exact(v))} ({format_name(v)})" if v else "(missing)" for v in (a, b)]
-        lines = [f"  gain {name}", f"    dump        {shown[0]}", f"    reference   {shown[1]}"]
-        if a and b:
-            lines.append(f"    difference  {'+' * (exact(a) > exact(b))}{decimal(exact(a) - exact(b))}")
+        value, line = gains.get(name), expected.get(name)
+        source = f", from {line.owner}" if line and " " in line.owner else ""
+        lines = [f"  gain {name}", f"    dump        {shown(value)}", f"    reference   {shown(line and line.rule)}{source}"]
+        if value and line:
+            is_allowed, target = judge(value, line.rule)
+            if is_allowed:
+                continue
+            lines.append(f"    difference  {'+' * (exact(value) > target)}{decimal(exact(value) - target)}")
         yield lines
 
 
@@ -368,12 +439,9 @@ def check(seed, drive_count, gain_count, message_count, trouble):
     """`trouble` is the share of dumps that are damaged. Returns the exit code and the report."""
     rng = random.Random(seed)
     drives = {f"D{d}": {f"g{g}": random_value(rng) for g in range(gain_count)} for d in range(drive_count)}
-    reference = {}
-    for serial, gains in drives.items():
-        known = {name: value for name, value in gains.items() if rng.random() < 0.9}
-        if known:
-            reference[serial] = known
-    write_reference(rng, reference)
+    lines, uses = random_reference(rng, drives)
+    write_reference(rng, lines, uses)
+    reference = written_out(lines, uses)
     mail = Mail(rng, drives, trouble)
     write_mailbox(rng, mail, message_count)
 
@@ -398,5 +466,6 @@ for phrase in DAMAGES + [
     "(forwarded)", "(assumed", "(of delivery", "date        (unknown)", "(the dates tie)", "(unnamed)", "(missing)",
     "may be out of date", "may have been missed", "not in the reference", "no readable dump", "9998-",
     f"({NO_DATE})", f"({FAST_CLOCK})", "may not be the latest, see (unnamed)",
+    "reference   nearest +0", "reference   within -", "), from profile", "9" * 100,
 ]:
     assert any(phrase in report for _, report in outcomes), f"no report has {phrase!r}"
