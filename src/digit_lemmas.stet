@@ -62,4 +62,47 @@ proof fn coarser_steps(text: [u8], raw: Int, bits: Int) {
   claim is_decimal_of(text, raw, power(2, bits))
 
   big.exponents_add(2, bits, 64 - bits)
+  same_fraction(text, raw * power(2, 64 - bits), power(2, 64), raw, power(2, bits))
+}
+
+// A decimal for a / p is one for b / q too, if they're the same number.
+proof fn same_fraction(text: [u8], a: Int, p: Int, b: Int, q: Int) {
+  require p > 0, a * q == b * p, is_decimal_of(text, a, p)
+  claim is_decimal_of(text, b, q)
+
+  prove numerator_of(text) * p == a * denominator_of(text)
+
+  fixed.cross_multiply(numerator_of(text), denominator_of(text), a, p, b, q)
+}
+
+proof fn power_of_ten(n: Int) {
+  require n >= 0
+  claim power(10, n) == power(2, n) * power(5, n)
+  decreases n
+
+  if n > 0 { power_of_ten(n - 1) }
+}
+
+proof fn times_fives(text: [u8], units: Int, bits: Int, places: Int) {
+  require bits >= 0, places >= 0
+  require is_decimal_of(text, units * power(5, bits), power(10, bits + places))
+  claim is_decimal_of(text, units, power(2, bits) * power(10, places))
+
+  big.exponents_add(10, bits, places)
+  power_of_ten(bits)
+  same_fraction(
+    text,
+    units * power(5, bits),
+    power(10, bits + places),
+    units,
+    power(2, bits) * power(10, places),
+  )
+}
+
+// So in LOW..HIGH, the first two points in a row are those after LOW.
+pub proof fn dots_follow(numeral: Numeral) {
+  claim numeral.size > 0
+  claim every at in 0..numeral.size {
+    if numeral[at] == '.' { at + 1 < numeral.size and numeral[at + 1] != '.' }
+  }
 }

@@ -65,7 +65,7 @@ pub proof fn same_value_is_transitive(a: Fixed, b: Fixed, c: Fixed) {
   cross_multiply(a.raw, scale_a, b.raw, scale_b, c.raw, scale_c)
 }
 
-proof fn cross_multiply(a: Int, p: Int, b: Int, q: Int, c: Int, r: Int) {
+pub proof fn cross_multiply(a: Int, p: Int, b: Int, q: Int, c: Int, r: Int) {
   require q > 0
   claim if a * q == b * p and b * r == c * q { a * r == c * p }
 

@@ -126,5 +126,8 @@ pub fn Offset.text(self) -> Text {
   claim is_decimal_of(result, @units.value(), power(2, @bits) * power(10, @places))
 
   digits = @units.magnitude.mul(Nat.from_u64(5).pow(@bits))
-  (if @sign() > 0 { "+" } else { "" }) + signed_with_point(@units.negative, digits, @bits + @places)
+  text = signed_with_point(@units.negative, digits, @bits + @places)
+  prove is_decimal_of(text, @units.value() * power(5, @bits), power(10, @bits + @places))
+  proof times_fives(text, @units.value(), @bits, @places)
+  if @sign() > 0 { "+" + text } else { text }
 }

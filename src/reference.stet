@@ -1,5 +1,5 @@
 // The reference file, whose lines give a gain of a drive or of a profile, or a drive's profile.
-part reference_lines
+part reference_lines, reference_claims
 
 import ./dump { Name }
 import ./rules { Rule }
@@ -29,11 +29,20 @@ pub fn Values.other_than(self, names: Set<Str>) -> List<(Name, Expected)> {
 
   var lines = List<(Name, Expected)>()
   for name, expected in @own {
+    invariant every other, line in @own {
+      _rest.has(other) or names.has(other) or lines.has((other, line))
+    }
+
     if not names.has(name) { lines.push((name, expected)) }
   }
 
   shared = @shared else return lines
   for name, expected in shared {
+    invariant every other, line in @own { names.has(other) or lines.has((other, line)) }
+    invariant every other, line in shared {
+      _rest.has(other) or names.has(other) or @own.has(other) or lines.has((other, line))
+    }
+
     if not names.has(name) and not @own.has(name) { lines.push((name, expected)) }
   }
 
@@ -67,17 +76,38 @@ fn parse_lines(lines: [Str]) -> Reference {
   claim if fails InvalidLine { line_number, .. } { is_first_refusable(lines, line_number) }
 
   draft = read_draft(lines)
+  proof known_just_when(draft, lines)
   unknown = draft.uses.values().filter(use => not draft.profiles.has(use.profile))
   if unknown.min_by(use => use.line_number) is some(Use { profile, line_number }) {
+    prove every _, use in draft.uses {
+      draft.profiles.has(use.profile) or line_number <= use.line_number
+    }
+
+    proof first_unknown(draft, lines, Use { profile, line_number })
     fail InvalidLine { line_number, problem: :unknown_profile(profile) }
   }
 
-  draft.share_profiles()
+  spec before = draft
+  reference = draft.share_profiles()
+  proof linked_is_read(reference, before, lines)
+  reference
 }
 
 fn read_draft(lines: [Str]) -> Draft {
+  claim if succeeds {
+    result.holds(lines, lines.size) and are_sound(lines, lines.size)
+  }
+
+  claim if fails InvalidLine { line_number, .. } {
+    1 <= line_number <= lines.size
+      and are_sound(lines, line_number - 1)
+      and not are_sound(lines, line_number)
+  }
+
   var draft = Draft {}
   for index, line in lines {
+    invariant draft.holds(lines, index) and are_sound(lines, index)
+
     if is_ignored(line) { continue }
     line_number = index + 1
     draft.add(parse_entry(line), line_number) catch problem {
@@ -89,6 +119,19 @@ fn read_draft(lines: [Str]) -> Draft {
 }
 
 fn Draft.add(edit self, take entry: Entry, line_number: Int) {
+  proved require @is_tidy()
+  claim fails == any number: Int, other: Entry {
+    (old self).has(number, other) and (old entry).repeats(other)
+  }
+
+  claim if succeeds {
+    @is_tidy() and every number: Int, other: Entry {
+      @has(number, other)
+        == ((number == line_number and other == old entry) or (old self).has(number, other))
+    }
+  }
+
+  proof repeats_just_when(self, entry)
   match take entry {
     :own(serial, gain, rule) => {
       edit gains = @by_serial.get_or_insert(serial, Values {}).own
@@ -109,77 +152,23 @@ fn Draft.add(edit self, take entry: Entry, line_number: Int) {
 
 fn Draft.share_profiles(take self) -> Reference {
   proved require every _, use in @uses { @profiles.has(use.profile) }
+  proved require @is_tidy()
+  claim every serial: Name { is_linked(result.by_serial.get(serial), old self, serial) }
 
   Draft { by_serial: own, profiles, uses } = take self
   shared = Map.of(profiles.keys(), name => (name, Frozen.of(profiles[name])))
   var by_serial = own
   for serial, use in uses {
+    invariant every other: Name {
+      if uses.has(other) and not _rest.has(other) {
+        is_linked(by_serial.get(other), old self, other)
+      } else {
+        by_serial.get(other) == (old self).by_serial.get(other)
+      }
+    }
+
     by_serial.get_or_insert(serial, Values {}).shared = shared[use.profile]
   }
 
   Reference { by_serial }
-}
-
-// ## What a file means, for claims
-
-// The line with this number, counting from 1, is valid and is for this entry.
-spec fn says(lines: [Str], number: Int, entry: Entry) -> Bool {
-  1 <= number <= lines.size
-    and not is_ignored(lines[number - 1])
-    and spells_entry(lines[number - 1], entry)
-}
-
-// The line is the drive's own, or else it's of the drive's profile and the drive has none for the
-// gain.
-spec fn applies(lines: [Str], serial: Name, gain: Name, expected: Expected) -> Bool {
-  match expected.profile {
-    none => says(lines, expected.line_number, :own(serial, gain, expected.rule))
-    some(profile) => says(lines, expected.line_number, :shared(profile, gain, expected.rule))
-      and (any number: Int { says(lines, number, :uses(serial, profile)) })
-      and not any number: Int, rule: Rule { says(lines, number, :own(serial, gain, rule)) }
-  }
-}
-
-// The drives are those with a line of their own or a `uses` line, and each has just the lines that
-// apply to it.
-spec fn is_read_from(reference: Reference, lines: [Str]) -> Bool {
-  (every serial: Name {
-    reference.by_serial.has(serial)
-      == any number: Int, entry: Entry { says(lines, number, entry) and entry.is_for_drive(serial) }
-  })
-    and every serial: Name, gain: Name, expected: Expected {
-      (reference.by_serial.get(serial) is some(values) and values.get(gain) == expected)
-        == applies(lines, serial, gain, expected)
-    }
-}
-
-// Each of the first `count` lines is blank, or is valid and repeats none of those above it.
-spec fn are_sound(lines: [Str], count: Int) -> Bool {
-  (every at in 0..min(count, lines.size) {
-    is_ignored(lines[at]) or any entry: Entry { says(lines, at + 1, entry) }
-  })
-    and every above: Int, number: Int, first: Entry, second: Entry {
-      if above < number <= count and says(lines, above, first) and says(lines, number, second) {
-        not second.repeats(first)
-      }
-    }
-}
-
-// Each profile that the first `count` lines use has a line somewhere.
-spec fn are_known(lines: [Str], count: Int) -> Bool {
-  every number: Int, serial: Name, profile: Name {
-    if number <= count and says(lines, number, :uses(serial, profile)) {
-      any other: Int, gain: Name, rule: Rule { says(lines, other, :shared(profile, gain, rule)) }
-    }
-  }
-}
-
-// It's the first line that's invalid or repeats one, or failing that, whose profile is unknown.
-spec fn is_first_refusable(lines: [Str], number: Int) -> Bool {
-  1 <= number <= lines.size
-    and if are_sound(lines, lines.size) {
-      are_known(lines, number - 1) and not are_known(lines, number)
-    } else {
-      are_sound(lines, number - 1) and not are_sound(lines, number)
-    }
 }

@@ -1,6 +1,8 @@
 // What the reference can ask of a gain, which is the last two words of its line.
+import big
+import u128
 import ./fixed { Fixed, is_same_value }
-import ./notation { Numeral, denominator_of, excess, is_offset_of, numerator_of }
+import ./notation { Numeral, denominator_of, excess, is_offset_of, numerator_of, steps_in_one }
 
 pub type Rule = exactly(Fixed) | nearest(Numeral) | within(low: Numeral, high: Numeral)
 
@@ -68,6 +70,17 @@ pub fn parse(kind: Str, operand: Str) -> Rule {
 }
 
 fn parse_range(word: Str) -> Rule {
+  claim if succeeds { spells_rule("within", word, result) }
+  claim every low: Numeral, high: Numeral {
+    if spells_rule("within", word, :within(low, high)) { succeeds and result == :within(low, high) }
+  }
+
+  prove every low: Numeral, high: Numeral {
+    if word == low.bytes + "..".bytes + high.bytes { first_split_index(word, "..", 0) == low.size }
+  } by {
+    notation.dots_follow(low)
+  }
+
   (low_word, some(high_word)) = word.cut_text("..") else fail Problem.bad_range(word)
   if low_word.is_empty() or high_word.is_empty() { fail Problem.bad_range(word) }
   low = parse_numeral(low_word)
@@ -110,8 +123,8 @@ pub fn Rule.difference(self, value: Fixed) -> Text {
     :exactly(wanted) => notation.difference(value, wanted)
     :nearest(design) => notation.offset(value, design).text()
     :within(low, high) => {
-      from_low = notation.offset(value, low)
-      if from_low.sign() < 0 { from_low.text() } else { notation.offset(value, high).text() }
+      nearer = if notation.offset(value, low).sign() < 0 { low } else { high }
+      notation.offset(value, nearer).text()
     }
   }
 }
@@ -123,4 +136,26 @@ pub proof fn same_value_meets(a: Fixed, b: Fixed, rule: Rule) {
   claim meets_in_some_format(a, rule)
 
   if rule is :exactly(wanted) { fixed.same_value_is_transitive(a, b, wanted) }
+  if rule is :within(low, high) {
+    same_side(a, b, low)
+    same_side(a, b, high)
+  }
+}
+
+proof fn same_side(a: Fixed, b: Fixed, end: [u8]) {
+  require is_same_value(a, b)
+  claim excess(a, end).sign() == excess(b, end).sign()
+
+  powers_agree(a.format.fraction_bits)
+  powers_agree(b.format.fraction_bits)
+  prove a.raw * steps_in_one(b.format) == b.raw * steps_in_one(a.format)
+  prove excess(a, end) * steps_in_one(b.format) == excess(b, end) * steps_in_one(a.format)
+}
+
+proof fn powers_agree(n: Int) {
+  require 0 <= n <= 64
+  claim big.power(2, n) == u128.pow2(n)
+  decreases n
+
+  if n > 0 { powers_agree(n - 1) }
 }
