@@ -129,6 +129,19 @@ pub fn Rule.difference(self, value: Fixed) -> Text {
   }
 }
 
+// The harm that a design value could do: it never lets a term be switched off, switched on or
+// reversed, or accepts a value when its format has a closer one. Nor does it refuse the value
+// itself.
+pub proof fn nearest_is_harmless(value: Fixed, design: Numeral, other: Fixed) {
+  require other.format == value.format
+  claim if meets(value, :nearest(design)) { Int(value.raw).sign() == numerator_of(design).sign() }
+  claim if meets(value, :nearest(design)) {
+    excess(value, design).abs() <= excess(other, design).abs()
+  }
+
+  claim if excess(value, design) == 0 { meets(value, :nearest(design)) }
+}
+
 // ## Lemmas
 
 pub proof fn same_value_meets(a: Fixed, b: Fixed, rule: Rule) {
