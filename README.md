@@ -1,11 +1,11 @@
 # dumpcheck
 
-Checks the parameter dumps that technicians mail in from motor drives. It compares every gain in each drive's latest dump with a reference, exactly, whatever their Q formats. It reports the deviations with their message and technician, and lists the superseded and the unreadable dumps.
+Checks the parameter dumps that technicians mail in from motor drives. It compares every gain in each drive's latest dump with a reference, exactly, whatever their Q formats. The reference can give a value, a design value or a range, and like drives can share a profile. It reports the deviations with their message and technician, and lists the superseded and the unreadable dumps.
 
     stet build
     tmp/main example/mail.mbox example/reference.txt
 
-The first argument is an mbox file, and the second is the reference. That run prints [example/report.txt](example/report.txt), which begins:
+The first argument is an mbox file, and the second is the reference, here [example/reference.txt](example/reference.txt). That run prints [example/report.txt](example/report.txt), which begins:
 
     Drive AX-1001: 1 deviation
       file        infeed.qdump
@@ -14,8 +14,8 @@ The first argument is an mbox file, and the second is the reference. That run pr
       date        2027-01-05 15:40:00 UTC
       gain speed.kp
         dump        1.75 (Q8.8)
-        reference   1.5 (Q16.16)
-        difference  +0.25
+        reference   within 1.4..1.6, from profile conveyor
+        difference  +0.15
 
 | Exit code | Meaning |
 |-|-|
@@ -35,7 +35,7 @@ The dump that's compared is the latest by date, and the last in the mailbox of t
 | it has no date | The other dump has no date, and comes later in the mailbox | Have a fresh dump sent |
 | the date above is later than its delivery | The compared dump is dated more than 24 hours after its delivery, and the other was delivered later | Remove the message with the wrong clock. Until then, it supersedes any fresh dump with an earlier date |
 
-A delivery time is the one on the mailbox's From line, and the last reason needs one for both dumps. Gains are the same if their names and exact values are, in any order and any Q formats, so mail that's merely sent twice casts no doubt.
+A delivery time is the one on the mailbox's From line, and the last reason needs one for both dumps. Gains are the same if their names and exact values are, in any order and any Q formats, so mail that's merely sent twice casts no doubt. The reference plays no part. One bit casts doubt even if both dumps would match, and equal values cast none even if only one of their formats would match a `nearest`.
 
 ## Limits
 - A clock that's slow, or at most 24 hours fast, is believed. The wrong dump may then be compared, with no warning.
@@ -46,12 +46,39 @@ A delivery time is the one on the mailbox's From line, and the last reason needs
 `Qm.n` is two's complement, with m integer bits that include the sign, and n fraction bits. `UQm.n` is unsigned. A format has 1 to 64 bits in all, so the widest include Q1.63, Q64.0, UQ0.64 and UQ64.0. A value is its raw integer divided by 2^n.
 
 ## The reference file
-Each line has a drive's serial number, a gain's name, a format and a value. `#` begins a comment.
+A drive's line has its serial number, a gain's name, a format and a value, which the gain has to equal exactly. Lines can be in any order, and `#` begins a comment.
 
     AX-1001  speed.kp  Q16.16  1.5
     AX-1001  speed.ki  Q1.15   0x0CCD  # as near to 0.1 as Q1.15 gets
 
 A value is a decimal, or the format's own bits in hexadecimal. A decimal that the format can't hold exactly, such as 0.1, is refused and never rounded.
+
+### Design values and ranges
+These can stand wherever a format and a value can. They take decimals of up to 100 digits each, which needn't fit any format, and not hexadecimal.
+
+    AX-1001  speed.ki  nearest  0.1
+    AX-1001  speed.kp  within   1.4..1.6
+
+- `nearest X` matches a value at most half a step from X, where a step is 2^-n in the dumped gain's own format. Both sides of a tie match, and a gain that saturated far from X doesn't. Zero matches only if X is zero, since it switches the term off.
+- `within LOW..HIGH` matches from LOW to HIGH, including both. They may be equal.
+
+A deviation's difference is the dumped value minus X, or minus the range's nearer end.
+
+**`nearest` is loose in a coarse format, where `within` is safer.** The dump chooses the format, so `nearest 0.6` matches 1 in Q8.0, and `nearest 0.1` matches 0.125 in Q5.3. A range is the same in every format.
+
+### Profiles
+A five-word line that begins with `profile` gives a gain of the named profile. `SERIAL uses NAME` puts a drive in the reference, with that profile's gains.
+
+    profile conveyor speed.kp   within  1.4..1.6
+    profile conveyor speed.ki   nearest 0.1
+    profile conveyor current.kp Q16.16  12.25
+    AX-1 uses conveyor
+    AX-1 speed.kp nearest 1.7
+
+A drive's own line replaces the profile's for that gain, or adds a gain, for that drive alone. A deviation names the profile if its line applied. Profiles are named like drives, and case matters. A profile isn't a drive, even if they share a name, and it may go unused.
+
+### Refusals
+A reference is refused, with its file and line and exit code 2, if a line is invalid, even in an unused profile. So is one with a second line for a drive's or a profile's gain, a second `uses` line for a drive, or a `uses` line whose profile has no lines. The message names the first line that's invalid or repeats an earlier one, or failing that, the first whose profile is unknown.
 
 ## Dumps
 A part of a message is a dump if it begins with the four bytes below, or if its name ends in `.qdump`. NOTES.md says how a damaged or mislaid one is known. Numbers are big-endian.
@@ -70,9 +97,14 @@ A record is the gain's name, a byte that's 1 if it's signed and 0 if not, a byte
 ## What's proved
 **Values**
 - Two values compare as their true rational values do, in every pair of formats.
-- Given a dump's gains and its drive's reference values, the deviations that are found are just the gains that differ or that one side lacks. A gain that equals its reference is never among them.
-- A format's name, a decimal or a 0x word is read as exactly what it spells, and no value that its format can hold is refused. The text for a value, a difference or a format is exact too.
-- Given the reference file's lines, each value goes to its own drive and gain, and there are no others. A line is refused only if it's invalid or repeats a gain.
+- Given a dump's gains and its drive's reference values, the deviations that are found are just the gains that their line doesn't allow, or that one side lacks. A gain that equals its reference is never among them.
+- A format and a value allow just that value. `nearest` and `within` allow just the values that are described above, with nothing rounded, in every format and for every decimal.
+- `nearest` never matches a value whose sign differs from X's, where zero has a sign of its own, or a value whose format has a closer one.
+- A format's name, a decimal or a 0x word is read as exactly what it spells, and no value that its format can hold is refused. Nor is any design value or range whose decimals have up to 100 digits and are in order. The text for a value, a difference or a format is exact too.
+
+**The reference,** given its lines
+- Its drives are just those with a line of their own or a `uses` line. For each gain, a drive has its own line, or else its profile's, and no other. So a profile gives the deviations that its lines would if they were written out, and one drive's own lines never affect another.
+- It's refused just when a line is invalid, repeats an earlier one or uses an unknown profile, and the line that's named is the one described above.
 
 **Dumps**
 - Bytes decode just when they're a valid dump, and then give the serial number and gains that they hold. No bytes can crash or hang the decoder.
@@ -86,15 +118,15 @@ A record is the gain's name, a byte that's 1 if it's signed and 0 if not, a byte
 - A drive is in doubt just when a superseded dump has different gains and one of the three reasons applies. The same gains never cast doubt, and one bit is a difference in any format. The doubt is that of the last such dump in the mailbox, with its first reason.
 - The report has an entry for every drive, every superseded or unreadable dump and every warning. A drive's entry has all its deviations and the line for its doubt, and no dump's origin is left out.
 - When the command succeeds in checking a mailbox, it prints just that report. It exits with 0 just when every dump that was found is valid, there's no warning that one may have been missed, the reference has just the drives that sent a dump, each one's latest agrees with it, and none is in doubt. Otherwise it exits with 1.
-- So it never exits with 0 while a dump deviates that shares its drive's latest date, or that has no date and is its drive's last in the mailbox.
+- So it never exits with 0 while a dump deviates that shares its drive's latest date, or that has no date and is its drive's last in the mailbox. Under `nearest`, that dump's value need only match in some format, since equal values cast no doubt.
 
 Apart from the comparison and the decoder, these speak of runs that finish. They don't rule out a crash, or running out of memory.
 
 ## What's only tested
 - Splitting the mailbox into messages, finding the dumps in them, warning of mail that may hide one, and reading each message's date, delivery time and technician. A dump that isn't found is outside every proof above.
-- Splitting the reference file into lines, and the reason that's given for a bad one.
+- Splitting the reference file into lines, skipping every blank line or comment, and the reason that's given for a bad one.
 - That the checksum is zlib's, the reason that's given for other unreadable dumps, and the drive that such a dump seems to name.
-- The words within each entry of the report, including which file name, technician, date and values it shows, and the words and place of the line for a doubt. So are the entries' order, the summary's counts, and the remarks on a superseded dump's tie or on a drive that may be out of date.
+- The words within each entry of the report, including which file name, technician, date, values and profile it shows, and the words and place of the line for a doubt. So are the order of the entries and of a drive's deviations, the summary's counts, and the remarks on a superseded dump's tie or on a drive that may be out of date.
 - The command line, and exit codes 2 and 3.
 
-test/model.py checks the whole report against an independent model, on mailboxes of up to 10,000 messages. They have every kind of date, of doubt and of damage, forwarded and nested mail, three transfer encodings, renamed and unnamed dumps, and archives under any name. src/mail.tests has examples of malformed mail, and draws dumps that are mislaid in a message or damaged at any byte.
+test/model.py checks the whole report against an independent model, on mailboxes of up to 10,000 messages. They have every kind of date, of doubt and of damage, forwarded and nested mail, three transfer encodings, renamed and unnamed dumps, and archives under any name. Their references have profiles, and decimals of up to 100 digits on and beside the edges of what's allowed. src/mail.tests has examples of malformed mail, and draws dumps that are mislaid in a message or damaged at any byte.

@@ -5,8 +5,8 @@ Drive AX-1001: 1 deviation
   date        2027-01-05 15:40:00 UTC
   gain speed.kp
     dump        1.75 (Q8.8)
-    reference   1.5 (Q16.16)
-    difference  +0.25
+    reference   within 1.4..1.6, from profile conveyor
+    difference  +0.15
 
 Drive AX-1002: matches the reference
   file        outfeed.qdump

@@ -10,9 +10,16 @@ import ./report
 import ./survey { Survey }
 
 // Compares the drive dumps in technicians' mail with reference values.
+//
+// The reference has lines like these, in any order:
+//   AX-1 speed.kp Q16.16 1.5               exactly this value
+//   AX-1 speed.ki nearest 0.1              at most half a step away, in the dump's format
+//   AX-1 brake.ms within 20..40            in this range, including its ends
+//   profile conveyor speed.kp nearest 1.7  a profile's gain, in any of those ways
+//   AX-1 uses conveyor                     the profile's gains, unless the drive has its own
 data Options {
   mailbox: cli.File,    // the mail, as an mbox file
-  reference: cli.File,  // a line of SERIAL GAIN FORMAT VALUE for each gain
+  reference: cli.File,  // the gains that each drive should have
 }
 
 Options is cli.Cli { mailbox as "MAILBOX", reference as "REFERENCE" }
