@@ -70,6 +70,7 @@ proof fn same_fraction(text: [u8], a: Int, p: Int, b: Int, q: Int) {
   require p > 0, a * q == b * p, is_decimal_of(text, a, p)
   claim is_decimal_of(text, b, q)
 
+  // The text's own fraction equals a / p, which equals b / q.
   prove numerator_of(text) * p == a * denominator_of(text)
 
   fixed.cross_multiply(numerator_of(text), denominator_of(text), a, p, b, q)

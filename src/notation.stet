@@ -283,7 +283,6 @@ fn magnitude_from_digits(whole_digits: Str, fraction: Str, bits: Bits) -> u64 {
   // A multiple of 2^-n has at most n decimal places.
   if fraction.size > bits { fail ValueError.inexact }
   digits = "{whole}{fraction}"
-  proof decimal_back(whole)
   proof digits_join(signed_decimal(whole), fraction)
   numerator = Nat.parse_decimal(digits) else panic("the digits were checked")
   division = numerator.shl(bits).div_rem(Nat.from_u64(10).pow(fraction.size))

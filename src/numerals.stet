@@ -127,7 +127,6 @@ pub fn Offset.text(self) -> Text {
 
   digits = @units.magnitude.mul(Nat.from_u64(5).pow(@bits))
   text = signed_with_point(@units.negative, digits, @bits + @places)
-  prove is_decimal_of(text, @units.value() * power(5, @bits), power(10, @bits + @places))
   proof times_fives(text, @units.value(), @bits, @places)
   if @sign() > 0 { "+" + text } else { text }
 }

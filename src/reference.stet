@@ -79,10 +79,6 @@ fn parse_lines(lines: [Str]) -> Reference {
   proof known_just_when(draft, lines)
   unknown = draft.uses.values().filter(use => not draft.profiles.has(use.profile))
   if unknown.min_by(use => use.line_number) is some(Use { profile, line_number }) {
-    prove every _, use in draft.uses {
-      draft.profiles.has(use.profile) or line_number <= use.line_number
-    }
-
     proof first_unknown(draft, lines, Use { profile, line_number })
     fail InvalidLine { line_number, problem: :unknown_profile(profile) }
   }

@@ -147,13 +147,6 @@ proof fn profile_is_known(draft: Draft, lines: [Str], profile: Name) {
   if draft.profiles.get(profile) is some(gains) {
     gain = gains.keys()[0]
     prove draft.has(gains[gain].line_number, :shared(profile, gain, gains[gain].rule))
-    prove says(lines, gains[gain].line_number, :shared(profile, gain, gains[gain].rule))
-  } else {
-    prove every number: Int, gain: Name, rule: Rule {
-      not says(lines, number, :shared(profile, gain, rule))
-    } by {
-      prove not draft.has(number, :shared(profile, gain, rule))
-    }
   }
 }
 
@@ -168,19 +161,7 @@ proof fn known_just_when(draft: Draft, lines: [Str]) {
     profile_is_known(draft, lines, profile)
   }
 
-  prove every serial, use in draft.uses {
-    says(lines, use.line_number, :uses(serial, use.profile))
-  } by {
-    prove draft.has(use.line_number, :uses(serial, use.profile))
-  }
-
-  prove every number: Int, serial: Name, profile: Name {
-    if says(lines, number, :uses(serial, profile)) {
-      draft.uses.get(serial) == Use { profile, line_number: number }
-    }
-  } by {
-    prove draft.has(number, :uses(serial, profile))
-  }
+  prove every serial, use in draft.uses { says(lines, use.line_number, :uses(serial, use.profile)) }
 }
 
 proof fn first_unknown(draft: Draft, lines: [Str], first: Use) {
@@ -196,10 +177,6 @@ proof fn first_unknown(draft: Draft, lines: [Str], first: Use) {
   prove every serial, use in draft.uses { 1 <= use.line_number <= lines.size } by {
     prove draft.has(use.line_number, :uses(serial, use.profile))
   }
-
-  prove 1 <= first.line_number <= lines.size
-  prove are_known(lines, first.line_number - 1)
-  prove not are_known(lines, first.line_number)
 }
 
 proof fn linked_is_read(reference: Reference, draft: Draft, lines: [Str]) {
@@ -208,7 +185,6 @@ proof fn linked_is_read(reference: Reference, draft: Draft, lines: [Str]) {
   claim is_read_from(reference, lines)
 
   prove every serial: Name { reference.by_serial.has(serial) == has_drive(lines, serial) } by {
-    prove is_linked(reference.by_serial.get(serial), draft, serial)
     drive_is_known(draft, lines, serial)
   }
 
@@ -228,16 +204,8 @@ proof fn drive_is_known(draft: Draft, lines: [Str], serial: Name) {
     gain = values.own.keys()[0]
     line = values.own[gain]
     prove draft.has(line.line_number, :own(serial, gain, line.rule))
-    prove says(lines, line.line_number, :own(serial, gain, line.rule))
   } else if draft.uses.get(serial) is some(use) {
     prove draft.has(use.line_number, :uses(serial, use.profile))
-    prove says(lines, use.line_number, :uses(serial, use.profile))
-  } else {
-    prove every number: Int, entry: Entry {
-      if entry.is_for_drive(serial) { not says(lines, number, entry) }
-    } by {
-      prove not draft.has(number, entry)
-    }
   }
 }
 

@@ -148,6 +148,7 @@ pub proof fn same_value_meets(a: Fixed, b: Fixed, rule: Rule) {
   require is_same_value(a, b) and meets(b, rule)
   claim meets_in_some_format(a, rule)
 
+  // For `nearest`, b itself is the value that meets it.
   if rule is :exactly(wanted) { fixed.same_value_is_transitive(a, b, wanted) }
   if rule is :within(low, high) {
     same_side(a, b, low)
@@ -159,6 +160,7 @@ proof fn same_side(a: Fixed, b: Fixed, end: [u8]) {
   require is_same_value(a, b)
   claim excess(a, end).sign() == excess(b, end).sign()
 
+  // The two excesses differ only by the formats' scales, which are positive.
   powers_agree(a.format.fraction_bits)
   powers_agree(b.format.fraction_bits)
   prove a.raw * steps_in_one(b.format) == b.raw * steps_in_one(a.format)
