@@ -133,6 +133,9 @@ pub proof fn no_deviation_is_hidden(found: Survey, wanted: Reference, serial: Na
 
   drive = found.drives[serial]
   prove is_drive_well(serial, found, wanted)
+
+  // Nothing casts doubt, so the dump has the same gains as the compared one.
+  prove doubt.is_clear_from(readings, drive.latest_at, 0)
   doubt.rival_is_same(readings, drive.latest_at, at)
   doubt.same_gains_agree(readings[at].gains(), drive.latest().gains(), wanted.by_serial[serial])
 }
