@@ -14,8 +14,17 @@ pub data Comparison {
   doubt: Doubt?,                 // a superseded dump that may be
 }
 
+// The drives that a report speaks of. It never leaves out an unreadable dump or a warning, since
+// nothing shows whose dump that is.
+pub type Scope = all_drives | only(Name)
+
 // Both lists are in order of serial number.
-pub data Findings { compared: List<Comparison>, without_dump: List<Name>, needs_attention: Bool }
+pub data Findings {
+  compared: List<Comparison>,
+  without_dump: List<Name>,
+  unknown: Name?,  // the drive that was asked for, if it has no dump and isn't in the reference
+  needs_attention: Bool,
+}
 
 pub fn Comparison.is_match(self) -> Bool { @deviations is some([]) }
 
@@ -23,13 +32,18 @@ fn Comparison.is_well(self) -> Bool { @is_match() and @doubt is none }
 
 // ## What the findings have to be, for claims
 
-// Every dump is valid, none may have been missed, and the reference has just the drives that sent
-// one. Each drive's latest dump has just its reference's gains, at values that it allows, and no
-// superseded dump casts doubt on it.
-pub spec fn is_all_well(found: Survey, wanted: Reference) -> Bool {
+pub spec fn Scope.has(self, serial: Name) -> Bool { self is :all_drives or self == :only(serial) }
+
+// Every dump is valid, and none may have been missed. Of the drives in scope, the reference has
+// just those that sent one, and any that was asked for. Each one's latest dump has just its
+// reference's gains, at values that it allows, and no superseded dump casts doubt on it.
+pub spec fn is_all_well(found: Survey, wanted: Reference, scope: Scope) -> Bool {
   found.warnings.is_empty()
     and found.attachments.all(attachment => survey.contents_of(attachment.bytes) is not none)
-    and every serial: Name { is_drive_well(serial, found, wanted) }
+    and (if scope is :only(serial) { wanted.by_serial.has(serial) })
+    and every serial: Name {
+      if scope.has(serial) { is_drive_well(serial, found, wanted) }
+    }
 }
 
 spec fn is_drive_well(serial: Name, found: Survey, wanted: Reference) -> Bool {
@@ -54,37 +68,63 @@ spec fn is_right(comparison: Comparison, found: Survey, wanted: Reference) -> Bo
     }
 }
 
-// Each drive is compared once, or else is listed as having no dump.
+// Each drive in scope is compared once, or else is listed as having no dump. No other drive is.
 pub spec fn has_each_drive(
   compared: [Comparison],
   without_dump: [Name],
   found: Survey,
   wanted: Reference,
+  scope: Scope,
 ) -> Bool {
-  is_permutation(compared.map(item => item.serial), found.drives.keys())
+  is_permutation(
+    compared.map(item => item.serial),
+    found.drives.keys().filter(serial => scope.has(serial)),
+  )
     and (every item in compared { is_right(item, found, wanted) })
     and every serial: Name {
-      without_dump.has(serial) == (wanted.by_serial.has(serial) and not found.drives.has(serial))
+      without_dump.has(serial)
+        == (scope.has(serial) and wanted.by_serial.has(serial) and not found.drives.has(serial))
     }
 }
 
 // ## Finding them
 
-pub fn check(found: Survey, wanted: Reference) -> Findings {
-  claim has_each_drive(result.compared, result.without_dump, found, wanted)
-  claim result.needs_attention == not is_all_well(found, wanted)
+pub fn check(found: Survey, wanted: Reference, scope: Scope) -> Findings {
+  claim has_each_drive(result.compared, result.without_dump, found, wanted, scope)
+  claim every serial: Name {
+    (result.unknown == serial)
+      == (scope == :only(serial)
+        and not found.drives.has(serial)
+        and not wanted.by_serial.has(serial))
+  }
+
+  claim result.needs_attention == not is_all_well(found, wanted, scope)
 
   suspects = newest_unreadable(found.unreadable)
-  serials = found.drives.keys().sorted()
+  serials = scope.serials_in(found.drives).sorted()
   compared = serials.map(serial => compare(serial, found, wanted, suspects.get(serial)))
   prove compared.map(item => item.serial) == serials
-  without_dump = wanted.by_serial.keys().filter(serial => not found.drives.has(serial)).sorted()
-  proof when_all_is_well(compared, without_dump, found, wanted)
+  without_dump =
+    scope.serials_in(wanted.by_serial).filter(serial => not found.drives.has(serial)).sorted()
+  unknown: Name? = match scope {
+    :only(serial) if compared.is_empty() and without_dump.is_empty() => serial
+    else => none
+  }
+
+  proof when_all_is_well(compared, without_dump, found, wanted, scope)
   is_well = compared.all(item => item.is_well())
     and without_dump.is_empty()
+    and unknown is none
     and found.unreadable.is_empty()
     and found.warnings.is_empty()
-  Findings { compared, without_dump, needs_attention: not is_well }
+  Findings { compared, without_dump, unknown, needs_attention: not is_well }
+}
+
+fn Scope.serials_in<T>(self, by_serial: Map<Name, T>) -> List<Name> {
+  match self {
+    :all_drives => by_serial.keys()
+    :only(serial) => if by_serial.has(serial) { [serial] } else { [] }
+  }
 }
 
 fn compare(serial: Name, found: Survey, wanted: Reference, suspect: read Origin?) -> Comparison {
@@ -121,10 +161,16 @@ fn newest_unreadable(dumps: [Unreadable]) -> Map<Name, Origin> {
 // The harm that a tie or a missing date could do: all isn't well while a dump deviates that has its
 // drive's latest date, or that has no date and is the drive's last in the mailbox. A doubt ignores
 // formats and `nearest` doesn't, so there such a dump need only equal one that matches.
-pub proof fn no_deviation_is_hidden(found: Survey, wanted: Reference, serial: Name, at: Int) {
+pub proof fn no_deviation_is_hidden(
+  found: Survey,
+  wanted: Reference,
+  scope: Scope,
+  serial: Name,
+  at: Int,
+) {
   spec readings = readings_for(serial, found.attachments)
 
-  require is_all_well(found, wanted) and 0 <= at < readings.size
+  require is_all_well(found, wanted, scope) and scope.has(serial) and 0 <= at < readings.size
   require (every other in readings { not survey.is_older(readings[at].origin, other.origin) })
     or (readings[at].origin.message.date is :unknown and at == readings.size - 1)
 
@@ -147,10 +193,13 @@ proof fn when_all_is_well(
   without_dump: [Name],
   found: Survey,
   wanted: Reference,
+  scope: Scope,
 ) {
-  require has_each_drive(compared, without_dump, found, wanted)
-  claim (every serial: Name { is_drive_well(serial, found, wanted) })
-    == (compared.all(item => item.is_well()) and without_dump.is_empty())
+  require has_each_drive(compared, without_dump, found, wanted, scope)
+  claim (every serial: Name {
+    if scope.has(serial) { is_drive_well(serial, found, wanted) }
+  }) == (compared.all(item => item.is_well()) and without_dump.is_empty())
+
   claim found.unreadable.is_empty()
     == found.attachments.all(attachment => survey.contents_of(attachment.bytes) is not none)
 

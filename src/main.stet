@@ -78,13 +78,13 @@ fn run(options: Options) -> Bool {
     }
   }
 
-  claim before report.build(found, wanted) {
+  claim before report.build(found, wanted, _) {
     (last read_mailbox returned surveyed and identical(surveyed, found))
       and (last read_reference returned parsed and identical(parsed, wanted))
   }
 
   wanted = read_reference(options.reference)
-  outcome = report.build(read_mailbox(options.mailbox), wanted)
+  outcome = report.build(read_mailbox(options.mailbox), wanted, :all_drives)
   print(outcome.text)
   outcome.needs_attention
 }

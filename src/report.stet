@@ -4,7 +4,7 @@ import time
 import ./deviations { Deviation }
 import ./doubt { Doubt }
 import ./dump { Name }
-import ./findings { Comparison, Findings }
+import ./findings { Comparison, Findings, Scope }
 import ./fixed { Fixed }
 import ./mail { Message, Origin, Warning }
 import ./notation
@@ -16,11 +16,11 @@ import ./survey { Drive, Survey, Unreadable }
 // drive is in doubt.
 pub data Report { text: Text, needs_attention: Bool }
 
-pub fn build(found: Survey, wanted: Reference) -> Report {
-  claim result.needs_attention == not findings.is_all_well(found, wanted)
-  claim result.text == entries(found, findings.check(found, wanted)).join("\n")
+pub fn build(found: Survey, wanted: Reference, scope: Scope) -> Report {
+  claim result.needs_attention == not findings.is_all_well(found, wanted, scope)
+  claim result.text == entries(found, findings.check(found, wanted, scope)).join("\n")
 
-  checked = findings.check(found, wanted)
+  checked = findings.check(found, wanted, scope)
   Report { text: entries(found, checked).join("\n"), needs_attention: checked.needs_attention }
 }
 
@@ -37,26 +37,37 @@ spec fn lists_superseded(all: [Text], serial: Name, drive: Drive) -> Bool {
   }
 }
 
+spec fn is_left_out(attachment: mail.Attachment, checked: Findings) -> Bool {
+  survey.contents_of(attachment.bytes) is some(valid)
+    and not checked.compared.any(comparison => comparison.serial == valid.serial)
+}
+
 fn entries(found: Survey, checked: Findings) -> List<Text> {
-  proved require every serial, drive in found.drives {
-    any comparison in checked.compared {
-      comparison.serial == serial and comparison.origin == drive.latest().origin
-    }
+  proved require every comparison in checked.compared {
+    found.drives.get(comparison.serial) is some(drive)
+      and comparison.origin == drive.latest().origin
   }
 
-  // No dump goes missing, whatever its bytes are.
-  claim every attachment in found.attachments { shows(result, attachment.origin) }
+  // No dump goes missing, whatever its bytes are, unless it's valid and its drive is left out.
+  claim every attachment in found.attachments {
+    is_left_out(attachment, checked) or shows(result, attachment.origin)
+  }
 
   // All that was found has an entry.
   claim every comparison in checked.compared { result.has(drive_entry(comparison)) }
   claim every serial in checked.without_dump { result.has(no_dump_entry(serial)) }
-  claim every serial, drive in found.drives { lists_superseded(result, serial, drive) }
+  claim if checked.unknown is some(serial) { result.has(unknown_entry(serial)) }
+  claim every comparison in checked.compared {
+    lists_superseded(result, comparison.serial, found.drives[comparison.serial])
+  }
+
   claim every unreadable in found.unreadable { result.has(unreadable_entry(unreadable)) }
   claim every warning in found.warnings { result.has(warning_entry(warning)) }
 
   var all = checked.compared.map(drive_entry)
   all.append(checked.without_dump.map(no_dump_entry))
-  all.append(superseded_entries(found))
+  if checked.unknown is some(serial) { all.push(unknown_entry(serial)) }
+  all.append(superseded_entries(found, checked.compared))
   all.append(found.unreadable.map(unreadable_entry))
   all.append(found.warnings.map(warning_entry))
   all.push(summary(found, checked))
@@ -66,27 +77,34 @@ fn entries(found: Survey, checked: Findings) -> List<Text> {
 
   prove every unreadable in found.unreadable { shows(all, unreadable.origin) }
 
-  prove every serial, drive in found.drives {
-    every origin in drive.superseded { shows(all, origin) }
+  prove every comparison in checked.compared {
+    every origin in found.drives[comparison.serial].superseded { shows(all, origin) }
   } by {
-    prove lists_superseded(all, serial, drive)
+    prove lists_superseded(all, comparison.serial, found.drives[comparison.serial])
   }
 
-  prove every attachment in found.attachments { shows(all, attachment.origin) } by {
+  prove every attachment in found.attachments {
+    is_left_out(attachment, checked) or shows(all, attachment.origin)
+  } by {
     survey.is_kept(found, attachment)
   }
 
   all
 }
 
-fn superseded_entries(found: Survey) -> List<Text> {
-  claim every serial, drive in found.drives { lists_superseded(result, serial, drive) }
+fn superseded_entries(found: Survey, compared: [Comparison]) -> List<Text> {
+  proved require every comparison in compared { found.drives.has(comparison.serial) }
+  claim every comparison in compared {
+    lists_superseded(result, comparison.serial, found.drives[comparison.serial])
+  }
 
-  serials = found.drives.keys().sorted()
   var all = List<Text>()
-  for at, serial in serials {
-    invariant every done in serials[..at] { lists_superseded(all, done, found.drives[done]) }
+  for at, comparison in compared {
+    invariant every done in compared[..at] {
+      lists_superseded(all, done.serial, found.drives[done.serial])
+    }
 
+    serial = comparison.serial
     drive = found.drives[serial]
     in_order = drive.superseded.sorted_by(origin => origin.message.number)
     all.append(in_order.map(origin => superseded_entry(serial, origin, drive.latest().origin)))
@@ -155,6 +173,10 @@ fn describe_value(value: Fixed) -> Text {
 
 fn no_dump_entry(serial: Name) -> Text { line("Drive {serial}: no readable dump") }
 
+fn unknown_entry(serial: Name) -> Text {
+  line("Drive {serial}: no readable dump, and not in the reference")
+}
+
 fn superseded_entry(serial: Name, origin: Origin, latest: Origin) -> Text {
   claim result.contains(origin_lines(origin))
 
@@ -181,11 +203,11 @@ fn warning_entry(warning: Warning) -> Text {
 fn summary(found: Survey, checked: Findings) -> Text {
   matching = checked.compared.count(comparison => comparison.is_match())
   latest = checked.compared.size
-  var superseded = 0
-  for _, drive in found.drives { superseded += drive.superseded.size }
+  drives = latest + checked.without_dump.size + if checked.unknown is none { 0 } else { 1 }
+  superseded = checked.compared.sum(comparison => found.drives[comparison.serial].superseded.size)
   line("Summary")
     + field("messages", "{found.message_count}")
-    + field("drives", "{matching} of {latest + checked.without_dump.size} matching the reference")
+    + field("drives", "{matching} of {drives} matching the reference")
     + field("dumps", "{latest} latest, {superseded} superseded, {found.unreadable.size} unreadable")
 }
 

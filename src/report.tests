@@ -1,10 +1,14 @@
 import extra/mbox
 import ./samples { dump_of, file_part, message_with, q }
 
-fn report_on(messages: [Text], reference_text: Str = "A kp Q16.16 1.5") -> Report {
+fn report_on(
+  messages: [Text],
+  reference_text: Str = "A kp Q16.16 1.5",
+  scope: Scope = :all_drives,
+) -> Report {
   var found = Survey.new()
   for text in messages { found.add_message(mbox.Message { bytes: copy text.bytes }) }
-  build(found, reference.parse(reference_text))
+  build(found, reference.parse(reference_text), scope)
 }
 
 fn mailed(day: Int, bytes: [u8], name: Str = "a.qdump") -> Text {
@@ -113,4 +117,54 @@ test "a sender can't forge a line or control the terminal" {
   report = report_on([subject + mailed(4, wrong())])
   expect headings(report) == ["Drive A: 1 deviation", "Summary"]
   expect not report.text.has(0x1b)
+}
+
+// ## One drive
+
+type Trouble = deviates | in_doubt | not_in_reference | sent_nothing
+
+fn from_b(raw: i128) -> Text { mailed(4, dump_of("B", q(8, 8, raw))) }
+
+test "another drive's trouble is left out, and needs no attention" {
+  trouble = each(Trouble.all)
+  var messages: List<Text> = [mailed(4, right())]
+  if trouble is :deviates | :in_doubt { messages.push(from_b(0x181)) }
+  if trouble is :in_doubt | :not_in_reference { messages.push(from_b(0x180)) }
+  b_line = if trouble is :not_in_reference { "" } else { "B kp Q8.8 1.5" }
+  values = "A kp Q8.8 1.5\n{b_line}"
+  report = report_on(messages, values, :only("A"))
+  expect headings(report) == ["Drive A: matches the reference", "Summary"]
+  expect not report.needs_attention
+  expect report_on(messages, values).needs_attention
+  expect report_on(messages, values, :only("B")).needs_attention
+}
+
+test "a drive that neither side has needs attention" {
+  serial: Name = each("a", "AA", "p")
+  text = """
+    Drive {serial}: no readable dump, and not in the reference
+
+    Summary
+      messages    1
+      drives      0 of 1 matching the reference
+      dumps       0 latest, 0 superseded, 0 unreadable
+
+    """
+  expect report_on([mailed(4, right())], "A uses p\nprofile p kp Q8.8 1.5", :only(serial))
+    == Report { text, needs_attention: true }
+}
+
+test "a dump whose serial number is damaged stays in its drive's report" {
+  var damaged = wrong()
+  damaged[10] = each('B', ' ')
+  report = report_on([mailed(4, right()), mailed(5, damaged)], scope: :only("A"))
+  expect headings(report)
+    == ["Drive A: matches the reference", "Unreadable: it fails its checksum", "Summary"]
+  expect report.text.contains("1 latest, 0 superseded, 1 unreadable") and report.needs_attention
+}
+
+test "mail that may hide a dump stays in each drive's report" {
+  report = report_on([mailed(4, right()), mailed(5, "PK", "a.zip")], scope: :only("A"))
+  expect headings(report)[1] == "Dumps may have been missed: the archive a.zip wasn't opened"
+  expect report.needs_attention
 }
