@@ -1,10 +1,12 @@
-// dumpcheck MAILBOX REFERENCE
+// dumpcheck [--drive SERIAL] MAILBOX REFERENCE
 //
 // Only this module reads or writes anything. README.md lists the exit codes.
 import cli
 import io
 import system
 import extra/mbox
+import ./dump { Name }
+import ./findings { Scope }
 import ./reference { Reference }
 import ./report
 import ./survey { Survey }
@@ -20,9 +22,19 @@ import ./survey { Survey }
 data Options {
   mailbox: cli.File,    // the mail, as an mbox file
   reference: cli.File,  // the gains that each drive should have
+  drive: cli.AnyText?,  // report on this drive alone, with any dump that's unreadable or missed
+}
+  where drive is not some(serial) or Name.of(serial.text()) is not none,
+    "--drive has to be 1 to 255 visible ASCII characters other than #"
+
+Options is cli.Cli {
+  mailbox as "MAILBOX", reference as "REFERENCE", drive as "--drive SERIAL"
 }
 
-Options is cli.Cli { mailbox as "MAILBOX", reference as "REFERENCE" }
+// The value is an AnyText because a serial number may begin with a dash.
+fn Options.scope(self) -> Scope {
+  if @drive is some(serial) { :only(serial.text()) } else { :all_drives }
+}
 
 // Each case holds the message for the user.
 type Failure = bad_input(Text) | write_failed(Text)
@@ -78,13 +90,17 @@ fn run(options: Options) -> Bool {
     }
   }
 
-  claim before report.build(found, wanted, _) {
+  claim before report.build(found, wanted, scope) {
     (last read_mailbox returned surveyed and identical(surveyed, found))
       and (last read_reference returned parsed and identical(parsed, wanted))
+      and match scope {
+        :all_drives => options.drive is none
+        :only(serial) => options.drive?.text() == serial
+      }
   }
 
   wanted = read_reference(options.reference)
-  outcome = report.build(read_mailbox(options.mailbox), wanted, :all_drives)
+  outcome = report.build(read_mailbox(options.mailbox), wanted, options.scope())
   print(outcome.text)
   outcome.needs_attention
 }
@@ -101,7 +117,7 @@ fn main() -> u8 {
 
   claim run called or cli.report called
 
-  options = cli.read<Options>("dumpcheck") catch e { return cli.report(e) }
+  options = cli.read<Options>("dumpcheck", reject_repeats: true) catch e { return cli.report(e) }
   needs_attention = run(options) catch failure {
     return match failure {
       :bad_input(message) => report_error(2, message)

@@ -34,4 +34,4 @@ expect_text err 'the report is incomplete'
 
 expect_exit 0 "$PROGRAM" --help
 expect_text out usage
-for text in nearest within 'profile conveyor' 'uses conveyor'; do expect_text out "$text"; done
+for text in nearest within 'profile conveyor' 'uses conveyor' '--drive SERIAL'; do expect_text out "$text"; done
