@@ -388,7 +388,11 @@ def doubt_warnings(own, latest):
             yield f"  warning     may not be the latest, see {dump.file_name} in message {other.number} ({reasons[0]})"
 
 
-def expected_outcome(reference, dumps, missed, message_count):
+def expected_outcome(reference, dumps, missed, message_count, only=None):
+    """`only` is the value of --drive."""
+    if only:
+        reference = {serial: lines for serial, lines in reference.items() if serial == only}
+        dumps = [dump for dump in dumps if dump.damage or dump.serial == only]
     readable, damaged = {}, {}
     for dump in dumps:
         (damaged if dump.damage else readable).setdefault(dump.serial, []).append(dump)
@@ -417,13 +421,15 @@ def expected_outcome(reference, dumps, missed, message_count):
                 superseded.append([heading, *origin_lines(dump)])
 
     silent = [[f"Drive {serial}: no readable dump"] for serial in sorted(reference.keys() - readable)]
+    if only and not reference and not readable:
+        silent = [[f"Drive {only}: no readable dump, and not in the reference"]]
     unreadable = [
         [f"Unreadable: {dump.damage}", *[f"  drive       {dump.serial} (unverified)"] * bool(dump.serial), *origin_lines(dump)]
         for dump in dumps
         if dump.damage
     ]
     warnings = [[f"Dumps may have been missed: {item.reason}", *sender_lines(item.sender)] for item in missed]
-    drive_count = len(reference.keys() | readable)
+    drive_count = 1 if only else len(reference.keys() | readable)
     summary = [
         "Summary",
         f"  messages    {message_count}",
@@ -435,8 +441,21 @@ def expected_outcome(reference, dumps, missed, message_count):
     return exit_code, "\n\n".join("\n".join(entry) for entry in entries) + "\n"
 
 
+def expect_run(seed, options, exit_code, report):
+    """Returns what the program printed."""
+    run = subprocess.run([os.environ["PROGRAM"], "mail", "reference", *options], capture_output=True, encoding="utf-8")
+    for got, wanted in zip(run.stdout.splitlines(), report.splitlines()):
+        assert got == wanted, f"seed {seed} {options}: got {got!r}, but expected {wanted!r}"
+    assert (run.returncode, run.stdout, run.stderr) == (exit_code, report, ""), f"seed {seed} {options}: {run.stderr}"
+    return run.stdout
+
+
+def entries_of(serial, report):
+    return [entry for entry in report.split("\n\n") if entry.startswith((f"Drive {serial}: ", f"Superseded: drive {serial}, "))]
+
+
 def check(seed, drive_count, gain_count, message_count, trouble):
-    """`trouble` is the share of dumps that are damaged. Returns the exit code and the report."""
+    """`trouble` is the share of dumps that are damaged. Returns the full outcome, and some with --drive."""
     rng = random.Random(seed)
     drives = {f"D{d}": {f"g{g}": random_value(rng) for g in range(gain_count)} for d in range(drive_count)}
     lines, uses = random_reference(rng, drives)
@@ -445,21 +464,25 @@ def check(seed, drive_count, gain_count, message_count, trouble):
     mail = Mail(rng, drives, trouble)
     write_mailbox(rng, mail, message_count)
 
-    exit_code, report = expected_outcome(reference, mail.dumps, mail.missed, message_count)
-    run = subprocess.run([os.environ["PROGRAM"], "mail", "reference"], capture_output=True, encoding="utf-8")
-    for got, wanted in zip(run.stdout.splitlines(), report.splitlines()):
-        assert got == wanted, f"seed {seed}: got {got!r}, but expected {wanted!r}"
-    assert (run.returncode, run.stdout, run.stderr) == (exit_code, report, ""), f"seed {seed}: {run.stderr}"
-    return exit_code, report
+    full = expected_outcome(reference, mail.dumps, mail.missed, message_count)
+    full_report = expect_run(seed, [], *full)
+    by_drive = []
+    for serial in rng.sample(list(drives), min(drive_count, 3)) + [rng.choice(["d0", "D", "D00"])]:
+        by_drive.append(expected_outcome(reference, mail.dumps, mail.missed, message_count, serial))
+        report = expect_run(seed, ["--drive", serial], *by_drive[-1])
+        entries = entries_of(serial, full_report)
+        assert not entries or entries_of(serial, report) == entries, f"seed {seed}: {serial}'s entries differ"
+    return full, by_drive
 
 
-outcomes = [
+results = [
     check(seed, drive_count=1 + seed % 3, gain_count=1 + seed % 4, message_count=seed % 11, trouble=seed % 5 / 10)
     for seed in range(600)
 ]
 check("a large fleet", drive_count=2_000, gain_count=20, message_count=10_000, trouble=0.15)
 
 # The small mailboxes have to reach every kind of line, or the comparison shows less than it seems to.
+outcomes = [full for full, _ in results]
 assert any(exit_code == 0 and "Superseded" in report for exit_code, report in outcomes)
 assert any(exit_code == 0 and f"({TIE})" in report for exit_code, report in outcomes)
 for phrase in DAMAGES + [
@@ -469,3 +492,11 @@ for phrase in DAMAGES + [
     "reference   nearest +0", "reference   within -", "), from profile", "9" * 100,
 ]:
     assert any(phrase in report for _, report in outcomes), f"no report has {phrase!r}"
+
+# So do the reports on one drive, and some have to pass where the full report doesn't.
+assert any(full[0] == 1 and exit_code == 0 for full, by_drive in results for exit_code, _ in by_drive)
+for phrase in [
+    "deviation", "Superseded", "may not be the latest", "may be out of date", "may have been missed", "(unverified)",
+    ": not in the reference", "no readable dump\n", "no readable dump, and not in the reference",
+]:
+    assert any(phrase in report for _, by_drive in results for _, report in by_drive), f"no --drive has {phrase!r}"
