@@ -76,10 +76,11 @@ pub spec fn has_each_drive(
   wanted: Reference,
   scope: Scope,
 ) -> Bool {
-  is_permutation(
-    compared.map(item => item.serial),
-    found.drives.keys().filter(serial => scope.has(serial)),
-  )
+  compared.all_distinct(item => item.serial)
+    and (every serial: Name {
+      compared.any(item => item.serial == serial)
+        == (scope.has(serial) and found.drives.has(serial))
+    })
     and (every item in compared { is_right(item, found, wanted) })
     and every serial: Name {
       without_dump.has(serial)
@@ -121,6 +122,11 @@ pub fn check(found: Survey, wanted: Reference, scope: Scope) -> Findings {
 }
 
 fn Scope.serials_in<T>(self, by_serial: Map<Name, T>) -> List<Name> {
+  claim result.all_distinct(serial => serial)
+  claim every serial: Name {
+    result.has(serial) == (@has(serial) and by_serial.has(serial))
+  }
+
   match self {
     :all_drives => by_serial.keys()
     :only(serial) => if by_serial.has(serial) { [serial] } else { [] }
