@@ -99,6 +99,13 @@ pub fn check(found: Survey, wanted: Reference, scope: Scope) -> Findings {
         and not wanted.by_serial.has(serial))
   }
 
+  // The scope plays no part in a drive's comparison.
+  claim every item in result.compared {
+    suspect = newest_unreadable(found.unreadable).get(item.serial)
+    compare(item.serial, found, wanted, suspect) returns _
+      and item == compare(item.serial, found, wanted, suspect)
+  }
+
   claim result.needs_attention == not is_all_well(found, wanted, scope)
 
   suspects = newest_unreadable(found.unreadable)
@@ -190,6 +197,18 @@ pub proof fn no_deviation_is_hidden(
   prove doubt.is_clear_from(readings, drive.latest_at, 0)
   doubt.rival_is_same(readings, drive.latest_at, at)
   doubt.same_gains_agree(readings[at].gains(), drive.latest().gains(), wanted.by_serial[serial])
+}
+
+// The harm that asking for one drive could do: it never passes unless the reference has that very
+// serial number, and a valid dump does too. Nor does it while any dump is damaged or may have been
+// missed, whichever drive that seems to be from.
+pub proof fn no_drive_passes_unchecked(found: Survey, wanted: Reference, serial: Name) {
+  require is_all_well(found, wanted, :only(serial))
+  claim wanted.by_serial.has(serial) and not readings_for(serial, found.attachments).is_empty()
+  claim found.warnings.is_empty()
+  claim every attachment in found.attachments { dump.is_intact(attachment.bytes) }
+
+  prove is_drive_well(serial, found, wanted)
 }
 
 // ## Lemmas

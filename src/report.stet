@@ -24,6 +24,37 @@ pub fn build(found: Survey, wanted: Reference, scope: Scope) -> Report {
   Report { text: entries(found, checked).join("\n"), needs_attention: checked.needs_attention }
 }
 
+// A drive that has an entry in the full report has the same one in its own, and both list all its
+// superseded dumps.
+pub proof fn drive_is_as_in_full_report(found: Survey, wanted: Reference, serial: Name) {
+  require findings.check(found, wanted, :all_drives) returns _
+  require findings.check(found, wanted, :only(serial)) returns _
+
+  spec full = findings.check(found, wanted, :all_drives)
+  spec own = findings.check(found, wanted, :only(serial))
+
+  claim every comparison in full.compared {
+    if comparison.serial == serial {
+      own.compared == [comparison]
+        and entries(found, own).has(drive_entry(comparison))
+        and lists_superseded(entries(found, own), serial, found.drives[serial])
+    }
+  }
+
+  claim if full.without_dump.has(serial) { entries(found, own).has(no_dump_entry(serial)) }
+
+  if found.drives.has(serial) {
+    prove own.compared.any(item => item.serial == serial)
+    prove every item in own.compared { item.serial == serial }
+    prove own.compared[0].serial == serial
+    prove if own.compared.size > 1 { own.compared[1].serial == serial }
+    prove own.compared.size == 1
+    prove every comparison in full.compared {
+      if comparison.serial == serial { comparison == own.compared[0] }
+    }
+  }
+}
+
 // Some entry has the dump's file name, message, technician and date.
 spec fn shows(all: [Text], origin: Origin) -> Bool {
   opaque
