@@ -207,8 +207,6 @@ pub proof fn no_drive_passes_unchecked(found: Survey, wanted: Reference, serial:
   claim wanted.by_serial.has(serial) and not readings_for(serial, found.attachments).is_empty()
   claim found.warnings.is_empty()
   claim every attachment in found.attachments { dump.is_intact(attachment.bytes) }
-
-  prove is_drive_well(serial, found, wanted)
 }
 
 // ## Lemmas

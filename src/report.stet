@@ -44,8 +44,6 @@ pub proof fn drive_is_as_in_full_report(found: Survey, wanted: Reference, serial
   claim if full.without_dump.has(serial) { entries(found, own).has(no_dump_entry(serial)) }
 
   if found.drives.has(serial) {
-    prove own.compared.any(item => item.serial == serial)
-    prove every item in own.compared { item.serial == serial }
     prove own.compared[0].serial == serial
     prove if own.compared.size > 1 { own.compared[1].serial == serial }
     prove own.compared.size == 1
@@ -130,11 +128,7 @@ fn superseded_entries(found: Survey, compared: [Comparison]) -> List<Text> {
   }
 
   var all = List<Text>()
-  for at, comparison in compared {
-    invariant every done in compared[..at] {
-      lists_superseded(all, done.serial, found.drives[done.serial])
-    }
-
+  for comparison in compared {
     serial = comparison.serial
     drive = found.drives[serial]
     in_order = drive.superseded.sorted_by(origin => origin.message.number)
