@@ -24,6 +24,22 @@ pub fn build(found: Survey, wanted: Reference, scope: Scope) -> Report {
   Report { text: entries(found, checked).join("\n"), needs_attention: checked.needs_attention }
 }
 
+// A dump is left out only if it's valid, and so is known to be from a drive that wasn't asked for.
+pub proof fn no_dump_goes_missing(found: Survey, wanted: Reference, scope: Scope) {
+  require findings.check(found, wanted, scope) returns _
+
+  claim every attachment in found.attachments {
+    shows(entries(found, findings.check(found, wanted, scope)), attachment.origin)
+      or (survey.contents_of(attachment.bytes) is some(valid) and not scope.has(valid.serial))
+  }
+
+  prove every attachment in found.attachments {
+    if survey.contents_of(attachment.bytes) is some(valid) { found.drives.has(valid.serial) }
+  } by {
+    survey.is_kept(found, attachment)
+  }
+}
+
 // A drive that has an entry in the full report has the same one in its own, and both list all its
 // superseded dumps.
 pub proof fn drive_is_as_in_full_report(found: Survey, wanted: Reference, serial: Name) {
