@@ -17,7 +17,7 @@ With `--drive`, other drives' entries and readable dumps are left out, so rules 
 9. `nearest` and `within` are decided on true values, with nothing rounded, even at the widest formats and the longest decimals. A value that they allow is never a deviation, and any other always is, however close.
 10. A profile gives each drive just the deviations that it would have with the lines that apply written out for it. One drive's own lines never affect another.
 11. A drive that has an entry in the full report has the same entry and the same superseded dumps with `--drive`. Without `--drive`, the report and the exit code speak of every drive.
-12. `--drive` never exits with 0 for a serial number that's mistyped, or while a dump that may be that drive's is unreadable or may have been missed.
+12. `--drive` never exits with 0 for a serial number that the reference lacks, or while any dump is unreadable or any mail is listed as perhaps hiding one. Either may be that drive's latest dump.
 
 ## Other rules
 - Of a drive's dumps that tie for the latest date, the last in the mailbox is compared. The others are listed as superseded, with a remark that the dates tie.
@@ -40,9 +40,8 @@ With `--drive`, other drives' entries and readable dumps are left out, so rules 
 - A deviation shows `nearest` or `within` with its decimals as written, and names the profile if its line applied. The difference is from X, or from the range's nearer end.
 - The gains that a dump lacks come last, in the order of the lines that apply, whether those are the drive's or its profile's.
 - A drive that isn't in the reference, or that has no readable dump, is listed and needs attention.
-- `--drive SERIAL` reports that drive's entry and superseded dumps, every unreadable dump, and all mail that may hide a dump. The exit code is 1 just if one of those needs attention. Messages keep their numbers. The summary counts all the messages, one drive, and the dumps that are listed.
-- If that drive has no readable dump and the reference lacks it, its entry says "no readable dump, and not in the reference", even if an unreadable dump seems to name it or a profile has its name.
-- `--drive` is refused if it's given twice, even with the same value, or if its value is missing or isn't 1 to 255 visible ASCII characters other than `#`. A serial number may begin with a dash, so the argument after `--drive` is always its value. The whole reference is checked all the same.
+- The entry for an unknown `--drive` says "no readable dump, and not in the reference" even if an unreadable dump seems to name it, or a profile has its name.
+- A second `--drive` is refused even with the same value. A serial number may begin with a dash, so the argument after `--drive` is always its value.
 - A reference line ends at LF, CR LF or CR.
 - A second reference line for the same drive and gain, or profile and gain, is an error, even with the same value. So is a second `uses` line for a drive, or one whose profile has no lines. An unused profile's lines are checked too.
 - A refusal names the first line that's invalid or repeats an earlier one, or failing that, the first whose profile is unknown.

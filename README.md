@@ -19,10 +19,23 @@ The first argument is an mbox file, and the second is the reference, here [examp
 
 | Exit code | Meaning |
 |-|-|
-| 0 | Every drive matches the reference, none is in doubt, and nothing was unreadable or may have been missed |
+| 0 | Every drive in the report matches the reference, none is in doubt, and nothing was unreadable or may have been missed |
 | 1 | Something in the report needs attention |
 | 2 | The arguments, the mailbox or the reference can't be used |
 | 3 | The report couldn't be written |
+
+## One drive
+    tmp/main example/mail.mbox example/reference.txt --drive AX-1002
+
+With `--drive`, before or after the files, the report and the exit code speak of that drive alone. Its entry and its superseded dumps are as in the full report, and messages keep their numbers. Other drives' entries and readable dumps are left out, and don't affect the exit code. The summary counts all the messages, one drive, and the dumps that are listed.
+
+**Every unreadable dump is still listed, and so is all mail that may hide a dump.** Either gives exit code 1 until its message is removed, since it may be this drive's latest dump. That holds even if a dump seems to name another drive, because the damage may be in its serial number. So the run above exits with 1, though AX-1002 matches.
+
+The serial number matches exactly, and case matters. If the reference lacks it and it has no readable dump, the exit code is 1 and its entry is:
+
+    Drive ax-1002: no readable dump, and not in the reference
+
+`--drive` is refused with exit code 2 if it's given twice, or if its value is missing or isn't 1 to 255 visible ASCII characters other than `#`. The whole reference is still checked.
 
 ## When a dump may not be the latest
 The dump that's compared is the latest by date, and the last in the mailbox of those that tie. If a superseded dump has different gains and may really be newer, the drive is in doubt. The exit code is 1, and its entry names the last such dump:
@@ -116,9 +129,14 @@ A record is the gain's name, a byte that's 1 if it's signed and 0 if not, a byte
 - The unreadable dumps are just those that aren't valid, whether they're truncated, fail their checksum or break the layout. None of them is compared.
 - Each valid dump goes to its own drive, with its own message and technician. The latest by date, or the last of those that tie, is compared with that drive's reference values. Each of the others is superseded.
 - A drive is in doubt just when a superseded dump has different gains and one of the three reasons applies. The same gains never cast doubt, and one bit is a difference in any format. The doubt is that of the last such dump in the mailbox, with its first reason.
-- The report has an entry for every drive, every superseded or unreadable dump and every warning. A drive's entry has all its deviations and the line for its doubt, and no dump's origin is left out.
-- When the command succeeds in checking a mailbox, it prints just that report. It exits with 0 just when every dump that was found is valid, there's no warning that one may have been missed, the reference has just the drives that sent a dump, each one's latest agrees with it, and none is in doubt. Otherwise it exits with 1.
-- So it never exits with 0 while a dump deviates that shares its drive's latest date, or that has no date and is its drive's last in the mailbox. Under `nearest`, that dump's value need only match in some format, since equal values cast no doubt.
+- The full report has an entry for every drive, every superseded or unreadable dump and every warning. A drive's entry has all its deviations and the line for its doubt, and no dump's origin is left out.
+- When the command succeeds in checking a mailbox, it prints just its report. Without `--drive`, it exits with 0 just when every dump that was found is valid, there's no warning that one may have been missed, the reference has just the drives that sent a dump, each one's latest agrees with it, and none is in doubt. Otherwise it exits with 1.
+- So it never exits with 0 while a drive in the report has a dump that deviates and shares its latest date, or that deviates, has no date and is its last in the mailbox. Under `nearest`, that dump's value need only match in some format, since equal values cast no doubt.
+
+**With `--drive`,** given the same
+- No other drive is compared, or found to have no dump. A drive that has an entry in the full report has the same one, and all its superseded dumps are listed in the same words. One that neither the reference nor a valid dump names gets the entry for that.
+- Every unreadable dump and every warning has an entry.
+- The command exits with 0 just when every dump that was found is valid, there's no warning that one may have been missed, and the drive is in the reference, has a latest dump that agrees with it, and isn't in doubt. So a serial number that the reference lacks never passes.
 
 Apart from the comparison and the decoder, these speak of runs that finish. They don't rule out a crash, or running out of memory.
 
@@ -127,6 +145,7 @@ Apart from the comparison and the decoder, these speak of runs that finish. They
 - Splitting the reference file into lines, skipping every blank line or comment, and the reason that's given for a bad one.
 - That the checksum is zlib's, the reason that's given for other unreadable dumps, and the drive that such a dump seems to name.
 - The words within each entry of the report, including which file name, technician, date, values and profile it shows, and the words and place of the line for a doubt. So are the order of the entries and of a drive's deviations, the summary's counts, and the remarks on a superseded dump's tie or on a drive that may be out of date.
-- The command line, and exit codes 2 and 3.
+- That a report has no entries besides those above and the summary, so that `--drive` prints none of another drive's superseded dumps.
+- Reading the command line, and exit codes 2 and 3.
 
-test/model.py checks the whole report against an independent model, on mailboxes of up to 10,000 messages. They have every kind of date, of doubt and of damage, forwarded and nested mail, three transfer encodings, renamed and unnamed dumps, and archives under any name. Their references have profiles, and decimals of up to 100 digits on and beside the edges of what's allowed. src/mail.tests has examples of malformed mail, and draws dumps that are mislaid in a message or damaged at any byte.
+test/model.py checks the whole report against an independent model, on mailboxes of up to 10,000 messages. They have every kind of date, of doubt and of damage, forwarded and nested mail, three transfer encodings, renamed and unnamed dumps, and archives under any name. Their references have profiles, and decimals of up to 100 digits on and beside the edges of what's allowed. Each mailbox is also checked with `--drive`, for up to three of its drives and a mistyped one. src/mail.tests has examples of malformed mail, and draws dumps that are mislaid in a message or damaged at any byte.
