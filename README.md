@@ -112,10 +112,11 @@ A record is the gain's name, a byte that's 1 if it's signed and 0 if not, a byte
 - Two values compare as their true rational values do, in every pair of formats.
 - Given a dump's gains and its drive's reference values, the deviations that are found are just the gains that their line doesn't allow, or that one side lacks. A gain that equals its reference is never among them.
 - A format and a value allow just that value. `nearest` and `within` allow just the values that are described above, with nothing rounded, in every format and for every decimal.
-- `nearest` never matches a value whose sign differs from X's, where zero has a sign of its own, or a value whose format has a closer one.
-- A format's name, a decimal or a 0x word is read as exactly what it spells, and no value that its format can hold is refused. Nor is any design value or range whose decimals have up to 100 digits and are in order. The text for a value, a difference or a format is exact too.
+- `nearest X` never lets a term be switched off, switched on or reversed. Nor does it match a value if that value's format has one that's closer to X.
+- A format's name, a decimal or a 0x word is read as exactly what it spells. No value that its format can hold is refused, and nor is a design value or range whose decimals have up to 100 digits and are in order.
+- A value, a difference or a format is turned into text exactly.
 
-**The reference,** given its lines
+**The reference,** once it's split into lines
 - Its drives are just those with a line of their own or a `uses` line. For each gain, a drive has its own line, or else its profile's, and no other. So a profile gives the deviations that its lines would if they were written out, and one drive's own lines never affect another.
 - It's refused just when a line is invalid, repeats an earlier one or uses an unknown profile, and the line that's named is the one described above.
 
@@ -124,28 +125,34 @@ A record is the gain's name, a byte that's 1 if it's signed and 0 if not, a byte
 - Whenever a dump decodes, re-encoding its records gives the original bytes.
 - A valid dump that's cut off anywhere is refused as truncated.
 
-**A whole mailbox,** given the dumps that are found in each message
-- Every message that the mbox reader returns is taken once, in order. Its dumps have its number, which no other message's have.
+**A whole mailbox**
+
+These rules and those for `--drive` start from what was found in the mail. Finding the messages and their dumps, reading their technicians and dates, and warning that "Dumps may have been missed" are only tested. So it isn't proved that exit code 0 rests on a drive's real latest dump.
+- Every message that's found is taken once, in order. Its dumps have its number, which no other message's have.
 - The unreadable dumps are just those that aren't valid, whether they're truncated, fail their checksum or break the layout. None of them is compared.
-- Each valid dump goes to its own drive, with its own message and technician. The latest by date, or the last of those that tie, is compared with that drive's reference values. Each of the others is superseded.
-- A drive is in doubt just when a superseded dump has different gains and one of the three reasons applies. The same gains never cast doubt, and one bit is a difference in any format. The doubt is that of the last such dump in the mailbox, with its first reason.
-- The full report has an entry for every drive, every superseded or unreadable dump and every warning. A drive's entry has all its deviations and the line for its doubt, and no dump's origin is left out.
-- When the command succeeds in checking a mailbox, it prints just its report. Without `--drive`, it exits with 0 just when every dump that was found is valid, there's no warning that one may have been missed, the reference has just the drives that sent a dump, each one's latest agrees with it, and none is in doubt. Otherwise it exits with 1.
-- So it never exits with 0 while a drive in the report has a dump that deviates and shares its latest date, or that deviates, has no date and is its last in the mailbox. Under `nearest`, that dump's value need only match in some format, since equal values cast no doubt.
+- Each valid dump goes to its own drive, and keeps the message, technician and date that were found for it. The latest by date, or the last of those that tie, is compared with that drive's reference values. Each of the others is superseded.
+- A drive is in doubt just when a superseded dump has different gains and one of the three reasons applies. The same gains never cast doubt, and one bit is a difference in any format. The last such dump in the mailbox is the one that's chosen, with its first reason.
+- The full report has an entry for every drive, every superseded or unreadable dump and every warning of missed dumps. A drive's entry has all its deviations, and a line for any doubt. What the entries say is only tested.
+- When the command succeeds in checking a mailbox, it prints just its report. Without `--drive`, it exits with 0 if all of these hold, and otherwise with 1:
+  - Every dump is valid, and there's no warning of missed dumps.
+  - The reference has just the drives that sent a dump.
+  - Each drive's latest dump matches the reference, and no drive is in doubt.
+- The exit code is never 0 while a drive in the report has a deviating dump that ties for its latest date, or that has no date and is its last in the mailbox. The exception is a value that misses a `nearest` in its own format, but would match in another.
 
-**With `--drive`,** given the same
-- No other drive is compared, or found to have no dump. A drive that has an entry in the full report has the same one, and all its superseded dumps are listed in the same words. One that neither the reference nor a valid dump names gets the entry for that.
-- Every unreadable dump and every warning has an entry.
-- The command exits with 0 just when every dump that was found is valid, there's no warning that one may have been missed, and the drive is in the reference, has a latest dump that agrees with it, and isn't in doubt. So a serial number that the reference lacks never passes.
+**With `--drive`**
+- No other drive is compared, or listed as having no dump.
+- If the drive has an entry in the full report, it has the same one here, and all its superseded dumps are listed in the same words. If it's in neither the reference nor a valid dump, it still gets an entry.
+- Every unreadable dump and every warning of missed dumps has an entry.
+- The command exits with 0 just when every dump is valid, there's no warning of missed dumps, and the drive is in the reference, has a latest dump that matches it, and isn't in doubt. So a serial number that the reference lacks never passes.
 
-Apart from the comparison and the decoder, these speak of runs that finish. They don't rule out a crash, or running out of memory.
+Decoding a dump and comparing two Q values can't crash or hang, unless memory runs out. The other rules speak only of runs that finish.
 
 ## What's only tested
 - Splitting the mailbox into messages, finding the dumps in them, warning of mail that may hide one, and reading each message's date, delivery time and technician. A dump that isn't found is outside every proof above.
 - Splitting the reference file into lines, skipping every blank line or comment, and the reason that's given for a bad one.
 - That the checksum is zlib's, the reason that's given for other unreadable dumps, and the drive that such a dump seems to name.
-- The words within each entry of the report, including which file name, technician, date, values and profile it shows, and the words and place of the line for a doubt. So are the order of the entries and of a drive's deviations, the summary's counts, and the remarks on a superseded dump's tie or on a drive that may be out of date.
-- That a report has no entries besides those above and the summary, so that `--drive` prints none of another drive's superseded dumps.
+- The words within each entry of the report, including whether it says "matches the reference", which file name, technician, date, values and profile it shows, and the words and place of the line for a doubt. So are the order of the entries and of a drive's deviations, the summary's counts, and the remarks on a superseded dump's tie or on a drive that may be out of date.
+- That a report has no entries besides those above and the summary. For example, `--drive` prints none of another drive's superseded dumps.
 - Reading the command line, and exit codes 2 and 3.
 
 test/model.py checks the whole report against an independent model, on mailboxes of up to 10,000 messages. They have every kind of date, of doubt and of damage, forwarded and nested mail, three transfer encodings, renamed and unnamed dumps, and archives under any name. Their references have profiles, and decimals of up to 100 digits on and beside the edges of what's allowed. Each mailbox is also checked with `--drive`, for up to three of its drives and a mistyped one. src/mail.tests has examples of malformed mail, and draws dumps that are mislaid in a message or damaged at any byte.
