@@ -1,7 +1,7 @@
 # Notes
 
 ## Open questions about the spec
-- **Should `--drive` leave out an unreadable dump that seems to name another drive, or mail that may hide a dump?** The ticket doesn't say. Both stay in the report and give exit code 1, since either may be this drive's latest dump: the damage may be in the serial number itself. So one damaged dump makes every drive's exit code 1 until its message is removed. Leaving them out would mean changing rules 5 and 12, and a drive could then pass on an older dump.
+None.
 
 ## Rules that must always hold
 With `--drive`, other drives' entries and readable dumps are left out, so rules 2, 4, 6, 7 and 9 don't ask for them to be reported.
