@@ -1026,3 +1026,102 @@ test "any serial number can be asked for" with scenarios {
     expect outcome.exit_code == 0 and outcome.stdout.starts_with("Drive {serial}: matches")
   })
 }
+
+// ## A message that's forwarded after a doubt
+
+const cy = "From: Cy <cy@example.com>\n"
+
+fn forwarded(headers: Str, parts: [Text]) -> Text {
+  "Content-Type: message/rfc822\n\n{message_with(headers, parts)}"
+}
+
+test "forwarding a dump with a fast clock leaves its doubt" with scenarios {
+  year_ahead = dated(ann, "Tue, 04 Jan 2028 09:00:00")
+  messages = [
+    delivered("Mon Jan  4 09:00:00", year_ahead, [kp_file("ann", 0x180)]),
+    sent_on(5, bo, [kp_file("bo", 0x200)]),
+    sent_on(6, cy, [forwarded(year_ahead, [kp_file("ann", 0x180)])]),
+  ]
+  expected = """
+    Drive A: matches the reference
+      file        ann.qdump
+      message     3 (forwarded)
+      technician  Ann <ann@example.com>
+      date        2028-01-04 09:00:00 UTC
+      warning     may not be the latest, see bo.qdump in message 2 (the date above is later than its delivery)
+
+    Superseded: drive A, by message 3 (the dates tie)
+      file        ann.qdump
+      message     1
+      technician  Ann <ann@example.com>
+      date        2028-01-04 09:00:00 UTC
+
+    Superseded: drive A, by message 3
+      file        bo.qdump
+      message     2
+      technician  Bo <bo@example.com>
+      date        2027-01-05 09:00:00 UTC
+
+    Summary
+      messages    3
+      drives      1 of 1 matching the reference
+      dumps       1 latest, 2 superseded, 0 unreadable
+
+    """
+  expect_report(messages, 1, expected)
+}
+
+test "an undated dump's doubt is cleared by a fresh dump, and not by forwarding" with scenarios {
+  messages = [
+    sent_on(4, ann, [kp_file("ann", 0x180)]),
+    sent_on(4, ann, [kp_file("ann2", 0x180, "B")]),
+    sent_on(5, cy, [forwarded(bo, [kp_file("bo", 0x200), kp_file("bo2", 0x200, "B")])]),
+    sent_on(6, cy, [forwarded(dated(ann, "Mon, 04 Jan 2027 09:00:00"), [kp_file("ann", 0x180)])]),
+    sent_on(7, ann, [kp_file("fresh2", 0x180, "B")]),
+  ]
+  expected = """
+    Drive A: matches the reference
+      file        ann.qdump
+      message     4 (forwarded)
+      technician  Ann <ann@example.com>
+      date        2027-01-04 09:00:00 UTC
+      warning     may not be the latest, see bo.qdump in message 3 (it has no date)
+
+    Drive B: matches the reference
+      file        fresh2.qdump
+      message     5
+      technician  Ann <ann@example.com>
+      date        2027-01-07 09:00:00 UTC
+
+    Superseded: drive A, by message 4 (the dates tie)
+      file        ann.qdump
+      message     1
+      technician  Ann <ann@example.com>
+      date        2027-01-04 09:00:00 UTC
+
+    Superseded: drive A, by message 4
+      file        bo.qdump
+      message     3 (forwarded)
+      technician  Bo <bo@example.com>
+      date        (unknown)
+
+    Superseded: drive B, by message 5
+      file        ann2.qdump
+      message     2
+      technician  Ann <ann@example.com>
+      date        2027-01-04 09:00:00 UTC
+
+    Superseded: drive B, by message 5
+      file        bo2.qdump
+      message     3 (forwarded)
+      technician  Bo <bo@example.com>
+      date        (unknown)
+
+    Summary
+      messages    5
+      drives      2 of 2 matching the reference
+      dumps       2 latest, 4 superseded, 0 unreadable
+
+    """
+  expect_report(messages, 1, expected, "A kp Q8.8 1.5\nB kp Q8.8 1.5\n")
+}
