@@ -138,6 +138,29 @@ fn by_name(gains: [Gain]) -> Map<Name, Fixed> {
   Map.of(gains, gain => (gain.name, gain.value))
 }
 
+// The harm that more mail could do: a doubt is never cleared by dumps that are no newer than the
+// compared one, as forwarded ones are, wherever they're filed and whenever they were delivered.
+pub proof fn only_a_newer_dump_clears_doubt(
+  readings: [Reading],
+  latest_at: Int,
+  added: [Reading],
+  added_at: Int,
+  new_latest_at: Int,
+) {
+  require survey.is_latest(readings, latest_at) and not is_clear_from(readings, latest_at, 0)
+  require every other in added {
+    not survey.is_older(readings[latest_at].origin, other.origin)
+  }
+
+  require 0 <= added_at <= readings.size
+
+  spec all = readings[..added_at] + added + readings[added_at..]
+
+  require survey.is_latest(all, new_latest_at)
+
+  claim not is_clear_from(all, new_latest_at, 0)
+}
+
 // ## Lemmas
 
 pub proof fn rival_is_same(readings: [Reading], latest_at: Int, at: Int) {

@@ -16,23 +16,27 @@ const far_future = "4 Jan 2037 09:00 GMT"
 const monday_delivery = "2027-01-04T09:00:00Z"
 const tuesday_delivery = "2027-01-05T09:00:00Z"
 
+fn forwarding(message: Str) -> Text {
+  message_with("", ["Content-Type: message/rfc822\n\n{message}"])
+}
+
+fn Sent.stored(self) -> mbox.Message {
+  part = file_part("a.qdump", dump.encode(Dump { serial: "A", gains: @gains }))
+  var text = message_with(if @date.is_empty() { "" } else { "Date: {@date}\n" }, [part])
+  if @is_forwarded { text = forwarding(text) }
+  mbox.Message { bytes: copy text.bytes, received_at: time.parse(@delivery) }
+}
+
+fn doubt_among(messages: [mbox.Message]) -> Doubt? {
+  var found = Survey.new()
+  for stored in messages { found.add_message(stored) }
+  find(found.drives["A"])
+}
+
 // Returns the number of the message that casts doubt, and the reason.
 fn doubt_in(mailbox: [Sent]) -> (Int, Reason)? {
-  var found = Survey.new()
-  for sent in mailbox {
-    part = file_part("a.qdump", dump.encode(Dump { serial: "A", gains: sent.gains }))
-    var text = message_with(if sent.date.is_empty() { "" } else { "Date: {sent.date}\n" }, [part])
-    if sent.is_forwarded {
-      text = message_with("", ["Content-Type: message/rfc822\n\n{text}"])
-    }
-
-    found.add_message(mbox.Message {
-      bytes: copy text.bytes,
-      received_at: time.parse(sent.delivery),
-    })
-  }
-
-  find(found.drives["A"]).map(doubt => (doubt.origin.message.number, doubt.reason))
+  doubt_among(mailbox.map(sent => sent.stored()))
+    .map(doubt => (doubt.origin.message.number, doubt.reason))
 }
 
 fn differ_in_a_tie(a: List<Gain>, b: List<Gain>) -> Bool {
@@ -114,4 +118,35 @@ test "one bit makes a difference, and so does a gain that only one has" {
     zero + [Gain { name: "ki", value: q(8, 8, 0) }],
   )
   expect differ_in_a_tie(zero, other) and differ_in_a_tie(other, zero)
+}
+
+// ## Forwarding
+
+table Dated | header: Str {
+  undated   | ""
+  on_monday | monday
+  in_2037   | far_future
+}
+
+table Delivered | time: Str {
+  at_no_time    | ""
+  on_monday     | monday_delivery
+  on_tuesday    | tuesday_delivery
+}
+
+data Drawn { is_retuned: Bool, date: Dated, delivery: Delivered, is_forwarded: Bool }
+type Mailbox = List<Drawn> where 2 <= it.size <= 4
+
+fn Drawn.stored(self) -> mbox.Message {
+  gains = gain(if @is_retuned { 2 } else { 1 })
+  Sent { gains, date: @date.header, delivery: @delivery.time, is_forwarded: @is_forwarded }.stored()
+}
+
+test "forwarding any of the mailbox's messages never clears a doubt" (mailbox: Mailbox) {
+  var messages = mailbox.map(drawn => drawn.stored())
+  if doubt_among(messages) is none { return }
+  text = forwarding(messages[each(0..messages.size)].bytes.utf8_lossy())
+  received_at = time.parse(each(Delivered.all).time)
+  messages.insert(each(0..=messages.size), mbox.Message { bytes: copy text.bytes, received_at })
+  expect doubt_among(messages) is not none
 }
