@@ -18,6 +18,7 @@ With `--drive`, other drives' entries and readable dumps are left out, so rules 
 10. A profile gives each drive just the deviations that it would have with the lines that apply written out for it. One drive's own lines never affect another.
 11. A drive that has an entry in the full report has the same entry and the same superseded dumps with `--drive`. Without `--drive`, the report and the exit code speak of every drive.
 12. `--drive` never exits with 0 for a serial number that the reference lacks, or while any dump is unreadable or any mail is listed as perhaps hiding one. Either may be that drive's latest dump.
+13. Forwarding one of the mailbox's messages as an attachment never clears a doubt.
 
 ## Other rules
 - Of a drive's dumps that tie for the latest date, the last in the mailbox is compared. The others are listed as superseded, with a remark that the dates tie.
@@ -25,10 +26,11 @@ With `--drive`, other drives' entries and readable dumps are left out, so rules 
   1. `the dates tie`: the two have the same date, or neither has one.
   2. `it has no date`: the superseded dump's date is unknown, and it comes after the compared dump in the mailbox.
   3. `the date above is later than its delivery`: the compared dump's date is more than 24 hours after its delivery time, and the superseded dump's delivery time is later than the compared dump's.
+- A superseded dump also casts doubt if it would on any copy of the compared dump. Dates are the same for a copy if they're the same moment, however each is known, or if both are unknown.
 - A dump's delivery time is the one on the mailbox's From line, and a forwarded dump has that of the message that carries it. If either dump has none, reason 3 doesn't apply.
 - A clock that's slow, or at most 24 hours fast, is believed.
 - Two dumps hold the same gains if they have the same gain names with exactly equal values, whatever their order and Q formats. The reference and unreadable dumps play no part in a doubt. So one bit casts doubt even if both dumps would match, and equal values cast none even if only one of their formats would match a `nearest`.
-- A drive in doubt gets one "may not be the latest" warning, even if it isn't in the reference. It names the last dump in the mailbox that casts doubt, with the first reason that applies to it. It follows the date and any "may be out of date" warning, and comes before the gains. It doesn't change the entry's first line or the summary.
+- A drive in doubt gets one "may not be the latest" warning, even if it isn't in the reference. It names the last dump in the mailbox that casts doubt, with the first reason that applies to it on any copy. It follows the date and any "may be out of date" warning, and comes before the gains. It doesn't change the entry's first line or the summary.
 - An unreadable dump supersedes nothing, since not even its serial number can be trusted. If it seems to name a drive, and isn't older than that drive's compared dump, the drive's entry warns that it "may be out of date".
 - The layouts of the dump and the reference are those in README.md.
 - Serial numbers and gain names match exactly, and their case matters.

@@ -46,7 +46,9 @@ The dump that's compared is the latest by date, and the last in the mailbox of t
 |-|-|-|
 | the dates tie | The two have the same date, or neither has one | Have a fresh dump sent |
 | it has no date | The other dump has no date, and comes later in the mailbox | Have a fresh dump sent |
-| the date above is later than its delivery | The compared dump is dated more than 24 hours after its delivery, and the other was delivered later | Remove the message with the wrong clock. Until then, it supersedes any fresh dump with an earlier date |
+| the date above is later than its delivery | The compared dump is dated more than 24 hours after its delivery, and the other was delivered later | Remove the message with the wrong clock, and every copy of its dump. Until then, they supersede any fresh dump with an earlier date |
+
+A *copy* is a dump with the compared dump's drive, date and gains, as when its message is forwarded as an attachment. A dump casts doubt if it would on the compared dump or on any copy, so forwarding never clears a doubt.
 
 A delivery time is the one on the mailbox's From line, and the last reason needs one for both dumps. Gains are the same if their names and exact values are, in any order and any Q formats, so mail that's merely sent twice casts no doubt. The reference plays no part. One bit casts doubt even if both dumps would match, and equal values cast none even if only one of their formats would match a `nearest`.
 
@@ -131,7 +133,8 @@ These rules and those for `--drive` start from what was found in the mail. Findi
 - Every message that's found is taken once, in order. Its dumps have its number, which no other message's have.
 - The unreadable dumps are just those that aren't valid, whether they're truncated, fail their checksum or break the layout. None of them is compared.
 - Each valid dump goes to its own drive, and keeps the message, technician and date that were found for it. The latest by date, or the last of those that tie, is compared with that drive's reference values. Each of the others is superseded.
-- A drive is in doubt just when a superseded dump has different gains and one of the three reasons applies. The same gains never cast doubt, and one bit is a difference in any format. The last such dump in the mailbox is the one that's chosen, with its first reason.
+- A drive is in doubt just when a superseded dump has different gains and one of the three reasons applies, to the compared dump or to a copy. The same gains never cast doubt, and one bit is a difference in any format. The last such dump in the mailbox is the one that's chosen, with its first reason.
+- More dumps never clear a doubt, wherever they're filed, unless one has a later date than the compared dump. That forwarding gives a dump no later date is only tested.
 - The full report has an entry for every drive, every superseded or unreadable dump and every warning of missed dumps. A drive's entry has all its deviations, and a line for any doubt. What the entries say is only tested.
 - When the command succeeds in checking a mailbox, it prints just its report. Without `--drive`, it exits with 0 if all of these hold, and otherwise with 1:
   - Every dump is valid, and there's no warning of missed dumps.

@@ -49,18 +49,31 @@ spec fn applies(reason: Reason, superseded: Message, compared: Message, comes_af
   }
 }
 
-// `readings` are a drive's, in the mailbox's order, and the one at `latest_at` is compared.
-spec fn casts_doubt(readings: [Reading], latest_at: Int, at: Int, reason: Reason) -> Bool {
+// `readings` are a drive's, in the mailbox's order, and the one at `latest_at` is compared. It
+// counts as one of its own copies.
+spec fn is_copy(readings: [Reading], latest_at: Int, at: Int) -> Bool {
   0 <= latest_at < readings.size
     and 0 <= at < readings.size
-    and at != latest_at
+    and readings[at].origin.message.date.moment()
+      == readings[latest_at].origin.message.date.moment()
+    and are_same(readings[at].gains(), readings[latest_at].gains())
+}
+
+spec fn casts_doubt_on(
+  readings: [Reading],
+  latest_at: Int,
+  copy_at: Int,
+  at: Int,
+  reason: Reason,
+) -> Bool {
+  is_copy(readings, latest_at, copy_at)
+    and 0 <= at < readings.size
     and not are_same(readings[at].gains(), readings[latest_at].gains())
-    and applies(
-      reason,
-      readings[at].origin.message,
-      readings[latest_at].origin.message,
-      at > latest_at,
-    )
+    and applies(reason, readings[at].origin.message, readings[copy_at].origin.message, at > copy_at)
+}
+
+spec fn casts_doubt(readings: [Reading], latest_at: Int, at: Int, reason: Reason) -> Bool {
+  any copy_at in 0..readings.size { casts_doubt_on(readings, latest_at, copy_at, at, reason) }
 }
 
 // No reading at or after `start` casts doubt.
@@ -87,23 +100,77 @@ pub spec fn is_right(found: Doubt?, drive: Drive) -> Bool {
 
 // ## Finding it
 
-// Returns the last dump in the mailbox that casts doubt on the drive's compared dump.
+// Returns the last dump in the mailbox that casts doubt on the drive's compared dump, or on a copy.
 pub fn find(drive: Drive) -> Doubt? {
   claim is_right(result, drive)
 
   if drive.readings.size == 1 { return none }
   compared = drive.latest()
   values = by_name(compared.gains())
+  copies = earliest_copies(drive, values)
+  soonest = drive.readings[copies.first_delivered].origin.message
   for at, other in reverse drive.readings {
     invariant is_clear_from(drive.readings, drive.latest_at, at)
 
-    if other.bytes == compared.bytes { continue }  // It's the compared dump, or a copy of it.
-    comes_after = at > drive.latest_at
-    reason = first_reason(other.origin.message, compared.origin.message, comes_after) else continue
+    if other.bytes == compared.bytes { continue }
+    reason = first_reason(other.origin.message, soonest, at > copies.first_filed) else continue
     if not holds_just(other.gains(), values) { return Doubt { origin: other.origin, reason } }
   }
 
   none
+}
+
+// The positions of the copy that's first in the mailbox, and of the one that was delivered first.
+// A reason that applies to any copy applies to one of these.
+data EarliestCopies { first_filed: Size, first_delivered: Size }
+
+// `values` are the compared dump's gains.
+fn earliest_copies(drive: Drive, values: Map<Name, Fixed>) -> EarliestCopies {
+  proved require every other: List<Gain> {
+    are_values_of(values, other) == are_same(other, drive.latest().gains())
+  }
+
+  claim are_earliest(result, drive, drive.readings.size)
+
+  date = drive.latest().origin.message.date.moment()
+  var copies = EarliestCopies { first_filed: drive.latest_at, first_delivered: drive.latest_at }
+  for at, other in drive.readings {
+    invariant are_earliest(copies, drive, at)
+
+    message = other.origin.message
+    is_sooner = is_delivered_before(message, drive.readings[copies.first_delivered].origin.message)
+    if message.date.moment() == date
+        and (at < copies.first_filed or is_sooner)
+        and holds_just(other.gains(), values) {
+      copies.first_filed = min(copies.first_filed, at)
+      if is_sooner { copies.first_delivered = at }
+    }
+  }
+
+  copies
+}
+
+// Both are copies, and none before `end` was filed or delivered earlier.
+spec fn are_earliest(copies: EarliestCopies, drive: Drive, end: Int) -> Bool {
+  readings = drive.readings
+  is_copy(readings, drive.latest_at, copies.first_filed)
+    and is_copy(readings, drive.latest_at, copies.first_delivered)
+    and every at in 0..end {
+      if is_copy(readings, drive.latest_at, at) {
+        copies.first_filed <= at
+          and not is_delivered_before(
+            readings[at].origin.message,
+            readings[copies.first_delivered].origin.message,
+          )
+      }
+    }
+}
+
+// A message with no delivery time comes after any that has one.
+fn is_delivered_before(a: Message, b: Message) -> Bool {
+  a_time = a.delivered_at else return false
+  b_time = b.delivered_at else return true
+  a_time < b_time
 }
 
 fn first_reason(superseded: Message, compared: Message, comes_after: Bool) -> Reason? {
@@ -159,9 +226,83 @@ pub proof fn only_a_newer_dump_clears_doubt(
   require survey.is_latest(all, new_latest_at)
 
   claim not is_clear_from(all, new_latest_at, 0)
+
+  spec old_latest_at = moved(latest_at, added_at, added.size)
+  prove every at in 0..readings.size { all[moved(at, added_at, added.size)] == readings[at] }
+  prove all[old_latest_at] == readings[latest_at]
+  prove not survey.is_older(readings[latest_at].origin, all[new_latest_at].origin)
+  prove all[new_latest_at].origin.message.date.moment()
+    == readings[latest_at].origin.message.date.moment()
+
+  // The dump that was compared is now a copy, or else it ties and differs.
+  if are_same(readings[latest_at].gains(), all[new_latest_at].gains()) {
+    prove every at in 0..readings.size {
+      every copy_at in 0..readings.size {
+        every reason: Reason {
+          if casts_doubt_on(readings, latest_at, copy_at, at, reason) {
+            casts_doubt(all, new_latest_at, moved(at, added_at, added.size), reason)
+          }
+        }
+      }
+    } by {
+      if casts_doubt_on(readings, latest_at, copy_at, at, reason) {
+        sameness_carries(
+          readings[at].gains(),
+          readings[latest_at].gains(),
+          all[new_latest_at].gains(),
+        )
+        sameness_carries(
+          readings[copy_at].gains(),
+          readings[latest_at].gains(),
+          all[new_latest_at].gains(),
+        )
+        prove casts_doubt_on(
+          all,
+          new_latest_at,
+          moved(copy_at, added_at, added.size),
+          moved(at, added_at, added.size),
+          reason,
+        )
+      }
+    }
+  } else {
+    prove casts_doubt_on(all, new_latest_at, new_latest_at, old_latest_at, :dates_tie)
+    prove casts_doubt(all, new_latest_at, old_latest_at, :dates_tie)
+  }
 }
 
 // ## Lemmas
+
+// Where the reading at `at` is, once `count` others are added at `added_at`.
+spec fn moved(at: Int, added_at: Int, count: Int) -> Int {
+  if at < added_at { at } else { at + count }
+}
+
+proof fn sameness_carries(gains: [Gain], a: [Gain], b: [Gain]) {
+  require are_same(a, b)
+  claim are_same(gains, a) == are_same(gains, b)
+
+  has_each_is_transitive(gains, a, b)
+  has_each_is_transitive(b, a, gains)
+  has_each_is_transitive(gains, b, a)
+  has_each_is_transitive(a, b, gains)
+}
+
+proof fn has_each_is_transitive(a: [Gain], b: [Gain], c: [Gain]) {
+  claim if has_each(a, b) and has_each(b, c) { has_each(a, c) }
+
+  prove every x in c {
+    every y in b {
+      every z in a {
+        if is_same_value(x.value, y.value) and is_same_value(y.value, z.value) {
+          is_same_value(x.value, z.value)
+        }
+      }
+    }
+  } by {
+    fixed.same_value_is_transitive(x.value, y.value, z.value)
+  }
+}
 
 pub proof fn rival_is_same(readings: [Reading], latest_at: Int, at: Int) {
   require 0 <= at < readings.size and 0 <= latest_at < readings.size

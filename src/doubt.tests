@@ -101,6 +101,22 @@ test "the last dump in the mailbox that casts doubt is named" {
     == (2, :fast_clock)
 }
 
+test "a doubt on any copy counts, whatever its format, and the first reason on any is given" {
+  fast = Sent { gains: gain(1), date: far_future, delivery: monday_delivery }
+  resent = Sent { ..fast, gains: kp(q(16, 16, 0x100)), delivery: each(tuesday_delivery, "") }
+  other = Sent { gains: gain(2), date: tuesday, delivery: tuesday_delivery }
+  undated = Sent { ..other, date: "", is_forwarded: true }
+  expect doubt_in([fast, other, resent]) == (2, :fast_clock)
+  expect doubt_in([resent, fast, other, resent]) == (3, :fast_clock)
+  expect doubt_in([resent, undated, fast]) == (2, :no_date)
+}
+
+test "a dump with the same gains and another date isn't a copy" {
+  older = Sent { gains: gain(1), date: monday }
+  expect doubt_in([older, Sent { gains: gain(2), date: "" }, Sent { ..older, date: tuesday }])
+    is none
+}
+
 test "the gains' order and formats make no difference" {
   ki = Gain { name: "ki", value: q(8, 8, -0x100) }
   wide_ki = Gain { name: "ki", value: q(1, 63, -0x8000_0000_0000_0000) }

@@ -12,6 +12,7 @@ import lzma
 import mailbox
 import os
 import random
+import re
 import struct
 import subprocess
 import zipfile
@@ -231,7 +232,28 @@ class Mail:
 
     def __init__(self, rng, drives, trouble):
         self.rng, self.drives, self.serials, self.trouble = rng, drives, list(drives), trouble
-        self.dumps, self.missed = [], []
+        self.dumps, self.missed, self.sent = [], [], []
+
+    def new_message(self, number, delivery):
+        dump_count, missed_count = len(self.dumps), len(self.missed)
+        message = self.message(number, delivery)
+        self.sent.append((message, self.dumps[dump_count:], self.missed[missed_count:]))
+        return message
+
+    def forward_earlier(self, number, delivery):
+        """Returns a message that only forwards one of the mailbox's own."""
+        message, dumps, missed = self.rng.choice(self.sent)
+
+        def as_forwarded(item):
+            title = re.sub(r"^\d+( \(forwarded\))?", f"{number} (forwarded)", item.sender.title)
+            sender = item.sender._replace(number=number, title=title, delivery=delivery)
+            if "of delivery" in sender.date_text:
+                sender = sender._replace(date=UNDATED, date_text="(unknown)")
+            return item._replace(sender=sender)
+
+        self.dumps += map(as_forwarded, dumps)
+        self.missed += map(as_forwarded, missed)
+        return MIMEMultipart(_subparts=[MIMEMessage(message)])
 
     def message(self, number, delivery, is_forwarded=False):
         rng, message = self.rng, MIMEMultipart()
@@ -306,7 +328,8 @@ def write_mailbox(rng, mail, message_count):
         box.add("Subject: DON'T DELETE THIS MESSAGE -- FOLDER INTERNAL DATA\nX-IMAP: 1 2\n\nData.\n")
     for number in range(1, message_count + 1):
         delivery = random_time(rng) if rng.random() < 0.8 else None
-        message = mail.message(number, delivery)
+        is_resent = mail.sent and rng.random() < 0.2
+        message = mail.forward_earlier(number, delivery) if is_resent else mail.new_message(number, delivery)
         message.set_unixfrom("From t@example.com" + (f" {delivery.ctime()}" if delivery else ""))
         box.add(message)
     box.close()
@@ -367,25 +390,27 @@ def in_listed_order(own):
     return [own[at] for at in sorted(range(len(own)), key=lambda at: (own[at].sender.number, superseded_at(at)))]
 
 
+def reasons_to_doubt(compared, other, comes_after):
+    applies = {
+        TIE: other.date == compared.date,
+        NO_DATE: other.date == UNDATED and comes_after,
+        FAST_CLOCK: compared.delivery
+        and other.delivery
+        and compared.date - compared.delivery > timedelta(hours=24)
+        and other.delivery > compared.delivery,
+    }
+    return [reason for reason in applies if applies[reason]]
+
+
 def doubt_warnings(own, latest):
     """Yields a warning for each of a drive's dumps that casts doubt, in the mailbox's order."""
-    compared, comes_after = latest.sender, False
-    for dump in own:
-        if dump is latest:
-            comes_after = True
-            continue
-        other = dump.sender
-        applies = {
-            TIE: other.date == compared.date,
-            NO_DATE: other.date == UNDATED and comes_after,
-            FAST_CLOCK: compared.delivery
-            and other.delivery
-            and compared.date - compared.delivery > timedelta(hours=24)
-            and other.delivery > compared.delivery,
-        }
-        reasons = [reason for reason in applies if applies[reason]]
-        if reasons and exact_gains(dump) != exact_gains(latest):
-            yield f"  warning     may not be the latest, see {dump.file_name} in message {other.number} ({reasons[0]})"
+    is_same = [exact_gains(dump) == exact_gains(latest) for dump in own]
+    copies = [at for at, dump in enumerate(own) if is_same[at] and dump.sender.date == latest.sender.date]
+    for at, dump in enumerate(own):
+        reasons = [reason for copy in copies for reason in reasons_to_doubt(own[copy].sender, dump.sender, at > copy)]
+        if reasons and not is_same[at]:
+            first = min(reasons, key=[TIE, NO_DATE, FAST_CLOCK].index)
+            yield f"  warning     may not be the latest, see {dump.file_name} in message {dump.sender.number} ({first})"
 
 
 def expected_outcome(reference, dumps, missed, message_count, only=None):
