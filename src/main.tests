@@ -1125,3 +1125,64 @@ test "an undated dump's doubt is cleared by a fresh dump, and not by forwarding"
     """
   expect_report(messages, 1, expected, "A kp Q8.8 1.5\nB kp Q8.8 1.5\n")
 }
+
+// ## Delivery times
+
+fn under_from_line(time: Str, headers: Str, part: Text) -> Text {
+  "From mail@example.com {time}\n{message_with(headers, [part])}\n"
+}
+
+test "a delivery time counts in each form that a From line gives it" with scenarios {
+  year_ahead = dated(ann, "4 Jan 2028 10:00:00")
+  messages = [
+    under_from_line("Mon Jan  4 10:00:05 UTC 2027", year_ahead, kp_file("ann", 0x180)),
+    under_from_line(
+      "Tue Jan  5 10:00:05 2027 GMT",
+      dated(bo, "5 Jan 2027 10:00:00"),
+      kp_file("bo", 0x200),
+    ),
+    under_from_line("Wed Jan  6 10:00:05 EST 2027", cy, kp_file("b", 0x180, "B")),
+    under_from_line("Wed Jan  6 16:30 2027", cy, kp_file("c", 0x180, "C")),
+    under_from_line("Thu, 7 Jan 2027 10:00:05 +0100", cy, kp_file("d", 0x180, "D")),
+  ]
+  expected = """
+    Drive A: matches the reference
+      file        ann.qdump
+      message     1
+      technician  Ann <ann@example.com>
+      date        2028-01-04 10:00:00 UTC
+      warning     may not be the latest, see bo.qdump in message 2 (the date above is later than its delivery)
+
+    Drive B: matches the reference
+      file        b.qdump
+      message     3
+      technician  Cy <cy@example.com>
+      date        2027-01-06 15:00:05 UTC (of delivery, as the message has no usable date)
+
+    Drive C: matches the reference
+      file        c.qdump
+      message     4
+      technician  Cy <cy@example.com>
+      date        2027-01-06 16:30:00 UTC (of delivery, as the message has no usable date)
+
+    Drive D: matches the reference
+      file        d.qdump
+      message     5
+      technician  Cy <cy@example.com>
+      date        2027-01-07 09:00:05 UTC (of delivery, as the message has no usable date)
+
+    Superseded: drive A, by message 1
+      file        bo.qdump
+      message     2
+      technician  Bo <bo@example.com>
+      date        2027-01-05 10:00:00 UTC
+
+    Summary
+      messages    5
+      drives      4 of 4 matching the reference
+      dumps       4 latest, 1 superseded, 0 unreadable
+
+    """
+  values = "A kp Q8.8 1.5\nB kp Q8.8 1.5\nC kp Q8.8 1.5\nD kp Q8.8 1.5\n"
+  expect_report(messages, 1, expected, values)
+}
