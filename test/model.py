@@ -321,6 +321,21 @@ class Mail:
         return file_part(self.rng, b"packed", name, content_type)
 
 
+# Hours ahead of UTC. A zone that's missing or unknown is UTC, and IST has several meanings.
+ZONES = {"": 0, "UTC": 0, "GMT": 0, "EST": -5, "PDT": -7, "CET": 1, "JST": 9, "IST": 0, "XYZT": 0, "+0000": 0, "-0330": -3.5}
+
+
+def from_line(rng, delivery):
+    if not delivery:
+        return "From t@example.com"
+    sender = rng.choice(["t@example.com", "t@example.com ", "-", "MAILER-DAEMON", "may", "t at example.com"])
+    zone = rng.choice(list(ZONES))
+    local = delivery + timedelta(hours=ZONES[zone])
+    clock = "%T" if local.second else rng.choice(["%T", "%R"])
+    form = rng.choice([f"%a %b %e {clock} {zone} %Y", f"%a %b %d {clock} %Y {zone}", f"%a, %-d %b %Y {clock} {zone}"])
+    return f"From {sender} {local.strftime(form.replace('  ', ' ').strip())}"
+
+
 def write_mailbox(rng, mail, message_count):
     open("mail", "w").close()
     box = mailbox.mbox("mail")
@@ -330,7 +345,7 @@ def write_mailbox(rng, mail, message_count):
         delivery = random_time(rng) if rng.random() < 0.8 else None
         is_resent = mail.sent and rng.random() < 0.2
         message = mail.forward_earlier(number, delivery) if is_resent else mail.new_message(number, delivery)
-        message.set_unixfrom("From t@example.com" + (f" {delivery.ctime()}" if delivery else ""))
+        message.set_unixfrom(from_line(rng, delivery))
         box.add(message)
     box.close()
     if rng.random() < 0.2:
