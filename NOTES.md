@@ -28,6 +28,7 @@ With `--drive`, other drives' entries and readable dumps are left out, so rules 
   3. `the date above is later than its delivery`: the compared dump's date is more than 24 hours after its delivery time, and the superseded dump's delivery time is later than the compared dump's.
 - A superseded dump also casts doubt if it would on any copy of the compared dump. Dates are the same for a copy if they're the same moment, however each is known, or if both are unknown.
 - A dump's delivery time is the one on the mailbox's From line, and a forwarded dump has that of the message that carries it. If either dump has none, reason 3 doesn't apply.
+- A From line's time may be in any form that a Date header's may, so long as it has a time of day and ends the line. A zone's name means what it does there, and a missing or unknown one is UTC.
 - A clock that's slow, or at most 24 hours fast, is believed.
 - Two dumps hold the same gains if they have the same gain names with exactly equal values, whatever their order and Q formats. The reference and unreadable dumps play no part in a doubt. So one bit casts doubt even if both dumps would match, and equal values cast none even if only one of their formats would match a `nearest`.
 - A drive in doubt gets one "may not be the latest" warning, even if it isn't in the reference. It names the last dump in the mailbox that casts doubt, with the first reason that applies to it on any copy. It follows the date and any "may be out of date" warning, and comes before the gains. It doesn't change the entry's first line or the summary.

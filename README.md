@@ -50,7 +50,7 @@ The dump that's compared is the latest by date, and the last in the mailbox of t
 
 A *copy* is a dump with the compared dump's drive, date and gains, as when its message is forwarded as an attachment. A dump casts doubt if it would on the compared dump or on any copy, so forwarding never clears a doubt.
 
-A delivery time is the one on the mailbox's From line, and the last reason needs one for both dumps. Gains are the same if their names and exact values are, in any order and any Q formats, so mail that's merely sent twice casts no doubt. The reference plays no part. One bit casts doubt even if both dumps would match, and equal values cast none even if only one of their formats would match a `nearest`.
+A delivery time is the one on the mailbox's From line, such as `Mon Jan  4 10:00:05 UTC 2027` or `Mon, 4 Jan 2027 10:00 +0100`, and the last reason needs one for both dumps. Gains are the same if their names and exact values are, in any order and any Q formats, so mail that's merely sent twice casts no doubt. The reference plays no part. One bit casts doubt even if both dumps would match, and equal values cast none even if only one of their formats would match a `nearest`.
 
 ## Limits
 - A clock that's slow, or at most 24 hours fast, is believed. The wrong dump may then be compared, with no warning.
@@ -158,4 +158,4 @@ Decoding a dump and comparing two Q values can't crash or hang, unless memory ru
 - That a report has no entries besides those above and the summary. For example, `--drive` prints none of another drive's superseded dumps.
 - Reading the command line, and exit codes 2 and 3.
 
-test/model.py checks the whole report against an independent model, on mailboxes of up to 10,000 messages. They have every kind of date, of doubt and of damage, forwarded and nested mail, three transfer encodings, renamed and unnamed dumps, and archives under any name. Their references have profiles, and decimals of up to 100 digits on and beside the edges of what's allowed. Each mailbox is also checked with `--drive`, for up to three of its drives and a mistyped one. src/mail.tests has examples of malformed mail, and draws dumps that are mislaid in a message or damaged at any byte.
+test/model.py checks the whole report against an independent model, on mailboxes of up to 10,000 messages. They have every kind of date, of delivery time, of doubt and of damage, forwarded and nested mail, three transfer encodings, renamed and unnamed dumps, and archives under any name. Their references have profiles, and decimals of up to 100 digits on and beside the edges of what's allowed. Each mailbox is also checked with `--drive`, for up to three of its drives and a mistyped one. src/mail.tests has examples of malformed mail, and draws dumps that are mislaid in a message or damaged at any byte.

@@ -7,6 +7,7 @@ import system
 import extra/mbox
 import ./dump { Name }
 import ./findings { Scope }
+import ./mailbox
 import ./reference { Reference }
 import ./report
 import ./survey { Survey }
@@ -53,13 +54,12 @@ fn read_reference(file: cli.File) -> Reference {
 // Holds one message at a time, and keeps only its dumps, so the mailbox can be larger than memory.
 fn read_mailbox(file: cli.File) -> Survey {
   // The survey has had each message once, in order, to the mailbox's end.
-  claim if succeeds { last mbox.Reader.next returned none }
+  claim if succeeds { last mailbox.Reader.next returned none }
   claim if succeeds {
-    result.messages == mbox.Reader.next.calls.filter_map(call => call.result else none)
+    result.messages == mailbox.Reader.next.calls.filter_map(call => call.result else none)
   }
 
-  var found = Survey.new(), messages = mbox.Reader.new()
-  messages.max_message_bytes = system.no_limit
+  var found = Survey.new(), messages = mailbox.Reader.new()
   {
     var input = io.reader(file.path())
     while messages.next(() => input.next()) is some(message) { found.add_message(message) }

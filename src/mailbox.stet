@@ -1,0 +1,59 @@
+// Splits a mailbox into messages, each with the delivery time on its From line.
+import streams
+import system
+import zone
+import extra/mbox
+
+// An `mbox.Reader` reads only two forms of time, and doesn't give the From line. So `input` has a
+// copy of the mailbox, from the next message's From line to as far as that reader has read.
+pub type Reader { messages: mbox.Reader, input: streams.Buffer }
+
+pub fn Reader.new() -> Reader {
+  var messages = mbox.Reader.new()
+  messages.max_message_bytes = system.no_limit
+  Reader { messages, input: streams.Buffer.new() }
+}
+
+// Returns none at the mailbox's end. `source` gives the mailbox's next chunk.
+pub fn Reader.next<E>(edit self, source: fn() -> List<u8>? fails E) -> mbox.Message? {
+  // No message is skipped, repeated or changed, except in its delivery time.
+  claim if succeeds {
+    mbox.Reader.next.calls.size == 1
+      and last mbox.Reader.next returned found
+      and result?.bytes == found?.bytes
+  }
+
+  var message = try @messages.next(() => {
+    chunk = try source()
+    @input.push(chunk)
+    chunk
+  })
+
+  stored = @input.read(@messages.offset() - @input.position())
+  if message.received_at is none {
+    message.received_at = delivery_time(stored.trim_start().cut('\n').0)
+  }
+
+  message
+}
+
+// No time has more words than "Monday, March 3rd, 2021 at 9:05 p.m. +0100 (Central European Time)".
+const max_time_words = 11
+
+// The time comes after "From" and the sender, which may be several words.
+fn delivery_time(from_line: [u8]) -> Moment? {
+  words = from_line.utf8_lossy().words().map(word => copy word)
+  for start in max(2, words.size - max_time_words)..words.size {
+    if parse_time(words[start..].join(" ")) is some(moment) { return moment }
+  }
+
+  none
+}
+
+// Reads a date with a time of day, as in a Date header. A zone that's missing or unknown is UTC.
+fn parse_time(text: Str) -> Moment? {
+  if not text.has(':') { return none }
+  var parsed = try zone.parse_email_date(text)
+  parsed.offset = parsed.offset else 0
+  parsed.moment()
+}
