@@ -1,6 +1,6 @@
 import codec
 import time
-import ./samples { dump_of, file_part, message_with, q }
+import ./samples { dump_of, file_part, message_with, q, uuencoded }
 
 const from_ann = "From: Ann Lee <ann@example.com>\nDate: Mon, 4 Jan 2027 10:00:00 +0100\n"
 const from_bo = "From: bo@example.com\nDate: Wed, 6 Jan 2027 08:00:00 +0000\n"
@@ -247,21 +247,6 @@ test "a uuencoded dump that's cut off in its first line has a warning" {
 // ## However a dump is sent, it's found or there's a warning
 
 type Encoding = base64 | quoted_printable | all_escaped | uuencode | uuencode_with_spaces
-
-fn uuencoded(bytes: [u8]) -> Text {
-  var text = "begin 644 a.qdump\n"
-  for line in bytes.chunks(45) {
-    text.push_char(Char(u8(32 + line.size)))
-    for group in line.chunks(3) {
-      bits = concat([group, "\0\0\0"]).be32(0) else panic("the group was padded")
-      for shift in [26, 20, 14, 8] { text.push_char(Char(u8(32 + ((bits >> shift) & 63)))) }
-    }
-
-    text.add("\n")
-  }
-
-  text + "`\nend\n"
-}
 
 fn encoded_part(bytes: [u8], encoding: Encoding) -> Text {
   (name, body) = match encoding {

@@ -2,7 +2,7 @@
 import server/scenarios { CommandResult, run_command, start_command, write_file }
 import ./dump { Dump, Gain, Name }
 import ./fixed { Fixed }
-import ./samples { dump_of, file_part, message_with, q, uq }
+import ./samples { dump_of, file_part, message_with, q, uq, uuencoded }
 
 const example_mailbox: Str = embed "../example/mail.mbox"
 const example_reference: Str = embed "../example/reference.txt"
@@ -1185,4 +1185,90 @@ test "a delivery time counts in each form that a From line gives it" with scenar
     """
   values = "A kp Q8.8 1.5\nB kp Q8.8 1.5\nC kp Q8.8 1.5\nD kp Q8.8 1.5\n"
   expect_report(messages, 1, expected, values)
+}
+
+// ## A dump that's in a message, but isn't its own
+
+const cy_has_anothers_dump = """
+  Drive A: matches the reference
+    file        ann.qdump
+    message     1
+    technician  Ann <ann@example.com>
+    date        2027-01-04 09:00:00 UTC
+
+  Dumps may have been missed: it has a dump that isn't attached in a way that can be read
+    message     2
+    technician  Cy <cy@example.com>
+    date        2027-01-03 09:00:00 UTC
+
+  Summary
+    messages    2
+    drives      1 of 1 matching the reference
+    dumps       1 latest, 0 superseded, 0 unreadable
+
+  """
+
+// A plain-text message that's dated and delivered at 09:00 on this day.
+fn text_sent_on(day: Int, sender: Str, text: Str) -> Text {
+  "{sent_on(day, sender, []).cut_text("Content-Type").0}\n{text}"
+}
+
+fn uuencoded_kp(name: Str, raw: i128) -> Text {
+  uuencoded(dump_of("A", q(8, 8, raw)), "{name}.qdump")
+}
+
+test "a message that runs into one with the same boundary doesn't take its dump" with scenarios {
+  multipart = "Content-Type: multipart/mixed; boundary=part\n\n--part\n\n"
+  cut_off = sent_on(3, cy, []).cut_text("Content-Type").0 + "{multipart}I will be on site tomo"
+  whole = sent_on(5, bo, []).cut_text("Content-Type").0
+    + "{multipart}Retuned.\n--part\n{kp_file("bo", 0x200)}--part--\n\n"
+  expect_report([sent_on(4, ann, [kp_file("ann", 0x180)]), cut_off, whole], 1, cy_has_anothers_dump)
+}
+
+test "plain text that runs into more doesn't take its uuencoded dump" with scenarios {
+  messages = [
+    sent_on(4, ann, [kp_file("ann", 0x180)]),
+    text_sent_on(3, cy, "I will be on site "),
+    text_sent_on(5, bo, uuencoded_kp("bo", 0x200) + "\n"),
+  ]
+  expect_report(messages, 1, cy_has_anothers_dump)
+}
+
+test "a uuencoded dump in pasted mail supersedes nothing" with scenarios {
+  original = text_sent_on(4, ann, uuencoded_kp("ann", 0x180) + "\n")
+  pasted = original[original.find_or_end('\n')..]
+  messages = [
+    original,
+    sent_on(5, bo, [kp_file("bo", 0x200)]),
+    text_sent_on(6, cy, "See below.\n\n-----Original Message-----{pasted}"),
+  ]
+  expected = """
+    Drive A: 1 deviation
+      file        bo.qdump
+      message     2
+      technician  Bo <bo@example.com>
+      date        2027-01-05 09:00:00 UTC
+      gain kp
+        dump        2 (Q8.8)
+        reference   1.5 (Q8.8)
+        difference  +0.5
+
+    Superseded: drive A, by message 2
+      file        ann.qdump
+      message     1
+      technician  Ann <ann@example.com>
+      date        2027-01-04 09:00:00 UTC
+
+    Dumps may have been missed: it has a dump that isn't attached in a way that can be read
+      message     3
+      technician  Cy <cy@example.com>
+      date        2027-01-06 09:00:00 UTC
+
+    Summary
+      messages    3
+      drives      0 of 1 matching the reference
+      dumps       1 latest, 1 superseded, 0 unreadable
+
+    """
+  expect_report(messages, 1, expected)
 }

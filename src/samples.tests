@@ -33,3 +33,18 @@ pub fn message_with(headers: Str, parts: [Text]) -> Text {
   for part in parts { text.add("--{boundary}\n{part}") }
   text + "--{boundary}--\n"
 }
+
+pub fn uuencoded(bytes: [u8], name: Str = "a.qdump") -> Text {
+  var text = "begin 644 {name}\n"
+  for line in bytes.chunks(45) {
+    text.push_char(Char(u8(32 + line.size)))
+    for group in line.chunks(3) {
+      bits = concat([group, "\0\0\0"]).be32(0) else panic("the group was padded")
+      for shift in [26, 20, 14, 8] { text.push_char(Char(u8(32 + ((bits >> shift) & 63)))) }
+    }
+
+    text.add("\n")
+  }
+
+  text + "`\nend\n"
+}
