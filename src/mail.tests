@@ -379,6 +379,139 @@ test "a header that repeats itself, or that has no dump, has no warning" {
   expect read_text(text).warnings.is_empty()
 }
 
+// ## A dump is never shown with another message's technician or date
+
+// Each of these is a message that has a dump after some text. All have the same boundary.
+type Layout = multipart | nested | whole_message | in_text | in_text_part
+
+fn laid_out(headers: Str, bytes: [u8], layout: Layout, encoding: Encoding) -> Text {
+  text = "\nSee this:\n> kp\n  is set\n"
+  start = "Content-Type: multipart/mixed; boundary=part\n\n--part\n{text}"
+  part = encoded_part(bytes, encoding)
+  headers + match layout {
+    :multipart => "{start}--part\n{part}--part--\n"
+    :nested => "{start}--part\n{message_with("", [part])}--part--\n"
+    :whole_message => part
+    :in_text => text + uuencoded(bytes)
+    :in_text_part => "{start}{uuencoded(bytes)}--part--\n"
+  }
+}
+
+fn bos_dump() -> List<u8> { dump_of("B", q(8, 8, 2)) }
+
+// The contents of `text` as a mailbox, after each message is put in these carriers.
+fn read_all(text: Str, carriers: Carriers = []) -> List<Contents> {
+  mbox.parse(text).map(stored => {
+    var message = stored.bytes.utf8_lossy()
+    for carrier in carriers {
+      message = match carrier {
+        :eml => message_with("", [file_part("old.eml", message)])
+        :nested | :forwarded => message_with("", [forwarding_part(message + "\n")])
+      }
+    }
+
+    read_text(message)
+  })
+}
+
+fn Contents.origins_of(self, bytes: [u8]) -> List<(Text?, Date)> {
+  @dumps
+    .filter(found => found.bytes == bytes)
+    .map(found => (found.origin.message.technician, found.origin.message.date))
+}
+
+fn origin_in(headers: Str) -> (Text?, Date) {
+  message = message_of(headers)
+  (message.technician, message.date)
+}
+
+fn Contents.has_unread_dump(self) -> Bool {
+  @warnings.any(warning => warning.reason == unread_dump)
+}
+
+test "a message that's cut off anywhere keeps its own dump, and never gets the next one's" (
+  layouts: (Layout, Layout),
+  encodings: (Encoding, Encoding),
+  carrier: Carrier?,
+  has_crlf: Bool,
+) {
+  set_time_limit(120s)
+  first = laid_out(from_ann, sample(), layouts.0, encodings.0)
+  second = laid_out(from_bo, bos_dump(), layouts.1, encodings.1)
+  from_line = each(separator, "From - Thu, 7 Jan 2027 12:00 UTC\n")
+  for cut in 0..=first.size {
+    text = (separator + first[..cut] + from_line + second).replace(
+      "\n",
+      if has_crlf { "\r\n" } else { "\n" },
+    )
+    all = read_all(text, carrier.map(kind => [kind]) else [])
+    if all.size == 2 {
+      expect all[1].origins_of(bos_dump()) == [origin_in(from_bo)]
+    } else {
+      expect all[0].origins_of(bos_dump()).is_empty() and all[0].has_unread_dump()
+    }
+
+    if cut >= first.size - 1 and layouts.0 is :multipart | :nested | :in_text_part {
+      expect all[0].origins_of(sample()) == [origin_in(from_ann)]
+    }
+  }
+}
+
+test "a From line with no time hides no dump either, wherever the message before it is cut" (
+  layouts: (Layout, Layout),
+  encodings: (Encoding, Encoding),
+) {
+  set_time_limit(120s)
+  first = laid_out(from_ann, sample(), layouts.0, encodings.0)
+  second = laid_out(from_bo, bos_dump(), layouts.1, encodings.1)
+  for cut in 0..=first.size {
+    all = read_all("{separator}{first[..cut]}From bo@example.com\n{second}")
+    expect all.any(contents => {
+      contents.origins_of(bos_dump()) == [origin_in(from_bo)] or not contents.warnings.is_empty()
+    })
+  }
+}
+
+test "a pasted message's dump is never the sender's, though one before it is" (
+  layout: Layout,
+  encoding: Encoding,
+  carriers: Carriers,
+) {
+  heading = each("", "-----Original Message-----\n", ">{separator}")
+  pasted = laid_out(from_bo, bos_dump(), layout, encoding)
+  has_own = each(false, true)
+  text = "\n" + (if has_own { uuencoded(sample()) } else { "" }) + heading + pasted
+  message = each(from_ann + text, message_with(from_ann, [text]))
+  [contents] = read_all(separator + message.replace("\n", each("\n", "\r\n")), carriers)
+    else panic("it's one message")
+  expect contents.origins_of(bos_dump()).is_empty() and contents.has_unread_dump()
+  expect contents.origins_of(sample()) == if has_own { [origin_in(from_ann)] } else { [] }
+}
+
+test "a reply that quotes a header and attaches a dump has no warning" (
+  encoding: Encoding,
+  carriers: Carriers,
+) {
+  header = separator + from_bo + "Content-Type: multipart/mixed; boundary=other\n"
+  quoted = each(
+    "\n-----Original Message-----\n{from_bo}",
+    "\n>{header}",
+    "\n> " + header.replace("\n", "\n> ") + "\n",
+    "\nReceived: From a.example.com by b.example.com; 7 Jan 2027 12:00 +0000\n{from_bo}",
+    "\nIt ran hot. From 10:00 to 11:00 on 4 Jan 2027\nIt's a note From bo@example.com\n{from_bo}",
+    forwarding_part(">{separator}{from_bo}\nLunch?\n"),
+  )
+  message = message_with(from_ann + "Subject: From bo@example.com\n", [
+    quoted,
+    encoded_part(sample(), encoding),
+    "\n" + uuencoded(bos_dump()),
+  ])
+  [contents] = read_all(separator + message, carriers) else panic("it's one message")
+  expect contents.origins_of(sample()) + contents.origins_of(bos_dump())
+    == [origin_in(from_ann), origin_in(from_ann)]
+  expect contents.warnings.is_empty()
+}
+
 // ## A dump that isn't named .qdump
 
 test "a renamed dump whose first byte was taken for text is kept, to be listed as unreadable" {
