@@ -53,7 +53,8 @@ With `--drive`, other drives' entries and readable dumps are left out, so rules 
 - A dump in a message that's forwarded as an attachment has that message's own technician and date, so forwarding an old dump doesn't make it the latest.
 - Archives and encrypted mail aren't opened, and nesting is followed for 100 levels. Such mail is listed under "Dumps may have been missed". So is malformed mail, even if it's forwarded, and an attachment whose transfer encoding is unknown or damaged.
 - So is a message with a dump that isn't a part of its own, as in pasted mail, a saved message that isn't named .eml, or a message that has run into the one before it. Such a dump is known by its first six bytes, as they are or in Base64, quoted-printable or uuencode, and isn't compared.
-- So is a message that has a dump and two different From or Date headers. Its dump is shown with the first of each.
+- So is a message with a dump that looks attached but isn't its own, by the rule in README.md's Limits. That dump isn't compared or listed, even if it's damaged or in a message that's forwarded there. The rule covers a From line in the header too, and each forwarded message by itself.
+- So is a message that has a dump of its own and two different From or Date headers. Its dump is shown with the first of each.
 - Archives and encrypted files are known by their names' endings or content types, which src/mail.stet lists, and PGP text by its BEGIN line. Outlook's .msg and winmail.dat, and an attached mailbox, count as archives.
 - Under any other name, an archive is known by its first bytes, which src/sniff.stet lists. An Office or OpenDocument file isn't one unless it has an entry named .qdump, and nor is an .emz, .wmz or .svgz picture.
 - A file of any name is an unreadable dump if it's just the first one to three bytes of one, if it has "QDP" and the version in its first seven bytes, or if its size and checksum would be right with its first four bytes put back.

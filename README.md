@@ -55,6 +55,11 @@ A delivery time is the one on the mailbox's From line, such as `Mon Jan  4 10:00
 ## Limits
 - A clock that's slow, or at most 24 hours fast, is believed. The wrong dump may then be compared, with no warning.
 - Mail in which nothing can be seen to be a dump passes silently, so an older dump is compared and the exit code can be 0. NOTES.md lists the cases. A dump with extra bytes after it is unreadable.
+- Mail that's run together or pasted is known by a simple rule. These dumps aren't a message's own, so they aren't compared or listed, and the message gets "Dumps may have been missed":
+  - One that follows a mailbox From line that begins mid-line. That's `From`, a one-word sender and a time, which end the line. A From line that has another form, or comes after only `>` marks and spaces, counts just if the header below it has the message's own MIME boundary.
+  - One that's uuencoded in text after a line that begins `From:`, in the same part. So a technician who uuencodes a fresh dump below a quoted header has to send it again, as an attachment.
+
+  The rule misses pasted mail that has no `From:` line, as when a mail program translates it, and pasted MIME mail that has the sender's own boundary and no From line. Such a dump is taken as the sender's, and can supersede a newer one with no warning.
 - Each readable dump's bytes stay in memory until the report is made. The rest of the mail doesn't.
 
 ## Q formats
@@ -158,4 +163,4 @@ Decoding a dump and comparing two Q values can't crash or hang, unless memory ru
 - That a report has no entries besides those above and the summary. For example, `--drive` prints none of another drive's superseded dumps.
 - Reading the command line, and exit codes 2 and 3.
 
-test/model.py checks the whole report against an independent model, on mailboxes of up to 10,000 messages. They have every kind of date, of delivery time, of doubt and of damage, forwarded and nested mail, three transfer encodings, renamed and unnamed dumps, and archives under any name. Their references have profiles, and decimals of up to 100 digits on and beside the edges of what's allowed. Each mailbox is also checked with `--drive`, for up to three of its drives and a mistyped one. src/mail.tests has examples of malformed mail, and draws dumps that are mislaid in a message or damaged at any byte.
+test/model.py checks the whole report against an independent model, on mailboxes of up to 10,000 messages. They have every kind of date, of delivery time, of doubt and of damage, forwarded and nested mail, three transfer encodings, renamed and unnamed dumps, and archives under any name. Their references have profiles, and decimals of up to 100 digits on and beside the edges of what's allowed. Each mailbox is also checked with `--drive`, for up to three of its drives and a mistyped one. src/mail.tests has examples of malformed mail, and draws dumps that are mislaid in a message, pasted or damaged at any byte, and messages that are cut off at any byte.

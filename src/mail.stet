@@ -5,6 +5,7 @@ import extra/mbox
 import extra/mime
 import ./dump
 import ./sniff
+import ./strays
 
 pub type Date =
   | stated(Moment)
@@ -157,8 +158,10 @@ fn Contents.add_attachments(edit self, message: Message, root: mime.Part, depth:
   }
 
   // A dump that no file accounts for is in text, in a header or between the parts.
-  var unread = sniff.count_dumps(root.body)
+  var unread = sniff.count_dumps(root.body), has_stray_dump = false
+  stray_files = strays.find(root)
   for part in files_in(root) {
+    own_count = @dumps.size
     if part.parts is [inner] {
       forwarded = forwarded_in(message, inner)
       if why_incomplete(part.body, inner) is some(problem) { @add_problems(forwarded, [problem]) }
@@ -167,9 +170,15 @@ fn Contents.add_attachments(edit self, message: Message, root: mime.Part, depth:
     } else {
       unread -= @add_file(message, part, depth)
     }
+
+    // Another message's file is searched like any other, but its dumps only give a warning.
+    if @dumps.size > own_count and stray_files.has(part) {
+      @dumps.truncate(own_count)
+      has_stray_dump = true
+    }
   }
 
-  if unread > 0 { @warn_once(message, unread_dump) }
+  if unread > 0 or has_stray_dump { @warn_once(message, unread_dump) }
 }
 
 // Returns the attachments in order, along with any text that is a dump or may hide one.

@@ -359,9 +359,12 @@ fn read_run_together(first: Str, second: Str) -> List<Contents> {
 }
 
 test "a dump with the header of the message before it has a warning" {
-  all = read_run_together(from_ann + "Subject: Lun", message_with(from_bo, [sample_part()]))
-  expect all.flat_map(contents => contents.warnings.map(warning => warning.reason))
-    == ["it has two senders or dates, so it may be two messages run together"]
+  (from_line, reason) = each(
+    (separator, unread_dump),
+    ("From x@example.com\n", "it has two senders or dates, so it may be two messages run together"),
+  )
+  text = "{from_ann}Subject: Lun{from_line}{message_with(from_bo, [sample_part()])}"
+  expect read_text(text).warnings.map(warning => warning.reason) == [reason]
 }
 
 test "wherever a message is cut, the next one's dump has its own origin or there's a warning" {
@@ -387,13 +390,14 @@ type Layout = multipart | nested | whole_message | in_text | in_text_part
 fn laid_out(headers: Str, bytes: [u8], layout: Layout, encoding: Encoding) -> Text {
   text = "\nSee this:\n> kp\n  is set\n"
   start = "Content-Type: multipart/mixed; boundary=part\n\n--part\n{text}"
+  end = "--part\n\nBye.\n--part--\n"
   part = encoded_part(bytes, encoding)
   headers + match layout {
-    :multipart => "{start}--part\n{part}--part--\n"
-    :nested => "{start}--part\n{message_with("", [part])}--part--\n"
+    :multipart => "{start}--part\n{part}{end}"
+    :nested => "{start}--part\n{message_with("", [part])}{end}"
     :whole_message => part
-    :in_text => text + uuencoded(bytes)
-    :in_text_part => "{start}{uuencoded(bytes)}--part--\n"
+    :in_text => "{text}{uuencoded(bytes)}Bye.\n"
+    :in_text_part => "{start}{uuencoded(bytes)}{end}"
   }
 }
 
@@ -448,10 +452,16 @@ test "a message that's cut off anywhere keeps its own dump, and never gets the n
     if all.size == 2 {
       expect all[1].origins_of(bos_dump()) == [origin_in(from_bo)]
     } else {
-      expect all[0].origins_of(bos_dump()).is_empty() and all[0].has_unread_dump()
+      expect all[0].origins_of(bos_dump()).is_empty()
+
+      // If the dump ends up inside a file that can't be decoded, that file's warning stands for it.
+      expect all[0].has_unread_dump()
+        or all[0].warnings.any(
+          warning => mime.DecodeError.all.any(error => warning.reason == error.message)
+        )
     }
 
-    if cut >= first.size - 1 and layouts.0 is :multipart | :nested | :in_text_part {
+    if first[..cut].contains("\nBye") {
       expect all[0].origins_of(sample()) == [origin_in(from_ann)]
     }
   }

@@ -42,16 +42,25 @@ const max_time_words = 11
 
 // The time comes after "From" and the sender, which may be several words.
 fn delivery_time(from_line: [u8]) -> Moment? {
-  words = from_line.utf8_lossy().words().map(word => copy word)
+  words = words_of(from_line)
   for start in max(2, words.size - max_time_words)..words.size {
-    if parse_time(words[start..].join(" ")) is some(moment) { return moment }
+    if parse_time(words[start..]) is some(moment) { return moment }
   }
 
   none
 }
 
+// Whether the sender is one word, and the rest of the line is a time.
+pub fn has_just_sender_and_time(from_line: [u8]) -> Bool {
+  words = words_of(from_line)
+  words.size > 2 and parse_time(words[2..]) is not none
+}
+
+fn words_of(line: [u8]) -> List<Text> { line.words().map(word => word.utf8_lossy()) }
+
 // Reads a date with a time of day, as in a Date header. A zone that's missing or unknown is UTC.
-fn parse_time(text: Str) -> Moment? {
+fn parse_time(words: [Text]) -> Moment? {
+  text = words.join(" ")
   if not text.has(':') { return none }
   var parsed = try zone.parse_email_date(text)
   parsed.offset = parsed.offset else 0
