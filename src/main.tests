@@ -2,7 +2,7 @@
 import server/scenarios { CommandResult, run_command, start_command, write_file }
 import ./dump { Dump, Gain, Name }
 import ./fixed { Fixed }
-import ./samples { dump_of, file_part, message_with, q, uq, uuencoded }
+import ./samples { dump_of, file_part, message_with, q, uq, uuencoded, zipped }
 
 const example_mailbox: Str = embed "../example/mail.mbox"
 const example_reference: Str = embed "../example/reference.txt"
@@ -1268,6 +1268,41 @@ test "a uuencoded dump in pasted mail supersedes nothing" with scenarios {
       messages    3
       drives      0 of 1 matching the reference
       dumps       1 latest, 1 superseded, 0 unreadable
+
+    """
+  expect_report(messages, 1, expected)
+}
+
+// ## Attachments that aren't dumps
+
+test "a renamed zip needs attention though it holds a Word file, and that file doesn't"
+    with scenarios {
+  word_file = zipped([
+    ("[Content_Types].xml", concat(["<Types/>"])),
+    ("word/document.xml", concat(["<document/>"])),
+  ])
+  site = zipped([("A.bin", concat(["packed"])), ("report.docx", word_file)])
+  messages = [
+    sent_on(4, ann, [kp_file("ann", 0x180)]),
+    sent_on(5, bo, [file_part("site.zi_", site)]),
+    sent_on(6, cy, [file_part("report.docx", word_file)]),
+  ]
+  expected = """
+    Drive A: matches the reference
+      file        ann.qdump
+      message     1
+      technician  Ann <ann@example.com>
+      date        2027-01-04 09:00:00 UTC
+
+    Dumps may have been missed: the archive site.zi_ wasn't opened
+      message     2
+      technician  Bo <bo@example.com>
+      date        2027-01-05 09:00:00 UTC
+
+    Summary
+      messages    3
+      drives      1 of 1 matching the reference
+      dumps       1 latest, 0 superseded, 0 unreadable
 
     """
   expect_report(messages, 1, expected)

@@ -1,5 +1,6 @@
 // Values that the tests of several modules share.
 import codec
+import crc
 import ./dump { Dump, Gain, Name }
 import ./fixed { Fixed, Format }
 
@@ -47,4 +48,32 @@ pub fn uuencoded(bytes: [u8], name: Str = "a.qdump") -> Text {
   }
 
   text + "`\nend\n"
+}
+
+// A zip of these names and contents, which aren't compressed.
+pub fn zipped(entries: [(Text, List<u8>)]) -> List<u8> {
+  var zip = List<u8>(), directory = List<u8>()
+  for (name, bytes) in entries {
+    size = u32(bytes.size).le_bytes()
+    fields = concat([
+      [u8(20), 0],
+      [u8(0); 8],
+      crc.crc32(0, bytes).le_bytes(),
+      size,
+      size,
+      u32(name.size).le_bytes(),
+    ])
+    directory.extend(concat([
+      "PK\x01\x02\x14\0",
+      fields,
+      [u8(0); 10],
+      u32(zip.size).le_bytes(),
+      name,
+    ]))
+    zip.extend(concat(["PK\x03\x04", fields, name, bytes]))
+  }
+
+  count = u16(entries.size).le_bytes()
+  place = concat([u32(directory.size).le_bytes(), u32(zip.size).le_bytes()])
+  concat([zip, directory, "PK\x05\x06\0\0\0\0", count, count, place, "\0\0"])
 }
