@@ -184,24 +184,55 @@ def file_part(rng, data, name, content_type="application/octet-stream"):
     return part
 
 
-def zipped(*names):
-    out = io.BytesIO()
-    with zipfile.ZipFile(out, "w", zipfile.ZIP_DEFLATED) as archive:
-        for name in names:
-            archive.writestr(zipfile.ZipInfo(name), "packed")
+class Pipe(io.BytesIO):
+    """A zip that's written to this has each entry's size after its bytes."""
+
+    def seek(self, *_):
+        raise OSError
+
+
+def zipped(rng, entries):
+    out = rng.choice([io.BytesIO, Pipe])()
+    with zipfile.ZipFile(out, "w") as archive:
+        for name, data in entries:
+            archive.writestr(zipfile.ZipInfo(name), data, rng.choice([zipfile.ZIP_STORED, zipfile.ZIP_DEFLATED]))
     return out.getvalue()
 
 
-ARCHIVES = [zipped("a.qdump"), gzip.compress(b"packed", mtime=0), lzma.compress(b"packed")]
-ARCHIVES += [zipped("[Content_Types].xml", "a.qdump")] + [bz2.compress(b"packed", level) for level in (1, 9)]
+def random_entries(rng):
+    """Returns entries that have a document's marks in their names or bytes, but don't make a zip one."""
+    names = ["a.bin", "report/[Content_Types].xml", "[Content_Types].xml.bak", "mimetypes.txt", "report/mimetype"]
+    entries = [(name, rng.choice([b"packed", b"[Content_Types].xml"])) for name in rng.sample(names, rng.randint(1, 2))]
+    if rng.random() < 0.6:
+        entries.insert(rng.randint(0, len(entries)), ("report.docx", random_document(rng)))
+    return entries
 
-# These aren't dumps or archives, though all but the first are packed as an archive is.
-OTHER_FILES = [
-    ("photo.png", b"\x89PNG\r\n\x1a\n"),
-    ("notes.docx", zipped("_rels/.rels", "[Content_Types].xml")),
-    ("notes.odt", zipped("mimetype", "content.xml")),
-    ("image001.emz", gzip.compress(b"a logo", mtime=0)),
-]
+
+def random_document(rng, *more):
+    entries = [*random_entries(rng), *more]
+    if rng.random() < 0.3:
+        return zipped(rng, [("mimetype", b"application/vnd.oasis.opendocument.text"), *entries])
+    entries.insert(rng.randint(0, len(entries)), ("[Content_Types].xml", b"<Types/>"))
+    return zipped(rng, entries)
+
+
+def random_archive(rng):
+    plain = zipped(rng, random_entries(rng))
+    document = random_document(rng, (rng.choice(["a.qdump", "A.QDUMP"]), b"packed"))
+    return rng.choice([plain, plain, plain[: rng.randint(4, len(plain))], document, rng.choice(OTHER_ARCHIVES)])
+
+
+OTHER_ARCHIVES = [gzip.compress(b"packed", mtime=0), lzma.compress(b"packed")]
+OTHER_ARCHIVES += [bz2.compress(b"packed", level) for level in (1, 9)]
+
+
+def other_file(rng):
+    """Returns a name and bytes that aren't a dump or an archive, though most are packed as an archive is."""
+    return rng.choice([
+        ("photo.png", b"\x89PNG\r\n\x1a\n"),
+        (rng.choice(["notes.docx", "notes.odt"]), random_document(rng)),
+        ("image001.emz", gzip.compress(b"a logo", mtime=0)),
+    ])
 
 
 def random_time(rng):
@@ -290,7 +321,7 @@ class Mail:
             parts = [self.part(sender, index) for _ in range(rng.randint(1, 2))]
             return MIMEMultipart(rng.choice(["mixed", "related", "alternative"]), _subparts=parts)
         if kind == "other":
-            name, start = rng.choice(OTHER_FILES)
+            name, start = other_file(rng)
             return file_part(rng, start + rng.randbytes(60), name, rng.choice(["image/png", "application/octet-stream"]))
         return self.dump_part(sender, index)
 
@@ -311,7 +342,7 @@ class Mail:
             name = self.rng.choice(["dumps.zi_", "dumps.zip.txt", "dumps", None])
             self.missed.append(Missed(f"the archive {name or '(unnamed)'} wasn't opened", sender))
             content_type = self.rng.choice(["application/octet-stream", "text/plain"])
-            return file_part(self.rng, self.rng.choice(ARCHIVES), name, content_type)
+            return file_part(self.rng, random_archive(self.rng), name, content_type)
         name, content_type, reason = self.rng.choice([
             ("dumps.zip", "application/octet-stream", "the archive dumps.zip wasn't opened"),
             (None, "application/zip", "the archive (unnamed) wasn't opened"),
