@@ -56,7 +56,7 @@ With `--drive`, other drives' entries and readable dumps are left out, so rules 
 - So is a message with a dump that looks attached but isn't its own, by the rule in README.md's Limits. That dump isn't compared or listed, even if it's damaged or in a message that's forwarded there. The rule covers a From line in the header too, and each forwarded message by itself.
 - So is a message that has a dump of its own and two different From or Date headers. Its dump is shown with the first of each.
 - Archives and encrypted files are known by their names' endings or content types, which src/mail.stet lists, and PGP text by its BEGIN line. Outlook's .msg and winmail.dat, and an attached mailbox, count as archives.
-- Under any other name, an archive is known by its first bytes, which src/sniff.stet lists. An Office or OpenDocument file isn't one unless it has an entry named .qdump, and nor is an .emz, .wmz or .svgz picture.
+- Under any other name, an archive is known by its first bytes, which src/sniff.stet lists. An Office or OpenDocument file isn't one unless it has an entry named .qdump, in any case, and nor is an .emz, .wmz or .svgz picture. A zip is such a file only by an entry of its own, so one that holds a Word file is an archive. So is a document that's cut off, unless that entry comes first.
 - A file of any name is an unreadable dump if it's just the first one to three bytes of one, if it has "QDP" and the version in its first seven bytes, or if its size and checksum would be right with its first four bytes put back.
 - A forwarded message, or a Mac's notes on a file (application/applefile), isn't a dump just because its name ends in .qdump.
 - A dump with a right checksum is still unreadable if it breaks the layout in any way, or has bytes after its end.
