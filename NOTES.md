@@ -19,6 +19,7 @@ With `--drive`, other drives' entries and readable dumps are left out, so rules 
 11. A drive that has an entry in the full report has the same entry and the same superseded dumps with `--drive`. Without `--drive`, the report and the exit code speak of every drive.
 12. `--drive` never exits with 0 for a serial number that the reference lacks, or while any dump is unreadable or any mail is listed as perhaps hiding one. Either may be that drive's latest dump.
 13. Forwarding one of the mailbox's messages as an attachment never clears a doubt.
+14. The slips in an encoding that README.md allows never hide a dump, an archive or encrypted mail.
 
 ## Other rules
 - Of a drive's dumps that tie for the latest date, the last in the mailbox is compared. The others are listed as superseded, with a remark that the dates tie.
@@ -51,7 +52,7 @@ With `--drive`, other drives' entries and readable dumps are left out, so rules 
 - The technician is the From header. Messages are numbered from 1 in the mailbox's order, leaving out a mail server's folder data, unless it has a dump or may hide one. One that's flagged as deleted counts for as long as it's in the file.
 - A Date header with no known time zone is read as UTC. Without a usable one, the mailbox's delivery time is used. With neither, the dump is older than any dated one. The report says which applied.
 - A dump in a message that's forwarded as an attachment has that message's own technician and date, so forwarding an old dump doesn't make it the latest.
-- Archives and encrypted mail aren't opened, and nesting is followed for 100 levels. Such mail is listed under "Dumps may have been missed". So is malformed mail, even if it's forwarded, and an attachment whose transfer encoding is unknown or damaged.
+- Archives and encrypted mail aren't opened, and nesting is followed for 100 levels. Such mail is listed under "Dumps may have been missed". So is malformed mail, even if it's forwarded, and an attachment whose transfer encoding is unknown or damaged, beyond the slips that README.md allows.
 - So is a message with a dump that isn't a part of its own, as in pasted mail, a saved message that isn't named .eml, or a message that has run into the one before it. Such a dump is known by its first six bytes, as they are or in Base64, quoted-printable or uuencode, and isn't compared.
 - So is a message with a dump that looks attached but isn't its own, by the rule in README.md's Limits. That dump isn't compared or listed, even if it's damaged or in a message that's forwarded there. The rule covers a From line in the header too, and each forwarded message by itself.
 - So is a message that has a dump of its own and two different From or Date headers. Its dump is shown with the first of each.
@@ -64,6 +65,7 @@ With `--drive`, other drives' entries and readable dumps are left out, so rules 
   - A file that isn't named .qdump and is empty, or has lost more than its first four bytes.
   - A dump that's uuencoded in a message's text, if its first six bytes are cut or damaged.
   - An archive or an encoded .eml file inside mail that isn't opened, such as pasted mail or a message that has run into the one before it. The mailbox's Content-Length fields are trusted, as mutt and Dovecot need, so a sender who guesses the next message's size can bring that about.
+  - An archive that's uuencoded in HTML, in an attached file, or in text that's sent as Base64 or quoted-printable.
   - A dump inside an Office document, in BinHex, behind a link, or in an archive whose name, type and first bytes are all unknown.
   - A mailbox that's cut off before the last message's parts begin.
 - Drives are listed by serial number, and a drive's superseded dumps by message. Control characters in a sender's text are shown as U+FFFD.

@@ -114,6 +114,8 @@ A part of a message is a dump if it begins with the four bytes below, or if its 
 
 A record is the gain's name, a byte that's 1 if it's signed and 0 if not, a byte for m, a byte for n, and the raw integer in 8 bytes, sign-extended if it's signed. A name is a byte for its length and then 1 to 255 visible ASCII characters other than `#`. No two records have the same name.
 
+Three slips in a part's encoding are read as they're meant, and the part is then judged like any other. Base64 may lack its final padding, an `=` that begins no escape in quoted-printable stands for itself, and `7-bit` and `8-bit` mean `7bit` and `8bit`. An attachment with any other damaged or unknown encoding gives "Dumps may have been missed".
+
 ## What's proved
 **Values**
 - Two values compare as their true rational values do, in every pair of formats.
@@ -163,4 +165,4 @@ Decoding a dump and comparing two Q values can't crash or hang, unless memory ru
 - That a report has no entries besides those above and the summary. For example, `--drive` prints none of another drive's superseded dumps.
 - Reading the command line, and exit codes 2 and 3.
 
-test/model.py checks the whole report against an independent model, on mailboxes of up to 10,000 messages. They have every kind of date, of delivery time, of doubt and of damage, forwarded and nested mail, three transfer encodings, renamed and unnamed dumps, and archives under any name, with documents inside. Their references have profiles, and decimals of up to 100 digits on and beside the edges of what's allowed. Each mailbox is also checked with `--drive`, for up to three of its drives and a mistyped one. src/mail.tests has examples of malformed mail, and draws dumps that are mislaid in a message, pasted or damaged at any byte, and messages that are cut off at any byte.
+test/model.py checks the whole report against an independent model, on mailboxes of up to 10,000 messages. They have every kind of date, of delivery time, of doubt and of damage, forwarded and nested mail, three transfer encodings, renamed and unnamed dumps, and archives under any name, with documents inside. Their references have profiles, and decimals of up to 100 digits on and beside the edges of what's allowed. Each mailbox is also checked with `--drive`, for up to three of its drives and a mistyped one. src/mail.tests has examples of malformed mail, and draws dumps that are mislaid in a message, pasted or damaged at any byte, messages that are cut off at any byte, and parts with each slip in their encoding.

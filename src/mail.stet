@@ -4,6 +4,7 @@ import zone
 import extra/mbox
 import extra/mime
 import ./dump
+import ./encodings
 import ./sniff
 import ./strays
 
@@ -87,7 +88,7 @@ spec fn Contents.is_all_from(self, number: Int) -> Bool {
 pub fn read(stored: mbox.Message, number: Int) -> Contents {
   claim result.is_all_from(number)
 
-  (root, problems) = mime.parse(stored.bytes, limits)
+  (root, problems) = parse(stored.bytes)
   var message = describe(root.headers, number, stored.received_at), contents = Contents {}
   if message.date is :unknown and stored.received_at is some(moment) {
     message.date = :delivered(moment)
@@ -103,6 +104,12 @@ pub fn read(stored: mbox.Message, number: Int) -> Contents {
   }
 
   contents
+}
+
+fn parse(message: [u8]) -> (mime.Part, List<mime.RecoverableError>) {
+  var (root, problems) = mime.parse(message, limits)
+  encodings.mend_names(edit root)
+  (root, problems)
 }
 
 // A message that's cut off in its header takes in the header of the next.
@@ -226,12 +233,7 @@ fn encoding_hides_dump(part: mime.Part, bytes: [u8]) -> Bool {
 fn Contents.add_file(edit self, message: Message, part: mime.Part, depth: Int) -> Int {
   claim if (old self).is_all_from(message.number) { @is_all_from(message.number) }
 
-  var damage: mime.DecodeError? = none
-  bytes = part.decoded_body_strict() catch e {
-    damage = e
-    part.decoded_body_lossy()
-  }
-
+  (bytes, damage) = encodings.decode(part)
   content_type = part.headers.content_type()
   file_name = part.headers.file_name()
   lower_name = (file_name else "").lower_ascii()
@@ -243,7 +245,7 @@ fn Contents.add_file(edit self, message: Message, part: mime.Part, depth: Int) -
 
   if damage is some(error) { @warnings.push(Warning { message, reason: error.message }) }
   if message_types.has(content_type) or lower_name.ends_with(".eml") {
-    (inner, problems) = mime.parse(bytes, limits)
+    (inner, problems) = parse(bytes)
     forwarded = forwarded_in(message, inner)
     @add_problems(forwarded, problems)
     @add_attachments(forwarded, inner, depth + 1)

@@ -140,9 +140,11 @@ test "a message that's cut off has a warning, and what's left of its dump" {
 
 test "a malformed message has the same warning when it's forwarded" {
   whole = message_with(from_ann, [file_part("photo.jpg", "JFIF"), sample_part()])
-  cut_in_the_photo = whole[..whole.size - sample_part().size - 20]
+  before_the_photo = whole.cut_text("SkZJRg==").0
+  cut_in_the_photo = before_the_photo + "SkZJR"
   malformed = each(
     cut_in_the_photo,
+    before_the_photo + each("SkZJRg", "SkZJRg="),  // The photo lacks only its padding.
     whole.cut_text("Hello.").0,
     whole.replace("boundary=", "boundary=other"),
     whole.replace("; boundary=", "; other="),
@@ -605,8 +607,18 @@ test "a part with a slip is judged as it is without, so the slip hides nothing" 
 ) {
   set_time_limit(120s)
   label = each(labels)
-  both = read_both_ways(slip, payload.bytes() + tail, label, each(surroundings))
-  expect both[1] == both[0]
+  around = each(surroundings)
+  [proper, slipped] =
+    read_both_ways(slip, payload.bytes() + tail, label, around) else panic("there are two")
+  claims_to_be_mail = label.contains("rfc822") or (label.is_empty() and around.0.contains("digest"))
+  if payload is :message or not claims_to_be_mail {
+    expect slipped == proper
+  } else {
+    // An attached message that's marked 8-bit is opened as an encoded one is. If it isn't mail at
+    // all, what's in it may then be the carrier's in place of an unknown sender's.
+    expect slipped.dumps.map(found => found.bytes) == proper.dumps.map(found => found.bytes)
+    expect (slipped == Contents {}) == (proper == Contents {})
+  }
 }
 
 test "a dump, an archive or encrypted text with a slip is noticed, and nothing else is" {
