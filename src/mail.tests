@@ -335,6 +335,13 @@ test "a dump that's anywhere else is found, or has a warning" (carriers: Carrier
   expect contents.dumps.any(found => found.bytes == bytes) or not contents.warnings.is_empty()
 }
 
+test "a dump that's cut short in a part of its own is kept, with no warning" {
+  bytes = sample()[..each(1..sample().size)]
+  contents = read_carried(encoded_part(bytes, each(Encoding.all)), [])
+  expect contents.dumps.map(found => found.bytes) == [sample(), copy bytes]
+  expect contents.warnings.is_empty()
+}
+
 test "a file that has a dump's bytes inside it has a warning" (encoding: Encoding) {
   expect reasons_for(encoded_part(concat(["packed", sample()]), encoding)) == [unread_dump]
 }
