@@ -11,7 +11,10 @@ const dump_starts: List<List<u8>> = [
   copy "B5%$4 $ ".bytes,            // the same, with a space for zero
 ]
 
-pub fn starts_with_dump(bytes: [u8]) -> Bool { dump_starts.any(start => bytes.starts_with(start)) }
+// Whether the bytes, once they're encoded, may begin as a dump does. Uuencode pads them with zeros.
+pub fn starts_with_dump(bytes: [u8]) -> Bool {
+  bytes == dump_starts[0][..5] or dump_starts.any(start => bytes.starts_with(start))
+}
 
 // Counts the dumps that begin anywhere in `bytes`, whether they're encoded or not.
 pub fn count_dumps(bytes: [u8]) -> Int { dump_starts.sum(start => count(bytes, start)) }
