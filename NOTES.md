@@ -54,7 +54,7 @@ With `--drive`, other drives' entries and readable dumps are left out, so rules 
 - A dump in a message that's forwarded as an attachment has that message's own technician and date, so forwarding an old dump doesn't make it the latest.
 - Archives and encrypted mail aren't opened, and nesting is followed for 100 levels. Such mail is listed under "Dumps may have been missed". So is malformed mail, even if it's forwarded, and an attachment whose transfer encoding is unknown or damaged, beyond the slips that README.md allows.
 - So is a message with a dump that isn't a part of its own, as in pasted mail, a saved message that isn't named .eml, or a message that has run into the one before it. Such a dump is known by its first six bytes, as they are or in Base64, quoted-printable or uuencode, and isn't compared.
-- So is a message with a dump that looks attached but isn't its own, by the rule in README.md's Limits. That dump isn't compared or listed, even if it's damaged or in a message that's forwarded there. The rule covers a From line in the header too, and each forwarded message by itself.
+- So is a message with a dump that looks attached but isn't its own, by the rule in README.md's Limits. That dump isn't compared or listed, even if it's damaged or in a message that's forwarded there. The rule applies to forwarded messages too. A From line counts even in the header, or in an earlier attachment that isn't encoded.
 - So is a message that has a dump of its own and two different From or Date headers. Its dump is shown with the first of each.
 - Archives and encrypted files are known by their names' endings or content types, which src/mail.stet lists, and PGP text by its BEGIN line. Outlook's .msg and winmail.dat, and an attached mailbox, count as archives.
 - Under any other name, an archive is known by its first bytes, which src/sniff.stet lists. An Office or OpenDocument file isn't one unless it has an entry named .qdump, in any case, and nor is an .emz, .wmz or .svgz picture. A zip is such a file only by an entry of its own, so one that holds a Word file is an archive. So is a document that's cut off, unless that entry comes first.

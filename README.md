@@ -165,4 +165,4 @@ Decoding a dump and comparing two Q values can't crash or hang, unless memory ru
 - That a report has no entries besides those above and the summary. For example, `--drive` prints none of another drive's superseded dumps.
 - Reading the command line, and exit codes 2 and 3.
 
-test/model.py checks the whole report against an independent model, on mailboxes of up to 10,000 messages. They have every kind of date, of delivery time, of doubt and of damage, forwarded and nested mail, three transfer encodings, renamed and unnamed dumps, and archives under any name, with documents inside. Their references have profiles, and decimals of up to 100 digits on and beside the edges of what's allowed. Each mailbox is also checked with `--drive`, for up to three of its drives and a mistyped one. src/mail.tests has examples of malformed mail, and draws dumps that are mislaid in a message, pasted or damaged at any byte, messages that are cut off at any byte, and parts with each slip in their encoding.
+test/model.py checks the whole report against an independent model, on mailboxes of up to 10,000 messages. They have every kind of date, of delivery time, of doubt and of damage, forwarded and nested mail, three transfer encodings, renamed and unnamed dumps, pasted mail, slips in an encoding, and archives under any name, with documents inside. Their references have profiles, and decimals of up to 100 digits on and beside the edges of what's allowed. Each mailbox is also checked with `--drive`, for up to three of its drives and a mistyped one. src/mail.tests has examples of malformed mail, and draws dumps that are mislaid in a message, pasted or damaged at any byte, messages that are cut off at any byte, and parts with each slip in their encoding.

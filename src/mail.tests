@@ -491,6 +491,13 @@ test "a From line with no time hides no dump either, wherever the message before
   }
 }
 
+test "a From line in a forwarded message counts for its carrier, which may be the one that was cut" {
+  forwarded = forwarding_part("{from_bo}\nLun{separator}\n")
+  contents =
+    read_text(message_with(from_ann, [sample_part(), forwarded, file_part("b.qdump", bos_dump())]))
+  expect contents.dumps.map(found => found.bytes) == [sample()] and contents.has_unread_dump()
+}
+
 test "a pasted message's dump is never the sender's, though one before it is" (
   layout: Layout,
   encoding: Encoding,

@@ -41,6 +41,7 @@ UNDATED = datetime.min.replace(tzinfo=timezone.utc)
 NOT_A_DUMP, TRUNCATED = "it doesn't begin as a dump does", "it's truncated"
 BAD_CHECKSUM, EXTRA_BYTES = "it fails its checksum", "it has bytes after its checksum"
 UNKNOWN_VERSION = "its format version isn't known"
+UNREAD_DUMP = "it has a dump that isn't attached in a way that can be read"
 TIE, NO_DATE, FAST_CLOCK = "the dates tie", "it has no date", "the date above is later than its delivery"
 
 
@@ -167,18 +168,31 @@ def written_out(lines, uses):
     return reference
 
 
+def uuencoded(data, name):
+    lines = (binascii.b2a_uu(data[at : at + 45], backtick=True).decode() for at in range(0, len(data), 45))
+    return f"begin 644 {name}\n{''.join(lines)}`\nend\n"
+
+
+def text_part(rng, text, name=None):
+    part = MIMEBase("text", "plain", **({"name": name} if name else {}))
+    part["Content-Transfer-Encoding"] = rng.choice(["7bit", "7-bit", "8-bit", "quoted-printable"])
+    part.set_payload(text)
+    return part
+
+
 def file_part(rng, data, name, content_type="application/octet-stream"):
     part = MIMEBase(*content_type.split("/"), **({"name": name} if name else {}))
     encoding = rng.choice(["base64", "base64", "quoted-printable", "x-uuencode"]) if name else "base64"
     if encoding == "base64":
         part.set_payload(data)
         encode_base64(part)
+        if rng.random() < 0.2:
+            part.set_payload(part.get_payload().replace("=", ""))
         return part
     if encoding == "quoted-printable":
         text = "=\n".join("".join(f"={b:02X}" for b in data[at : at + 25]) for at in range(0, len(data), 25))
     else:
-        lines = (binascii.b2a_uu(data[at : at + 45], backtick=True).decode() for at in range(0, len(data), 45))
-        text = f"begin 644 {name}\n{''.join(lines)}`\nend\n"
+        text = uuencoded(data, name)
     part.set_payload(text)
     part["Content-Transfer-Encoding"] = encoding
     return part
@@ -305,7 +319,7 @@ class Mail:
 
     def part(self, sender, index):
         rng = self.rng
-        kind = rng.choice(["dump"] * 12 + ["attached", "eml", "nested", "other", "apple"])
+        kind = rng.choice(["dump"] * 12 + ["attached", "eml", "nested", "other", "log", "apple"])
         if kind == "attached":
             return MIMEMessage(self.message(sender.number, sender.delivery, is_forwarded=True))
         if kind == "eml":
@@ -320,6 +334,8 @@ class Mail:
         if kind == "nested":
             parts = [self.part(sender, index) for _ in range(rng.randint(1, 2))]
             return MIMEMultipart(rng.choice(["mixed", "related", "alternative"]), _subparts=parts)
+        if kind == "log":
+            return text_part(rng, "From: the drive\nkp = 1.5\n", rng.choice(["log.txt", None]))
         if kind == "other":
             name, start = other_file(rng)
             return file_part(rng, start + rng.randbytes(60), name, rng.choice(["image/png", "application/octet-stream"]))
@@ -338,6 +354,13 @@ class Mail:
         return file_part(rng, data, name, rng.choice(["application/octet-stream", "text/plain"]))
 
     def unopened_part(self, sender):
+        if self.rng.random() < 0.3:
+            self.missed.append(Missed(UNREAD_DUMP, sender))
+            # A From line in a forwarded message counts for its carrier too, which src/mail.tests covers.
+            run_in = ["Cut ofFrom - Mon Jan  4 10:00 2027\nTo: Bo"] * ("(forwarded)" not in sender.title)
+            before = self.rng.choice(["-----Original Message-----\nFrom: Ann", *run_in])
+            data = encode(self.rng, self.serials[0], {}, None)
+            return text_part(self.rng, f"{before}\n\n{uuencoded(data, 'a.qdump')}")
         if self.rng.random() < 0.5:
             name = self.rng.choice(["dumps.zi_", "dumps.zip.txt", "dumps", None])
             self.missed.append(Missed(f"the archive {name or '(unnamed)'} wasn't opened", sender))
@@ -559,7 +582,7 @@ assert any(exit_code == 0 and f"({TIE})" in report for exit_code, report in outc
 for phrase in DAMAGES + [
     "(forwarded)", "(assumed", "(of delivery", "date        (unknown)", "(the dates tie)", "(unnamed)", "(missing)",
     "may be out of date", "may have been missed", "not in the reference", "no readable dump", "9998-",
-    f"({NO_DATE})", f"({FAST_CLOCK})", "may not be the latest, see (unnamed)",
+    f"({NO_DATE})", f"({FAST_CLOCK})", "may not be the latest, see (unnamed)", UNREAD_DUMP,
     "reference   nearest +0", "reference   within -", "), from profile", "9" * 100,
 ]:
     assert any(phrase in report for _, report in outcomes), f"no report has {phrase!r}"
