@@ -23,7 +23,7 @@ pub fn mend_names(edit part: mime.Part) {
     }
   }
 
-  mended = mime.Headers.parse(raw)
+  mended = mime.Headers.parse(concat([raw, "\n"]))
   if mended.transfer_encoding() is :identity { part.headers = mended }
 }
 

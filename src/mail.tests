@@ -654,6 +654,11 @@ test "a file that's uuencoded in text marked 8-bit is found" {
   expect contents.warnings.map(warning => warning.reason) == ["the archive a.zip wasn't opened"]
 }
 
+test "a header with a stray line loses no field for being marked 8-bit" {
+  header = "Content-Transfer-Encoding: 8-bit\nSubject: Kp\nwrapped badly\n{from_ann}\n"
+  expect read_text(header + uuencoded(sample())).origins_of(sample()) == [origin_in(from_ann)]
+}
+
 test "any other damage or spelling still has a warning" {
   photo = "Content-Type: image/jpeg\nContent-Transfer-Encoding:"
   body = each("QUJDR", "QUJD=", "QU?JDRA", "QU-_RA", "QQ=QUJDRA", "QUJDRA===")
