@@ -228,7 +228,6 @@ pub proof fn only_a_newer_dump_clears_doubt(
   claim not is_clear_from(all, new_latest_at, 0)
 
   spec old_latest_at = moved(latest_at, added_at, added.size)
-  prove every at in 0..readings.size { all[moved(at, added_at, added.size)] == readings[at] }
   prove all[old_latest_at] == readings[latest_at]
   prove not survey.is_older(readings[latest_at].origin, all[new_latest_at].origin)
   prove all[new_latest_at].origin.message.date.moment()
@@ -283,9 +282,6 @@ proof fn sameness_carries(gains: [Gain], a: [Gain], b: [Gain]) {
   claim are_same(gains, a) == are_same(gains, b)
 
   has_each_is_transitive(gains, a, b)
-  has_each_is_transitive(b, a, gains)
-  has_each_is_transitive(gains, b, a)
-  has_each_is_transitive(a, b, gains)
 }
 
 proof fn has_each_is_transitive(a: [Gain], b: [Gain], c: [Gain]) {
