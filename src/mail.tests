@@ -514,6 +514,13 @@ test "a pasted message's dump is never the sender's, though one before it is" (
   expect contents.origins_of(sample()) == if has_own { [origin_in(from_ann)] } else { [] }
 }
 
+test "a dump in a saved message that's labeled as text is never its carrier's" {
+  label = "Content-Type: text/plain; name=old.eml\n{each("", "Content-Disposition: attachment\n")}"
+  header = each(from_bo, "Date: 6 Jan 2027 08:00 +0000\n")
+  contents = read_text("{from_ann}{label}\n{header}\n{uuencoded(sample())}")
+  expect contents.origins_of(sample()) == [origin_in(header)]
+}
+
 test "a reply that quotes a header and attaches a dump has no warning" (
   encoding: Encoding,
   carriers: Carriers,
