@@ -193,7 +193,23 @@ fn files_in(root: mime.Part) -> List<mime.Part> {
   var files = root.attachments()
   add_mislabeled(edit files, root, Set.of(files.map(file => file.start)))
   files.sort_by(file => file.start)
-  files
+
+  // A saved message may be labeled as text, but what's uuencoded in it is still that message's.
+  var outer_files = List<mime.Part>()
+  for file in take files {
+    if outer_files.last() is some(outer) and file.start < outer.end and is_message(outer) {
+      continue
+    }
+
+    outer_files.push(file)
+  }
+
+  outer_files
+}
+
+fn is_message(part: mime.Part) -> Bool {
+  message_types.has(part.headers.content_type())
+    or (part.headers.file_name() else "").lower_ascii().ends_with(".eml")
 }
 
 fn add_mislabeled(edit files: List<mime.Part>, part: mime.Part, known_starts: Set<Size>) {
@@ -244,7 +260,7 @@ fn Contents.add_file(edit self, message: Message, part: mime.Part, depth: Int) -
   }
 
   if damage is some(error) { @warnings.push(Warning { message, reason: error.message }) }
-  if message_types.has(content_type) or lower_name.ends_with(".eml") {
+  if is_message(part) {
     (inner, problems) = parse(bytes)
     forwarded = forwarded_in(message, inner)
     @add_problems(forwarded, problems)

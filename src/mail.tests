@@ -518,7 +518,7 @@ test "a dump in a saved message that's labeled as text is never its carrier's" {
   label = "Content-Type: text/plain; name=old.eml\n{each("", "Content-Disposition: attachment\n")}"
   header = each(from_bo, "Date: 6 Jan 2027 08:00 +0000\n")
   contents = read_text("{from_ann}{label}\n{header}\n{uuencoded(sample())}")
-  expect contents.origins_of(sample()) == [origin_in(header)]
+  expect contents.origins_of(sample()) == [origin_in(header)] and contents.warnings.is_empty()
 }
 
 test "a reply that quotes a header and attaches a dump has no warning" (
