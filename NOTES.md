@@ -52,10 +52,10 @@ With `--drive`, other drives' entries and readable dumps are left out, so rules 
 - The technician is the From header. Messages are numbered from 1 in the mailbox's order, leaving out a mail server's folder data, unless it has a dump or may hide one. One that's flagged as deleted counts for as long as it's in the file.
 - A Date header with no known time zone is read as UTC. Without a usable one, the mailbox's delivery time is used. With neither, the dump is older than any dated one. The report says which applied.
 - A dump in a message that's forwarded as an attachment has that message's own technician and date, so forwarding an old dump doesn't make it the latest.
-- Archives and encrypted mail aren't opened, and nesting is followed for 100 levels. Such mail is listed under "Dumps may have been missed". So is malformed mail, even if it's forwarded, and an attachment whose transfer encoding is unknown or damaged, beyond the slips that README.md allows.
+- Archives and encrypted mail aren't opened, and nesting is followed for 100 levels. Such mail is listed under "Dumps may have been missed". So is an attachment whose transfer encoding is unknown or damaged, beyond the slips that README.md allows. So is malformed mail, even if it's forwarded, except for a piece of a split message that's inside a multipart and is forwarded unencoded, as message/rfc822.
 - So is a message with a dump that isn't a part of its own, as in pasted mail, a saved message that isn't named .eml, or a message that has run into the one before it. Such a dump is known by its first six bytes, as they are or in Base64, quoted-printable or uuencode, and isn't compared.
 - So is a message with a dump that looks attached but isn't its own, by the rule in README.md's Limits. That dump isn't compared or listed, even if it's damaged or in a message that's forwarded there. The rule applies to forwarded messages too. A From line counts even in the header, or in an earlier attachment that isn't encoded.
-- So is a message that has a dump of its own and two different From or Date headers. Its dump is shown with the first of each.
+- So is a message that has a dump of its own and two different From or Date headers. Its dump is shown with the first of each. A forwarded message with two senders or dates gets no warning.
 - Archives and encrypted files are known by their names' endings or content types, which src/mail.stet lists, and PGP text by its BEGIN line. Outlook's .msg and winmail.dat, and an attached mailbox, count as archives.
 - Under any other name, an archive is known by its first bytes, which src/sniff.stet lists. An Office or OpenDocument file isn't one unless it has an entry named .qdump, in any case, and nor is an .emz, .wmz or .svgz picture. A zip is such a file only by an entry of its own, so one that holds a Word file is an archive. So is a document that's cut off, unless that entry comes first.
 - A file of any name is an unreadable dump if it's just the first one to three bytes of one, if it has "QDP" and the version in its first seven bytes, or if its size and checksum would be right with its first four bytes put back.
@@ -63,9 +63,11 @@ With `--drive`, other drives' entries and readable dumps are left out, so rules 
 - A dump with a right checksum is still unreadable if it breaks the layout in any way, or has bytes after its end.
 - Mail in which nothing can be seen to be a dump passes silently, so an older dump is compared and the exit code can be 0. The cases are:
   - A file that isn't named .qdump and is empty, or has lost more than its first four bytes.
+  - A renamed dump or saved message that was converted to UTF-16, or a renamed dump that was converted to UTF-8 with a byte order mark.
+  - Encrypted mail of a kind that isn't listed, such as message.rpmsg.
   - A dump that's uuencoded in a message's text, if its first six bytes are cut or damaged.
-  - An archive or an encoded .eml file inside mail that isn't opened, such as pasted mail or a message that has run into the one before it. The mailbox's Content-Length fields are trusted, as mutt and Dovecot need, so a sender who guesses the next message's size can bring that about.
-  - An archive that's uuencoded in HTML, in an attached file, or in text that's sent as Base64 or quoted-printable.
-  - A dump inside an Office document, in BinHex, behind a link, or in an archive whose name, type and first bytes are all unknown.
-  - A mailbox that's cut off before the last message's parts begin.
+  - An archive or an encoded .eml file inside mail that isn't opened, such as pasted mail, a saved message that isn't named .eml, or a message that has run into the one before it. The mailbox's Content-Length fields are trusted, as mutt and Dovecot need, so a sender who guesses the next message's size can bring that about.
+  - An archive that's uuencoded in HTML, in an attached file, in a later text part of a multipart/related, or in text that's sent as Base64 or quoted-printable.
+  - A dump inside an Office document, in BinHex, pasted as hexadecimal, behind a link, or in an archive whose name, type and first bytes are all unknown.
+  - A message that's cut off before its parts begin, or is overwritten with zeros, anywhere in the mailbox.
 - Drives are listed by serial number, and a drive's superseded dumps by message. Control characters in a sender's text are shown as U+FFFD.

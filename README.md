@@ -53,14 +53,16 @@ A *copy* is a dump with the compared dump's drive, date and gains, as when its m
 A delivery time is the one on the mailbox's From line, such as `Mon Jan  4 10:00:05 UTC 2027` or `Mon, 4 Jan 2027 10:00 +0100`, and the last reason needs one for both dumps. Gains are the same if their names and exact values are, in any order and any Q formats, so mail that's merely sent twice casts no doubt. The reference plays no part. One bit casts doubt even if both dumps would match, and equal values cast none even if only one of their formats would match a `nearest`.
 
 ## Limits
-- A clock that's slow, or at most 24 hours fast, is believed. The wrong dump may then be compared, with no warning.
+- A clock that's slow, or at most 24 hours fast, is believed. So is a faster one if the delivery times are missing or equal, as they may be after an export. A time zone that's unknown is read as UTC. The wrong dump may then be compared, with no warning.
+- An old dump that's attached again becomes the latest, as in an ordinary Forward. It keeps its date only if its whole message is forwarded as an attachment.
 - Mail in which nothing can be seen to be a dump passes silently, so an older dump is compared and the exit code can be 0. NOTES.md lists the cases. A dump with extra bytes after it is unreadable.
 - Mail that's run together or pasted is known by a simple rule. These dumps aren't a message's own, so they aren't compared or listed, and the message gets "Dumps may have been missed":
-  - One that follows a mailbox From line that begins mid-line. That's `From`, a one-word sender and a time, which end the line. A From line that has another form, or comes after only `>` marks and spaces, counts just if the header below it has the message's own MIME boundary.
+  - One that follows a mailbox From line that begins mid-line. That's `From`, a one-word sender and a time, which end the line. A From line that has another form, or comes after only `>` marks and spaces, counts just if the header below it has the message's own MIME boundary. Ordinary text that ends a line like `Out of office: From Monday January 4, 2027 9:00 AM` is taken for a From line too, so a dump after it has to be sent again.
   - One that's uuencoded in text after a line that begins `From:`, in the same part. So a technician who uuencodes a fresh dump below a quoted header has to send it again, as an attachment.
 
   The rule misses pasted mail that has no `From:` line, as when a mail program translates it, and pasted MIME mail that has the sender's own boundary and no From line. Such a dump is taken as the sender's, and can supersede a newer one with no warning.
-- Each readable dump's bytes stay in memory until the report is made. The rest of the mail doesn't.
+- Each readable dump's bytes stay in memory until the report is made. The rest of the mail doesn't, but a Content-Length that's too large can make the rest of the mailbox load at once.
+- A reference that's cut short is believed if what's left is valid. An empty reference with an empty mailbox gives exit code 0.
 
 ## Q formats
 `Qm.n` is two's complement, with m integer bits that include the sign, and n fraction bits. `UQm.n` is unsigned. A format has 1 to 64 bits in all, so the widest include Q1.63, Q64.0, UQ0.64 and UQ64.0. A value is its raw integer divided by 2^n.
