@@ -5,7 +5,7 @@ import extra/mbox
 import extra/mime
 import ./dump
 import ./encodings
-import ./sniff
+import ./sniff { Label }
 import ./strays
 
 pub type Date =
@@ -36,38 +36,7 @@ pub data Warning { message: Message, reason: Text }
 
 pub data Contents { dumps: List<Attachment> = [], warnings: List<Warning> = [] }
 
-const dump_extension = ".qdump"
 const unread_dump = "it has a dump that isn't attached in a way that can be read"
-const message_types: List<Text> = ["message/rfc822", "message/global"]
-
-// A kind of file, which is known by its name's ending or by its content type.
-data FileKind { endings: List<Text>, types: List<Text> }
-
-const archives = FileKind {
-  endings: [
-    ".zip", ".7z", ".rar", ".tar", ".gz", ".tgz", ".bz2", ".xz", ".zst", ".cab", ".msg",
-    "winmail.dat", ".mbox",
-  ],
-  types: [
-    "application/zip", "application/x-zip-compressed", "application/x-7z-compressed",
-    "application/vnd.rar", "application/x-rar-compressed", "application/x-tar", "application/gzip",
-    "application/x-gzip", "application/x-bzip2", "application/x-xz", "application/zstd",
-    "application/ms-tnef", "application/vnd.ms-tnef", "application/vnd.ms-outlook",
-    "application/mbox",
-  ],
-}
-
-// These begin as a gzip file does. Outlook attaches the first two for pictures in a signature.
-const packed_pictures = FileKind { endings: [".emz", ".wmz", ".svgz"], types: [] }
-
-const sealed_files = FileKind {
-  endings: [".p7m", ".pgp", ".gpg"],
-  types: ["application/pkcs7-mime", "application/x-pkcs7-mime", "application/pgp-encrypted"],
-}
-
-fn FileKind.has(self, lower_name: Str, content_type: Text) -> Bool {
-  @endings.any(ending => lower_name.ends_with(ending)) or @types.has(content_type)
-}
 
 // Nesting is limited only to protect the stack, and a message that exceeds it gets a warning.
 const limits = mime.Limits { max_header_bytes: system.no_limit, max_parts: system.no_limit }
@@ -197,7 +166,9 @@ fn files_in(root: mime.Part) -> List<mime.Part> {
   // A saved message may be labeled as text, but what's uuencoded in it is still that message's.
   var outer_files = List<mime.Part>()
   for file in take files {
-    if outer_files.last() is some(outer) and file.start < outer.end and is_message(outer) {
+    if outer_files.last() is some(outer)
+        and file.start < outer.end
+        and Label.in_header(outer.headers).is_message() {
       continue
     }
 
@@ -207,11 +178,6 @@ fn files_in(root: mime.Part) -> List<mime.Part> {
   outer_files
 }
 
-fn is_message(part: mime.Part) -> Bool {
-  message_types.has(part.headers.content_type())
-    or (part.headers.file_name() else "").lower_ascii().ends_with(".eml")
-}
-
 fn add_mislabeled(edit files: List<mime.Part>, part: mime.Part, known_starts: Set<Size>) {
   from part
 
@@ -219,30 +185,9 @@ fn add_mislabeled(edit files: List<mime.Part>, part: mime.Part, known_starts: Se
   if part.is_multipart {
     for inner in part.parts { add_mislabeled(edit files, inner, known_starts) }
   } else {
-    bytes = part.decoded_body_lossy()
-    may_hide_dump =
-      sniff.is_archive(bytes) or has_pgp_text(bytes) or encoding_hides_dump(part, bytes)
-    if dump.is_recognizable(bytes) or may_hide_dump { files.push(copy part) }
+    kind = sniff.kind_of(Label {}, part.decoded_body_lossy(), part.headers.transfer_encoding())
+    if kind is not :other { files.push(copy part) }
   }
-}
-
-// A forwarded message may be named for its subject, and a Mac's notes on a file have its name.
-fn is_named_as_dump(lower_name: Str, content_type: Text) -> Bool {
-  lower_name.ends_with(dump_extension)
-    and not message_types.has(content_type)
-    and content_type != "application/applefile"
-}
-
-fn is_archive(lower_name: Str, content_type: Text, bytes: [u8]) -> Bool {
-  archives.has(lower_name, content_type)
-    or (sniff.is_archive(bytes) and not packed_pictures.has(lower_name, content_type))
-}
-
-fn has_pgp_text(bytes: [u8]) -> Bool { bytes.contains("-----BEGIN PGP MESSAGE-----") }
-
-// Whether the part's decoded bytes have a dump that may not show in its body as it was sent.
-fn encoding_hides_dump(part: mime.Part, bytes: [u8]) -> Bool {
-  part.headers.transfer_encoding() is not :identity and sniff.count_dumps(bytes) > 0
 }
 
 // Returns how many of the dumps that show in the part's body are now listed or warned of.
@@ -250,29 +195,31 @@ fn Contents.add_file(edit self, message: Message, part: mime.Part, depth: Int) -
   claim if (old self).is_all_from(message.number) { @is_all_from(message.number) }
 
   (bytes, damage) = encodings.decode(part)
-  content_type = part.headers.content_type()
-  file_name = part.headers.file_name()
-  lower_name = (file_name else "").lower_ascii()
-  if dump.is_recognizable(bytes) or is_named_as_dump(lower_name, content_type) {
-    // If bad Base64 loses any of a dump's bytes, the dump's own size or checksum shows it.
-    @dumps.push(Attachment { origin: Origin { message, file_name }, bytes })
-    return if sniff.starts_with_dump(bytes) { min(sniff.count_dumps(part.body), 1) } else { 0 }
+  label = Label.in_header(part.headers)
+  kind = sniff.kind_of(label, bytes, part.headers.transfer_encoding())
+  if kind is not :dump and damage is some(error) {
+    @warnings.push(Warning { message, reason: error.message })
   }
 
-  if damage is some(error) { @warnings.push(Warning { message, reason: error.message }) }
-  if is_message(part) {
-    (inner, problems) = parse(bytes)
-    forwarded = forwarded_in(message, inner)
-    @add_problems(forwarded, problems)
-    @add_attachments(forwarded, inner, depth + 1)
-  } else if is_archive(lower_name, content_type, bytes) {
-    name = file_name else "(unnamed)"
-    @warnings.push(Warning { message, reason: "the archive {name} wasn't opened" })
-  } else if sealed_files.has(lower_name, content_type) or has_pgp_text(bytes) {
-    @warn_once(message, "its S/MIME or PGP content wasn't opened")
-  } else if damage is none {
-    if not encoding_hides_dump(part, bytes) { return 0 }
-    @warn_once(message, unread_dump)
+  match kind {
+    :dump => {
+      // If bad Base64 loses any of a dump's bytes, the dump's own size or checksum shows it.
+      @dumps.push(Attachment { origin: Origin { message, file_name: label.name }, bytes })
+      return if sniff.starts_with_dump(bytes) { min(sniff.count_dumps(part.body), 1) } else { 0 }
+    }
+    :message => {
+      (inner, problems) = parse(bytes)
+      forwarded = forwarded_in(message, inner)
+      @add_problems(forwarded, problems)
+      @add_attachments(forwarded, inner, depth + 1)
+    }
+    :archive => {
+      name = label.name else "(unnamed)"
+      @warnings.push(Warning { message, reason: "the archive {name} wasn't opened" })
+    }
+    :sealed => @warn_once(message, "its S/MIME or PGP content wasn't opened")
+    :encoded_dump => if damage is none { @warn_once(message, unread_dump) }
+    :other => if damage is none { return 0 }
   }
 
   sniff.count_dumps(part.body)

@@ -1,4 +1,82 @@
-// Tells from a file's bytes alone what it may hold.
+// Tells what a file is, from its label and its bytes.
+import extra/mime
+import ./dump
+
+pub type Kind =
+  | dump  // It may be damaged.
+  | message
+  | archive
+  | sealed        // by S/MIME or PGP
+  | encoded_dump  // Some other file, with a dump inside that its transfer encoding may hide.
+  | other
+
+// What a sender says that a file is.
+pub data Label { name: Text? = none, content_type: Text = "" }
+
+pub fn Label.in_header(headers: mime.Headers) -> Label {
+  Label { name: headers.file_name(), content_type: headers.content_type() }
+}
+
+// `bytes` were decoded from `encoding`. The first kind that fits is the answer.
+pub fn kind_of(label: Label, bytes: [u8], encoding: mime.Encoding) -> Kind {
+  if dump.is_recognizable(bytes) or label.is_dump() { return :dump }
+  if label.is_message() { return :message }
+  if archives.has(label) or (is_packed(bytes) and not packed_pictures.has(label)) {
+    return :archive
+  }
+
+  if sealed_files.has(label) or bytes.contains("-----BEGIN PGP MESSAGE-----") { return :sealed }
+  if encoding is not :identity and count_dumps(bytes) > 0 { :encoded_dump } else { :other }
+}
+
+// ## Labels
+
+// The labels that a kind of file goes by.
+data Labels { endings: List<Text>, types: List<Text> }
+
+const messages = Labels { endings: [".eml"], types: ["message/rfc822", "message/global"] }
+
+const archives = Labels {
+  endings: [
+    ".zip", ".7z", ".rar", ".tar", ".gz", ".tgz", ".bz2", ".xz", ".zst", ".cab", ".msg",
+    "winmail.dat", ".mbox",
+  ],
+  types: [
+    "application/zip", "application/x-zip-compressed", "application/x-7z-compressed",
+    "application/vnd.rar", "application/x-rar-compressed", "application/x-tar", "application/gzip",
+    "application/x-gzip", "application/x-bzip2", "application/x-xz", "application/zstd",
+    "application/ms-tnef", "application/vnd.ms-tnef", "application/vnd.ms-outlook",
+    "application/mbox",
+  ],
+}
+
+// These begin as a gzip file does. Outlook attaches the first two for pictures in a signature.
+const packed_pictures = Labels { endings: [".emz", ".wmz", ".svgz"], types: [] }
+
+const sealed_files = Labels {
+  endings: [".p7m", ".pgp", ".gpg"],
+  types: ["application/pkcs7-mime", "application/x-pkcs7-mime", "application/pgp-encrypted"],
+}
+
+fn Labels.has(self, label: Label) -> Bool {
+  @endings.any(ending => label.ends_with(ending)) or @types.has(label.content_type)
+}
+
+// Case doesn't matter.
+fn Label.ends_with(self, ending: Str) -> Bool {
+  @name is some(name) and name.bytes.last_items(ending.size).equals_no_case_ascii(ending)
+}
+
+pub fn Label.is_message(self) -> Bool { messages.has(self) }
+
+// A forwarded message may be named for its subject, and a Mac's notes on a file have its name.
+fn Label.is_dump(self) -> Bool {
+  @ends_with(".qdump")
+    and not messages.types.has(@content_type)
+    and @content_type != "application/applefile"
+}
+
+// ## First bytes
 
 // A dump's first six bytes, as they are and in each transfer encoding. They're the magic, the
 // version and the top byte of the size. With fewer, photos would match by chance.
@@ -42,7 +120,7 @@ const archive_starts: List<List<u8>> = [
 const zip_start: [u8; 4] = ['P', 'K', 3, 4]
 const office_entry = "[Content_Types].xml"
 
-pub fn is_archive(bytes: [u8]) -> Bool {
+fn is_packed(bytes: [u8]) -> Bool {
   if bytes.starts_with(zip_start) {
     return not is_document(bytes) or bytes.lower_ascii().contains(".qdump")
   }
