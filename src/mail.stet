@@ -1,11 +1,9 @@
 // Finds the dumps that are attached to a message, and who sent them when.
-import system
 import zone
 import extra/mbox
 import extra/mime
-import ./dump
-import ./encodings
-import ./sniff { Label }
+import ./message_files { File }
+import ./sniff
 import ./strays
 
 pub type Date =
@@ -37,9 +35,8 @@ pub data Warning { message: Message, reason: Text }
 pub data Contents { dumps: List<Attachment> = [], warnings: List<Warning> = [] }
 
 const unread_dump = "it has a dump that isn't attached in a way that can be read"
-
-// Nesting is limited only to protect the stack, and a message that exceeds it gets a warning.
-const limits = mime.Limits { max_header_bytes: system.no_limit, max_parts: system.no_limit }
+const two_origins = "it has two senders or dates, so it may be two messages run together"
+const sealed_content = "its S/MIME or PGP content wasn't opened"
 
 pub fn Date.moment(self) -> Moment? {
   match self {
@@ -48,38 +45,34 @@ pub fn Date.moment(self) -> Moment? {
   }
 }
 
-spec fn Contents.is_all_from(self, number: Int) -> Bool {
-  @dumps.all(found => found.origin.message.number == number)
-    and @warnings.all(warning => warning.message.number == number)
+spec fn are_dumps_from(number: Int, dumps: [Attachment]) -> Bool {
+  dumps.all(found => found.origin.message.number == number)
+}
+
+spec fn are_warnings_from(number: Int, warnings: [Warning]) -> Bool {
+  warnings.all(warning => warning.message.number == number)
 }
 
 // `number` is the message's position in the mailbox.
 pub fn read(stored: mbox.Message, number: Int) -> Contents {
-  claim result.is_all_from(number)
+  claim are_dumps_from(number, result.dumps) and are_warnings_from(number, result.warnings)
 
-  (root, problems) = parse(stored.bytes)
-  var message = describe(root.headers, number, stored.received_at), contents = Contents {}
+  (root, problems) = message_files.parse(stored.bytes)
+  var message = describe(root.headers, number, stored.received_at)
   if message.date is :unknown and stored.received_at is some(moment) {
     message.date = :delivered(moment)
   }
 
-  contents.add_problems(message, problems)
-  contents.add_attachments(message, root, 0)
-  if not contents.dumps.is_empty() and has_two_origins(root.headers) {
-    contents.warn_once(
-      message,
-      "it has two senders or dates, so it may be two messages run together",
-    )
+  var warnings = List<Warning>()
+  dumps = dumps_in_message(message, root, problems, 0, edit warnings)
+  if not dumps.is_empty() and has_two_origins(root.headers) {
+    warn_once(edit warnings, message, two_origins)
   }
 
-  contents
+  Contents { dumps, warnings }
 }
 
-fn parse(message: [u8]) -> (mime.Part, List<mime.RecoverableError>) {
-  var (root, problems) = mime.parse(message, limits)
-  encodings.mend_names(edit root)
-  (root, problems)
-}
+// ## Describing a message
 
 // A message that's cut off in its header takes in the header of the next.
 fn has_two_origins(headers: mime.Headers) -> Bool {
@@ -97,6 +90,10 @@ fn describe(headers: mime.Headers, number: Int, delivered_at: Moment?) -> Messag
   }
 }
 
+fn forwarded_in(carrier: Message, inner: mime.Part) -> Message {
+  Message { ..describe(inner.headers, carrier.number, carrier.delivered_at), is_forwarded: true }
+}
+
 fn sender(headers: mime.Headers) -> Text? {
   field = try headers.get("from")
   if field.is_empty() { return none }
@@ -112,137 +109,89 @@ fn header_date(headers: mime.Headers) -> Date {
   if parsed.moment() is some(moment) { :zoneless(moment) } else { :unknown }
 }
 
-fn Contents.add_problems(edit self, message: Message, problems: [mime.RecoverableError]) {
-  for problem in problems { @warnings.push(Warning { message, reason: "{problem}" }) }
-}
+// ## Searching a message
 
-// Several parts in a row may give the same reason, as the two of PGP/MIME do.
-fn Contents.warn_once(edit self, message: Message, reason: Str) {
-  claim if (old self).is_all_from(message.number) { @is_all_from(message.number) }
+// Returns the message's own dumps, and those of the messages that it forwards. `depth` counts the
+// messages that this one is forwarded in.
+fn dumps_in_message(
+  message: Message,
+  root: mime.Part,
+  problems: [mime.RecoverableError],
+  depth: Int,
+  edit warnings: List<Warning>,
+) -> List<Attachment> {
+  claim are_dumps_from(message.number, result)
+  claim if are_warnings_from(message.number, old warnings) {
+    are_warnings_from(message.number, warnings)
+  }
 
-  warning = Warning { message, reason }
-  if @warnings.last() != warning { @warnings.push(warning) }
-}
+  for problem in problems { warn(edit warnings, message, "{problem}") }
+  if depth > message_files.limits.max_depth {
+    warn(edit warnings, message, "{mime.RecoverableError.too_deep}")
+    return []
+  }
 
-// `depth` counts the messages that this one is forwarded in.
-fn Contents.add_attachments(edit self, message: Message, root: mime.Part, depth: Int) {
-  claim if (old self).is_all_from(message.number) { @is_all_from(message.number) }
+  var dumps = List<Attachment>(), accounted_for = 0, has_stray_dump = false
+  stray_files = strays.find(root)
+  for part in message_files.list(root) {
+    file = File.new(part)
+    accounted_for += file.dumps_accounted_for()
+    found = dumps_in_file(message, file, depth, edit warnings)
 
-  if depth > limits.max_depth {
-    @add_problems(message, [:too_deep])
-    return
+    // Another message's file is searched like any other, but its dumps only give a warning.
+    if not found.is_empty() and stray_files.has(part) {
+      has_stray_dump = true
+    } else {
+      dumps.append(found)
+    }
   }
 
   // A dump that no file accounts for is in text, in a header or between the parts.
-  var unread = sniff.count_dumps(root.body), has_stray_dump = false
-  stray_files = strays.find(root)
-  for part in files_in(root) {
-    own_count = @dumps.size
-    if part.parts is [inner] {
-      forwarded = forwarded_in(message, inner)
-      if why_incomplete(part.body, inner) is some(problem) { @add_problems(forwarded, [problem]) }
-      @add_attachments(forwarded, inner, depth + 1)
-      unread -= sniff.count_dumps(part.body)
-    } else {
-      unread -= @add_file(message, part, depth)
-    }
-
-    // Another message's file is searched like any other, but its dumps only give a warning.
-    if @dumps.size > own_count and stray_files.has(part) {
-      @dumps.truncate(own_count)
-      has_stray_dump = true
-    }
+  if has_stray_dump or sniff.count_dumps(root.body) > accounted_for {
+    warn_once(edit warnings, message, unread_dump)
   }
 
-  if unread > 0 or has_stray_dump { @warn_once(message, unread_dump) }
+  dumps
 }
 
-// Returns the attachments in order, along with any text that is a dump or may hide one.
-fn files_in(root: mime.Part) -> List<mime.Part> {
-  var files = root.attachments()
-  add_mislabeled(edit files, root, Set.of(files.map(file => file.start)))
-  files.sort_by(file => file.start)
-
-  // A saved message may be labeled as text, but what's uuencoded in it is still that message's.
-  var outer_files = List<mime.Part>()
-  for file in take files {
-    if outer_files.last() is some(outer)
-        and file.start < outer.end
-        and Label.in_header(outer.headers).is_message() {
-      continue
-    }
-
-    outer_files.push(file)
+fn dumps_in_file(
+  message: Message,
+  take file: File,
+  depth: Int,
+  edit warnings: List<Warning>,
+) -> List<Attachment> {
+  claim are_dumps_from(message.number, result)
+  claim if are_warnings_from(message.number, old warnings) {
+    are_warnings_from(message.number, warnings)
   }
 
-  outer_files
+  if file.damage is some(error) { warn(edit warnings, message, error.message) }
+  match file.kind {
+    :dump =>
+      return [Attachment { origin: Origin { message, file_name: file.name }, bytes: file.bytes }]
+    :message => return file.open_message((root, problems) => {
+      dumps_in_message(forwarded_in(message, root), root, problems, depth + 1, edit warnings)
+    })
+    :archive =>
+      warn(edit warnings, message, "the archive {file.name else "(unnamed)"} wasn't opened")
+    :sealed => warn_once(edit warnings, message, sealed_content)
+    :encoded_dump => if file.damage is none { warn_once(edit warnings, message, unread_dump) }
+    :other => {}
+  }
+
+  []
 }
 
-fn add_mislabeled(edit files: List<mime.Part>, part: mime.Part, known_starts: Set<Size>) {
-  from part
-
-  if known_starts.has(part.start) { return }
-  if part.is_multipart {
-    for inner in part.parts { add_mislabeled(edit files, inner, known_starts) }
-  } else {
-    kind = sniff.kind_of(Label {}, part.decoded_body_lossy(), part.headers.transfer_encoding())
-    if kind is not :other { files.push(copy part) }
-  }
+fn warn(edit warnings: List<Warning>, message: Message, reason: Str) {
+  warnings.push(Warning { message, reason })
 }
 
-// Returns how many of the dumps that show in the part's body are now listed or warned of.
-fn Contents.add_file(edit self, message: Message, part: mime.Part, depth: Int) -> Int {
-  claim if (old self).is_all_from(message.number) { @is_all_from(message.number) }
-
-  (bytes, damage) = encodings.decode(part)
-  label = Label.in_header(part.headers)
-  kind = sniff.kind_of(label, bytes, part.headers.transfer_encoding())
-  if kind is not :dump and damage is some(error) {
-    @warnings.push(Warning { message, reason: error.message })
+// Several parts in a row may give the same reason, as the two of PGP/MIME do.
+fn warn_once(edit warnings: List<Warning>, message: Message, reason: Str) {
+  claim if are_warnings_from(message.number, old warnings) {
+    are_warnings_from(message.number, warnings)
   }
 
-  match kind {
-    :dump => {
-      // If bad Base64 loses any of a dump's bytes, the dump's own size or checksum shows it.
-      @dumps.push(Attachment { origin: Origin { message, file_name: label.name }, bytes })
-      return if sniff.starts_with_dump(bytes) { min(sniff.count_dumps(part.body), 1) } else { 0 }
-    }
-    :message => {
-      (inner, problems) = parse(bytes)
-      forwarded = forwarded_in(message, inner)
-      @add_problems(forwarded, problems)
-      @add_attachments(forwarded, inner, depth + 1)
-    }
-    :archive => {
-      name = label.name else "(unnamed)"
-      @warnings.push(Warning { message, reason: "the archive {name} wasn't opened" })
-    }
-    :sealed => @warn_once(message, "its S/MIME or PGP content wasn't opened")
-    :encoded_dump => if damage is none { @warn_once(message, unread_dump) }
-    :other => if damage is none { return 0 }
-  }
-
-  sniff.count_dumps(part.body)
-}
-
-fn forwarded_in(carrier: Message, inner: mime.Part) -> Message {
-  Message { ..describe(inner.headers, carrier.number, carrier.delivered_at), is_forwarded: true }
-}
-
-// `mime.parse` lets these pass in an attached message, though each can hide a dump.
-fn why_incomplete(bytes: [u8], parsed: mime.Part) -> mime.RecoverableError? {
-  if parsed.headers.content_type() == "message/partial" { return :partial_message }
-  var reader = mime.Reader.new(limits)
-  reader.push(bytes)
-  reader.end_input()
-  loop {
-    event = reader.next() catch problem {
-      if problem is :boundary_not_found { return problem }
-      continue  // `mime.parse` has reported the other kinds.
-    }
-
-    if event is none { break }
-  }
-
-  if reader.is_truncated() { :missing_final_boundary } else { none }
+  warning = Warning { message, reason }
+  if warnings.last() != warning { warnings.push(warning) }
 }

@@ -1,5 +1,6 @@
 import codec
 import time
+import ./dump
 import ./samples { dump_of, file_part, message_with, q, uuencoded, zipped }
 
 const from_ann = "From: Ann Lee <ann@example.com>\nDate: Mon, 4 Jan 2027 10:00:00 +0100\n"
