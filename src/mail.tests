@@ -1,14 +1,14 @@
 import codec
 import time
 import ./dump
-import ./samples { dump_of, file_part, message_with, q, uuencoded, zipped }
+import ./samples { dump_of, file_part, forwarded, kp, message_with, uuencoded, zipped }
 
 const from_ann = "From: Ann Lee <ann@example.com>\nDate: Mon, 4 Jan 2027 10:00:00 +0100\n"
 const from_bo = "From: bo@example.com\nDate: Wed, 6 Jan 2027 08:00:00 +0000\n"
 
 fn at(text: Str) -> Moment { time.parse(text) else panic("the test has a bad time") }
 fn unhex(text: Str) -> List<u8> { codec.from_hex(text) else panic("the test has bad hex") }
-fn sample() -> List<u8> { dump_of("A", q(8, 8, 1)) }
+fn sample() -> List<u8> { dump_of("A", kp(1)) }
 fn sample_part() -> Text { file_part("a.qdump", sample()) }
 
 fn read_text(text: Str, received_at: Moment? = none) -> Contents {
@@ -85,13 +85,11 @@ test "the delivery time stands in only for an unusable date" {
   expect message_of("Date: soon\n").date == :unknown
 }
 
-fn forwarding_part(message: Str) -> Text { "Content-Type: message/rfc822\n\n{message}" }
-
 test "a forwarded dump keeps its own technician and date" {
   original = message_with(from_ann, [sample_part()])
   part = each(
-    forwarding_part(original),
-    file_part("old.eml", original),
+    forwarded(original),
+    forwarded(original, :eml),
     file_part("old", original).replace("application/octet-stream", "message/rfc822"),
   )
   contents = read_text(message_with(from_bo, [part]))
@@ -114,7 +112,7 @@ test "a forwarded message that's named for its dump is opened" {
 }
 
 test "forwarding doesn't give an undated dump a new date" {
-  text = message_with(from_bo, [forwarding_part(sample_part())])
+  text = message_with(from_bo, [forwarded(sample_part())])
   expect read_text(text, at("2027-01-07T12:00:00Z")).dumps[0].origin.message.date == :unknown
 }
 
@@ -123,9 +121,9 @@ test "a dump has the delivery time of the message that carries it, however it's 
   original = message_with(each(from_ann, ""), [sample_part()])
   part = each(
     sample_part(),
-    forwarding_part(original),
-    file_part("old.eml", original),
-    forwarding_part(message_with(from_bo, [file_part("old.eml", original)])),
+    forwarded(original),
+    forwarded(original, :eml),
+    forwarded(message_with(from_bo, [forwarded(original, :eml)])),
   )
   text = message_with(from_bo, [part])
   expect read_text(text, delivery).dumps[0].origin.message.delivered_at == delivery
@@ -160,7 +158,7 @@ test "a malformed message has the same warning when it's forwarded" {
   expect reasons.count(reason => reason == unread_dump)
     == malformed.count(codec.base64(sample())) - direct.dumps.size
 
-  part = each(forwarding_part(malformed), file_part("old.eml", malformed))
+  part = each(forwarded(malformed), forwarded(malformed, :eml))
   contents = read_text(message_with(from_bo, [part + "\n"]))
   expect contents.warnings.map(warning => warning.reason) == reasons
 }
@@ -233,7 +231,7 @@ test "encrypted mail has a warning" {
 }
 
 test "forwarding that's too deep to follow has a warning" {
-  contents = read_text(forwarding_part("").repeat(1000) + sample_part())
+  contents = read_text(forwarded("").repeat(1000) + sample_part())
   expect contents.dumps.is_empty() and not contents.warnings.is_empty()
 }
 
@@ -276,8 +274,8 @@ type Carrier = nested | forwarded | eml
 fn carried(part: Text, carrier: Carrier) -> Text {
   match carrier {
     :nested => message_with("", [part])
-    :forwarded => forwarding_part(from_bo + part)
-    :eml => file_part("old.eml", from_bo + part)
+    :forwarded => forwarded(from_bo + part)
+    :eml => forwarded(from_bo + part, :eml)
   }
 }
 
@@ -322,7 +320,7 @@ test "a dump in a part of its own is found, with no warning" (
   carriers: Carriers,
   raw: i16,
 ) {
-  bytes = dump_of("B", q(8, 8, raw))
+  bytes = dump_of("B", kp(raw))
   contents = read_carried(encoded_part(bytes, encoding), carriers)
   expect contents.dumps.map(found => found.bytes) == [sample(), bytes]
   expect contents.warnings.is_empty()
@@ -330,7 +328,7 @@ test "a dump in a part of its own is found, with no warning" (
 
 test "a dump that's anywhere else is found, or has a warning" (carriers: Carriers, raw: i16) {
   set_time_limit(120s)
-  bytes = dump_of("B", q(8, 8, raw))
+  bytes = dump_of("B", kp(raw))
   part = mislaid(encoded_part(bytes, each(Encoding.all)), each(Mishap.all), each(Encoding.all))
   contents = read_carried(part, carriers)
   expect contents.dumps.any(found => found.bytes == bytes) or not contents.warnings.is_empty()
@@ -379,7 +377,7 @@ test "a dump with the header of the message before it has a warning" {
 
 test "wherever a message is cut, the next one's dump has its own origin or there's a warning" {
   first = each(from_ann + "\nLunch?\n", from_ann + sample_part(), message_with(from_ann, []))
-  bytes = dump_of("B", q(8, 8, 2))
+  bytes = dump_of("B", kp(2))
   second = message_with(from_bo, [file_part("b.qdump", bytes)])
   all = read_run_together(first[..each(0..=first.size)], second)
   message = message_of(from_bo, at("2027-01-07T12:00:00Z"))
@@ -411,7 +409,7 @@ fn laid_out(headers: Str, bytes: [u8], layout: Layout, encoding: Encoding) -> Te
   }
 }
 
-fn bos_dump() -> List<u8> { dump_of("B", q(8, 8, 2)) }
+fn bos_dump() -> List<u8> { dump_of("B", kp(2)) }
 
 // The contents of `text` as a mailbox, after each message is put in these carriers.
 fn read_all(text: Str, carriers: Carriers = []) -> List<Contents> {
@@ -419,8 +417,8 @@ fn read_all(text: Str, carriers: Carriers = []) -> List<Contents> {
     var message = stored.bytes.utf8_lossy()
     for carrier in carriers {
       message = match carrier {
-        :eml => message_with("", [file_part("old.eml", message)])
-        :nested | :forwarded => message_with("", [forwarding_part(message + "\n")])
+        :eml => message_with("", [forwarded(message, :eml)])
+        :nested | :forwarded => message_with("", [forwarded(message + "\n")])
       }
     }
 
@@ -493,9 +491,9 @@ test "a From line with no time hides no dump either, wherever the message before
 }
 
 test "a From line in a forwarded message counts for its carrier, which may be the one that was cut" {
-  forwarded = forwarding_part("{from_bo}\nLun{separator}\n")
+  inner = forwarded("{from_bo}\nLun{separator}\n")
   contents =
-    read_text(message_with(from_ann, [sample_part(), forwarded, file_part("b.qdump", bos_dump())]))
+    read_text(message_with(from_ann, [sample_part(), inner, file_part("b.qdump", bos_dump())]))
   expect contents.dumps.map(found => found.bytes) == [sample()] and contents.has_unread_dump()
 }
 
@@ -533,7 +531,7 @@ test "a reply that quotes a header and attaches a dump has no warning" (
     "\n> " + header.replace("\n", "\n> ") + "\n",
     "\nReceived: From a.example.com by b.example.com; 7 Jan 2027 12:00 +0000\n{from_bo}",
     "\nIt ran hot. From 10:00 to 11:00 on 4 Jan 2027\nIt's a note From bo@example.com\n{from_bo}",
-    forwarding_part(">{separator}{from_bo}\nLunch?\n"),
+    forwarded(">{separator}{from_bo}\nLunch?\n"),
   )
   message = message_with(from_ann + "Subject: From bo@example.com\n", [
     quoted,
@@ -585,7 +583,7 @@ fn Payload.bytes(self) -> List<u8> {
     :photo => unhex("ffd8ffe03d0a")
     :log => concat(["kp = 1.5\n"])
     :document => zipped([("[Content_Types].xml", [])])
-    :whole_dump => dump_of("=!", q(8, 8, 2))
+    :whole_dump => dump_of("=!", kp(2))
     :cut_dump => sample()[..7]
     :buried_dump => concat(["kp = 1.5\n", sample()])
     :archive => zipped([("a = b", sample()[1..])])
@@ -693,7 +691,7 @@ test "an unnamed dump is kept if any one byte is changed, or either end is lost"
   changed_to: u8,
 ) {
   set_time_limit(120s)
-  var bytes = dump_of("B", q(8, 8, raw))
+  var bytes = dump_of("B", kp(raw))
   match each("changed", "end lost", "start lost") {
     "changed" => bytes[each(0..bytes.size)] = changed_to
     "end lost" => bytes.truncate(each(1..bytes.size))

@@ -1,8 +1,10 @@
 // These tests run the real main on a simulated machine.
 import server/scenarios { CommandResult, run_command, start_command, write_file }
-import ./dump { Dump, Gain, Name }
+import ./dump { Name }
 import ./fixed { Fixed }
-import ./samples { dump_of, file_part, message_with, q, uq, uuencoded, zipped }
+import ./samples {
+  dump_of, dump_part, file_part, forwarded, kp, message_with, q, uq, uuencoded, zipped,
+}
 
 const example_mailbox: Str = embed "../example/mail.mbox"
 const example_reference: Str = embed "../example/reference.txt"
@@ -29,7 +31,7 @@ test "the example has findings, and exits with 1" with scenarios {
 
 test "a mailbox in which every drive matches exits with 0" with scenarios {
   with_tool(() => {
-    message = message_with("", [file_part("a.qdump", dump_of("A", q(8, 8, -0x180)))])
+    message = message_with("", [dump_part("a", "A", kp(-0x180))])
     write_file("mail", "From ann@example.com Mon Jan  4 09:15:02 2027\n{message}")
     write_file("ref", "A kp Q2.62 -1.5\n")
     outcome = run_command("mail ref")
@@ -41,7 +43,7 @@ test "a mailbox in which every drive matches exits with 0" with scenarios {
 const separator = "From ann@example.com Mon Jan  4 09:15:02 2027\n"
 
 fn mail_with_gain(raw: i128) -> Text {
-  separator + message_with("", [file_part("a.qdump", dump_of("A", q(8, 8, raw)))]) + "\n"
+  separator + message_with("", [dump_part("a", "A", kp(raw))]) + "\n"
 }
 
 test "a message that the one before it has swallowed needs attention" with scenarios {
@@ -108,19 +110,6 @@ fn sent_by_a_laptop_in_2037(part: Text) -> Text {
   delivered("Mon Jan  4 09:00:00", dated(ann, "Sun, 04 Jan 2037 09:00:00"), [part])
 }
 
-fn forwarded_undated(part: Text) -> Text {
-  "Content-Type: message/rfc822\n\n{message_with(ann, [part])}"
-}
-
-// A dump whose kp is `raw` in Q8.8.
-fn kp_file(name: Str, raw: i128, serial: Name = "A") -> Text {
-  file_part("{name}.qdump", dump_of(serial, q(8, 8, raw)))
-}
-
-fn gains_file(name: Str, gains: List<Gain>) -> Text {
-  file_part("{name}.qdump", dump.encode(Dump { serial: "A", gains }))
-}
-
 fn expect_report(messages: [Text], exit_code: u8, stdout: Str, values: Str = "A kp Q8.8 1.5\n") {
   scenarios.run(
     main,
@@ -134,10 +123,10 @@ fn expect_report(messages: [Text], exit_code: u8, stdout: Str, values: Str = "A 
 
 test "a date far in the future is doubted for the last dump that differs" with scenarios {
   messages = [
-    sent_by_a_laptop_in_2037(kp_file("a", 0x180)),
-    sent_on(5, bo, [kp_file("b", 0x1c0)]),
-    sent_on(6, bo, [kp_file("c", 0x200)]),
-    sent_on(7, bo, [kp_file("d", 0x180)]),
+    sent_by_a_laptop_in_2037(dump_part("a", "A", kp(0x180))),
+    sent_on(5, bo, [dump_part("b", "A", kp(0x1c0))]),
+    sent_on(6, bo, [dump_part("c", "A", kp(0x200))]),
+    sent_on(7, bo, [dump_part("d", "A", kp(0x180))]),
   ]
   expected = """
     Drive A: matches the reference
@@ -175,7 +164,9 @@ test "a date far in the future is doubted for the last dump that differs" with s
 }
 
 test "a before and an after dump in one message need attention" with scenarios {
-  messages = [sent_on(4, ann, [kp_file("before", 0x1c0), kp_file("after", 0x180)])]
+  messages = [
+    sent_on(4, ann, [dump_part("before", "A", kp(0x1c0)), dump_part("after", "A", kp(0x180))]),
+  ]
   expected = """
     Drive A: matches the reference
       file        after.qdump
@@ -200,15 +191,15 @@ test "a before and an after dump in one message need attention" with scenarios {
 }
 
 test "a tie with the same gains in another order and format needs none" with scenarios {
-  narrow = [
-    Gain { name: "kp", value: q(8, 8, 0x180) },
-    Gain { name: "ki", value: q(1, 15, 0x2000) },
+  narrow: List<(Name, Fixed)> = [("kp", q(8, 8, 0x180)), ("ki", q(1, 15, 0x2000))]
+  wide: List<(Name, Fixed)> = [
+    ("ki", uq(0, 64, 0x4000_0000_0000_0000)),
+    ("kp", q(32, 32, 0x1_8000_0000)),
   ]
-  wide = [
-    Gain { name: "ki", value: uq(0, 64, 0x4000_0000_0000_0000) },
-    Gain { name: "kp", value: q(32, 32, 0x1_8000_0000) },
+  messages = [
+    sent_on(4, ann, [dump_part("a", "A", narrow)]),
+    sent_on(4, bo, [dump_part("b", "A", wide)]),
   ]
-  messages = [sent_on(4, ann, [gains_file("a", narrow)]), sent_on(4, bo, [gains_file("b", wide)])]
   expected = """
     Drive A: matches the reference
       file        b.qdump
@@ -233,10 +224,10 @@ test "a tie with the same gains in another order and format needs none" with sce
 
 test "a fresh dump clears a tie and a missing date" with scenarios {
   messages = [
-    sent_on(4, ann, [kp_file("a", 0x1c0)]),
-    sent_on(4, bo, [kp_file("b", 0x200)]),
-    sent_on(5, bo, [forwarded_undated(kp_file("c", 0x1c0))]),
-    sent_on(6, ann, [kp_file("d", 0x180)]),
+    sent_on(4, ann, [dump_part("a", "A", kp(0x1c0))]),
+    sent_on(4, bo, [dump_part("b", "A", kp(0x200))]),
+    sent_on(5, bo, [forwarded(message_with(ann, [dump_part("c", "A", kp(0x1c0))]))]),
+    sent_on(6, ann, [dump_part("d", "A", kp(0x180))]),
   ]
   expected = """
     Drive A: matches the reference
@@ -273,10 +264,10 @@ test "a fresh dump clears a tie and a missing date" with scenarios {
 }
 
 test "the warning comes after that of an unreadable dump, and before the gains" with scenarios {
-  whole = dump_of("A", q(8, 8, 0x180))
+  whole = dump_of("A", kp(0x180))
   messages = [
-    sent_on(4, ann, [kp_file("a", 0x1c0)]),
-    sent_on(5, bo, [forwarded_undated(kp_file("b", 0x180))]),
+    sent_on(4, ann, [dump_part("a", "A", kp(0x1c0))]),
+    sent_on(5, bo, [forwarded(message_with(ann, [dump_part("b", "A", kp(0x180))]))]),
     sent_on(6, bo, [file_part("c.qdump", whole[..whole.size - 1])]),
   ]
   expected = """
@@ -315,13 +306,13 @@ test "the warning comes after that of an unreadable dump, and before the gains" 
 }
 
 test "a clock is doubted from one second past 24 hours fast" with scenarios {
-  retuned = [kp_file("a2", 0x1c0), kp_file("b2", 0x1c0, "B")]
+  retuned = [dump_part("a2", "A", kp(0x1c0)), dump_part("b2", "B", kp(0x1c0))]
   messages = [
     delivered("Mon Jan  4 09:00:00", dated(ann, "Tue, 05 Jan 2027 09:00:00"), [
-      kp_file("a", 0x180),
+      dump_part("a", "A", kp(0x180)),
     ]),
     delivered("Mon Jan  4 09:00:00", dated(ann, "Tue, 05 Jan 2027 09:00:01"), [
-      kp_file("b", 0x180, "B"),
+      dump_part("b", "B", kp(0x180)),
     ]),
     delivered("Mon Jan  4 12:00:00", dated(bo, "Mon, 04 Jan 2027 12:00:00"), retuned),
   ]
@@ -362,9 +353,11 @@ test "a clock is doubted from one second past 24 hours fast" with scenarios {
 
 test "a fast clock isn't doubted for dumps that were delivered no later" with scenarios {
   messages = [
-    sent_by_a_laptop_in_2037(kp_file("a", 0x180)),
-    sent_on(3, bo, [kp_file("b", 0x1c0)]),
-    delivered("Mon Jan  4 09:00:00", dated(bo, "Mon, 04 Jan 2027 08:00:00"), [kp_file("c", 0x200)]),
+    sent_by_a_laptop_in_2037(dump_part("a", "A", kp(0x180))),
+    sent_on(3, bo, [dump_part("b", "A", kp(0x1c0))]),
+    delivered("Mon Jan  4 09:00:00", dated(bo, "Mon, 04 Jan 2027 08:00:00"), [
+      dump_part("c", "A", kp(0x200)),
+    ]),
   ]
   expected = """
     Drive A: matches the reference
@@ -396,12 +389,12 @@ test "a fast clock isn't doubted for dumps that were delivered no later" with sc
 
 test "one bit or one more gain casts doubt, even on a drive that isn't in the reference"
     with scenarios {
-  w1 = file_part("w1.qdump", dump_of("W", uq(0, 64, 0x8000_0000_0000_0001)))
-  w2 = file_part("w2.qdump", dump_of("W", q(1, 63, 0x4000_0000_0000_0000)))
-  gains = [Gain { name: "kp", value: q(8, 8, 0x180) }, Gain { name: "ki", value: q(8, 8, 0) }]
+  w1 = dump_part("w1", "W", [("kp", uq(0, 64, 0x8000_0000_0000_0001))])
+  w2 = dump_part("w2", "W", [("kp", q(1, 63, 0x4000_0000_0000_0000))])
+  gains: List<(Name, Fixed)> = [("kp", q(8, 8, 0x180)), ("ki", q(8, 8, 0))]
   messages = [
-    sent_on(4, ann, [w1, gains_file("a1", gains)]),
-    sent_on(4, bo, [w2, kp_file("a2", 0x180)]),
+    sent_on(4, ann, [w1, dump_part("a1", "A", gains)]),
+    sent_on(4, bo, [w2, dump_part("a2", "A", kp(0x180))]),
   ]
   expected = """
     Drive A: matches the reference
@@ -444,20 +437,15 @@ test "one bit or one more gain casts doubt, even on a drive that isn't in the re
 const ann_lee = "From: Ann Lee <ann@example.com>\n"
 const bo_madsen = "From: Bo Madsen <bo@example.com>\n"
 
-fn drive_file(name: Str, serial: Name, values: [(Name, Fixed)]) -> Text {
-  gains = values.map(((gain, value)) => Gain { name: gain, value })
-  file_part("{name}.qdump", dump.encode(Dump { serial, gains }))
-}
-
 test "drives match their profile, or their own line in its place" with scenarios {
   messages = [
     sent_on(4, ann_lee, [
-      drive_file("ax-1", "AX-1", [
+      dump_part("ax-1", "AX-1", [
         ("speed.kp", q(4, 12, 0x1800)),
         ("speed.ki", q(4, 12, 0x19a)),
         ("current.kp", q(8, 8, 0xc40)),
       ]),
-      drive_file("ax-2", "AX-2", [
+      dump_part("ax-2", "AX-2", [
         ("speed.kp", q(16, 16, 0x20000)),
         ("speed.ki", q(16, 16, 0x199a)),
         ("current.kp", q(16, 16, 0xc4000)),
@@ -499,19 +487,19 @@ test "drives match their profile, or their own line in its place" with scenarios
 test "a deviation names its profile, and missing gains follow the lines' order" with scenarios {
   messages = [
     sent_on(4, ann_lee, [
-      drive_file("ax-1", "AX-1", [
+      dump_part("ax-1", "AX-1", [
         ("speed.kp", q(8, 8, 0x1c0)),
         ("speed.ki", uq(0, 8, 0x20)),
         ("current.kp", q(8, 8, 0xc00)),
       ]),
     ]),
     sent_on(5, bo_madsen, [
-      drive_file("ax-2", "AX-2", [
+      dump_part("ax-2", "AX-2", [
         ("speed.kp", q(8, 8, 0x180)),
         ("speed.ki", q(4, 12, 0x19a)),
         ("current.kp", q(8, 8, 0xc40)),
       ]),
-      drive_file("ax-3", "AX-3", [("notch.hz", q(16, 0, 50))]),
+      dump_part("ax-3", "AX-3", [("notch.hz", q(16, 0, 50))]),
     ]),
   ]
   values = """
@@ -588,7 +576,7 @@ test "a deviation names its profile, and missing gains follow the lines' order" 
 test "nearest takes both sides of a tie, but not zero or a saturated gain" with scenarios {
   messages = [
     sent_on(4, ann_lee, [
-      drive_file("ax-1", "AX-1", [
+      dump_part("ax-1", "AX-1", [
         ("tie.low", q(6, 2, 5)),
         ("tie.high", q(6, 2, 6)),
         ("tie.past", q(6, 2, 5)),
@@ -646,7 +634,7 @@ test "nearest takes both sides of a tie, but not zero or a saturated gain" with 
 test "ranges and design values are exact at the widest formats" with scenarios {
   messages = [
     sent_on(4, ann_lee, [
-      drive_file("ax-1", "AX-1", [
+      dump_part("ax-1", "AX-1", [
         ("at.low", q(8, 8, -0x180)),
         ("at.high", uq(4, 4, 0x28)),
         ("under", q(2, 62, -0x6000_0000_0000_0001)),
@@ -704,8 +692,8 @@ test "ranges and design values are exact at the widest formats" with scenarios {
 test "a profile isn't a drive, and a drive may be called profile" with scenarios {
   messages = [
     sent_on(4, ann_lee, [
-      drive_file("conveyor", "conveyor", [("speed.kp", q(8, 8, 0x180))]),
-      drive_file("profile", "profile", [("speed.kp", q(8, 8, 0x180))]),
+      dump_part("conveyor", "conveyor", [("speed.kp", q(8, 8, 0x180))]),
+      dump_part("profile", "profile", [("speed.kp", q(8, 8, 0x180))]),
     ]),
   ]
   values = """
@@ -741,10 +729,10 @@ test "a profile isn't a drive, and a drive may be called profile" with scenarios
 test "a doubt goes by exact values, whatever the reference allows" with scenarios {
   messages = [
     sent_on(4, ann_lee, [
-      drive_file("before", "AX-1", [("speed.kp", q(8, 8, 0x181))]),
-      drive_file("after", "AX-1", [("speed.kp", q(8, 8, 0x180))]),
-      drive_file("wide", "AX-2", [("speed.ki", q(16, 16, 0x1a00))]),
-      drive_file("narrow", "AX-2", [("speed.ki", q(8, 8, 0x1a))]),
+      dump_part("before", "AX-1", [("speed.kp", q(8, 8, 0x181))]),
+      dump_part("after", "AX-1", [("speed.kp", q(8, 8, 0x180))]),
+      dump_part("wide", "AX-2", [("speed.ki", q(16, 16, 0x1a00))]),
+      dump_part("narrow", "AX-2", [("speed.ki", q(8, 8, 0x1a))]),
     ]),
   ]
   values = """
@@ -790,7 +778,7 @@ test "a doubt goes by exact values, whatever the reference allows" with scenario
 test "an unknown profile is refused, unless a line is invalid" with scenarios {
   with_tool(() => {
     write_file("mail", sent_on(4, ann_lee, [
-      drive_file("ax-1", "AX-1", [("speed.kp", q(8, 8, 0x180))]),
+      dump_part("ax-1", "AX-1", [("speed.kp", q(8, 8, 0x180))]),
     ]))
     write_file(
       "ref",
@@ -816,25 +804,24 @@ const conveyors = """
 
   """
 
-// A dump whose speed.kp is `raw` in Q8.8.
-fn speed_dump(serial: Name, raw: i128) -> List<u8> {
-  dump.encode(Dump { serial, gains: [Gain { name: "speed.kp", value: q(8, 8, raw) }] })
-}
-
-fn speed_file(name: Str, serial: Name, raw: i128) -> Text {
-  file_part("{name}.qdump", speed_dump(serial, raw))
-}
+fn speed_kp(raw: i128) -> List<(Name, Fixed)> { [("speed.kp", q(8, 8, raw))] }
 
 // AX-1 matches, AX-10 deviates, AX-2 is in doubt, AX-3 has sent nothing, and B-7 isn't a conveyor.
 fn fleet_mail() -> List<Text> {
   [
-    sent_on(4, ann_lee, [speed_file("one", "AX-1", 0x1c0), speed_file("ten", "AX-10", 0x180)]),
-    sent_on(5, bo_madsen, [
-      speed_file("before", "AX-2", 0x1c0),
-      speed_file("after", "AX-2", 0x180),
-      speed_file("spare", "B-7", 0x100),
+    sent_on(4, ann_lee, [
+      dump_part("one", "AX-1", speed_kp(0x1c0)),
+      dump_part("ten", "AX-10", speed_kp(0x180)),
     ]),
-    sent_on(6, bo_madsen, [speed_file("ten", "AX-10", 0x1c0), speed_file("one", "AX-1", 0x180)]),
+    sent_on(5, bo_madsen, [
+      dump_part("before", "AX-2", speed_kp(0x1c0)),
+      dump_part("after", "AX-2", speed_kp(0x180)),
+      dump_part("spare", "B-7", speed_kp(0x100)),
+    ]),
+    sent_on(6, bo_madsen, [
+      dump_part("ten", "AX-10", speed_kp(0x1c0)),
+      dump_part("one", "AX-1", speed_kp(0x180)),
+    ]),
   ]
 }
 
@@ -960,8 +947,11 @@ test "a mistyped serial number doesn't pass" with scenarios {
 
 test "the drive's unreadable dump is listed, and needs attention" with scenarios {
   messages = [
-    sent_on(4, ann_lee, [speed_file("one", "AX-1", 0x180), speed_file("two", "AX-2", 0x1c0)]),
-    sent_on(5, bo_madsen, [file_part("one.qdump", speed_dump("AX-1", 0x1c0)[..35])]),
+    sent_on(4, ann_lee, [
+      dump_part("one", "AX-1", speed_kp(0x180)),
+      dump_part("two", "AX-2", speed_kp(0x1c0)),
+    ]),
+    sent_on(5, bo_madsen, [file_part("one.qdump", dump_of("AX-1", speed_kp(0x1c0))[..35])]),
   ]
   stdout = """
     Drive AX-1: matches the reference
@@ -1020,7 +1010,7 @@ test "a value that couldn't be a serial number is refused" with scenarios {
 test "any serial number can be asked for" with scenarios {
   serial: Name = each("-A", "--", "!=~", "uses", "A".repeat(255))
   with_fleet(() => {
-    write_file("mail", sent_on(4, ann_lee, [speed_file("a", serial, 0x180)]))
+    write_file("mail", sent_on(4, ann_lee, [dump_part("a", serial, speed_kp(0x180))]))
     write_file("ref", "{conveyors}{serial} uses conveyor\n")
     outcome = run_command("--drive '{serial}' mail ref")
     expect outcome.exit_code == 0 and outcome.stdout.starts_with("Drive {serial}: matches")
@@ -1031,16 +1021,12 @@ test "any serial number can be asked for" with scenarios {
 
 const cy = "From: Cy <cy@example.com>\n"
 
-fn forwarded(headers: Str, parts: [Text]) -> Text {
-  "Content-Type: message/rfc822\n\n{message_with(headers, parts)}"
-}
-
 test "forwarding a dump with a fast clock leaves its doubt" with scenarios {
   year_ahead = dated(ann, "Tue, 04 Jan 2028 09:00:00")
   messages = [
-    delivered("Mon Jan  4 09:00:00", year_ahead, [kp_file("ann", 0x180)]),
-    sent_on(5, bo, [kp_file("bo", 0x200)]),
-    sent_on(6, cy, [forwarded(year_ahead, [kp_file("ann", 0x180)])]),
+    delivered("Mon Jan  4 09:00:00", year_ahead, [dump_part("ann", "A", kp(0x180))]),
+    sent_on(5, bo, [dump_part("bo", "A", kp(0x200))]),
+    sent_on(6, cy, [forwarded(message_with(year_ahead, [dump_part("ann", "A", kp(0x180))]))]),
   ]
   expected = """
     Drive A: matches the reference
@@ -1073,11 +1059,20 @@ test "forwarding a dump with a fast clock leaves its doubt" with scenarios {
 
 test "an undated dump's doubt is cleared by a fresh dump, and not by forwarding" with scenarios {
   messages = [
-    sent_on(4, ann, [kp_file("ann", 0x180)]),
-    sent_on(4, ann, [kp_file("ann2", 0x180, "B")]),
-    sent_on(5, cy, [forwarded(bo, [kp_file("bo", 0x200), kp_file("bo2", 0x200, "B")])]),
-    sent_on(6, cy, [forwarded(dated(ann, "Mon, 04 Jan 2027 09:00:00"), [kp_file("ann", 0x180)])]),
-    sent_on(7, ann, [kp_file("fresh2", 0x180, "B")]),
+    sent_on(4, ann, [dump_part("ann", "A", kp(0x180))]),
+    sent_on(4, ann, [dump_part("ann2", "B", kp(0x180))]),
+    sent_on(5, cy, [
+      forwarded(message_with(bo, [
+        dump_part("bo", "A", kp(0x200)),
+        dump_part("bo2", "B", kp(0x200)),
+      ])),
+    ]),
+    sent_on(6, cy, [
+      forwarded(message_with(dated(ann, "Mon, 04 Jan 2027 09:00:00"), [
+        dump_part("ann", "A", kp(0x180)),
+      ])),
+    ]),
+    sent_on(7, ann, [dump_part("fresh2", "B", kp(0x180))]),
   ]
   expected = """
     Drive A: matches the reference
@@ -1135,15 +1130,15 @@ fn under_from_line(time: Str, headers: Str, part: Text) -> Text {
 test "a delivery time counts in each form that a From line gives it" with scenarios {
   year_ahead = dated(ann, "4 Jan 2028 10:00:00")
   messages = [
-    under_from_line("Mon Jan  4 10:00:05 UTC 2027", year_ahead, kp_file("ann", 0x180)),
+    under_from_line("Mon Jan  4 10:00:05 UTC 2027", year_ahead, dump_part("ann", "A", kp(0x180))),
     under_from_line(
       "Tue Jan  5 10:00:05 2027 GMT",
       dated(bo, "5 Jan 2027 10:00:00"),
-      kp_file("bo", 0x200),
+      dump_part("bo", "A", kp(0x200)),
     ),
-    under_from_line("Wed Jan  6 10:00:05 EST 2027", cy, kp_file("b", 0x180, "B")),
-    under_from_line("Wed Jan  6 16:30 2027", cy, kp_file("c", 0x180, "C")),
-    under_from_line("Thu, 7 Jan 2027 10:00:05 +0100", cy, kp_file("d", 0x180, "D")),
+    under_from_line("Wed Jan  6 10:00:05 EST 2027", cy, dump_part("b", "B", kp(0x180))),
+    under_from_line("Wed Jan  6 16:30 2027", cy, dump_part("c", "C", kp(0x180))),
+    under_from_line("Thu, 7 Jan 2027 10:00:05 +0100", cy, dump_part("d", "D", kp(0x180))),
   ]
   expected = """
     Drive A: matches the reference
@@ -1213,21 +1208,23 @@ fn text_sent_on(day: Int, sender: Str, text: Str) -> Text {
   "{sent_on(day, sender, []).cut_text("Content-Type").0}\n{text}"
 }
 
-fn uuencoded_kp(name: Str, raw: i128) -> Text {
-  uuencoded(dump_of("A", q(8, 8, raw)), "{name}.qdump")
-}
+fn uuencoded_kp(name: Str, raw: i128) -> Text { uuencoded(dump_of("A", kp(raw)), "{name}.qdump") }
 
 test "a message that runs into one with the same boundary doesn't take its dump" with scenarios {
   multipart = "Content-Type: multipart/mixed; boundary=part\n\n--part\n\n"
   cut_off = sent_on(3, cy, []).cut_text("Content-Type").0 + "{multipart}I will be on site tomo"
   whole = sent_on(5, bo, []).cut_text("Content-Type").0
-    + "{multipart}Retuned.\n--part\n{kp_file("bo", 0x200)}--part--\n\n"
-  expect_report([sent_on(4, ann, [kp_file("ann", 0x180)]), cut_off, whole], 1, cy_has_anothers_dump)
+    + "{multipart}Retuned.\n--part\n{dump_part("bo", "A", kp(0x200))}--part--\n\n"
+  expect_report(
+    [sent_on(4, ann, [dump_part("ann", "A", kp(0x180))]), cut_off, whole],
+    1,
+    cy_has_anothers_dump,
+  )
 }
 
 test "plain text that runs into more doesn't take its uuencoded dump" with scenarios {
   messages = [
-    sent_on(4, ann, [kp_file("ann", 0x180)]),
+    sent_on(4, ann, [dump_part("ann", "A", kp(0x180))]),
     text_sent_on(3, cy, "I will be on site "),
     text_sent_on(5, bo, uuencoded_kp("bo", 0x200) + "\n"),
   ]
@@ -1239,7 +1236,7 @@ test "a uuencoded dump in pasted mail supersedes nothing" with scenarios {
   pasted = original[original.find_or_end('\n')..]
   messages = [
     original,
-    sent_on(5, bo, [kp_file("bo", 0x200)]),
+    sent_on(5, bo, [dump_part("bo", "A", kp(0x200))]),
     text_sent_on(6, cy, "See below.\n\n-----Original Message-----{pasted}"),
   ]
   expected = """
@@ -1283,7 +1280,7 @@ test "a renamed zip needs attention though it holds a Word file, and that file d
   ])
   site = zipped([("A.bin", concat(["packed"])), ("report.docx", word_file)])
   messages = [
-    sent_on(4, ann, [kp_file("ann", 0x180)]),
+    sent_on(4, ann, [dump_part("ann", "A", kp(0x180))]),
     sent_on(5, bo, [file_part("site.zi_", site)]),
     sent_on(6, cy, [file_part("report.docx", word_file)]),
   ]
@@ -1311,7 +1308,7 @@ test "a renamed zip needs attention though it holds a Word file, and that file d
 test "a reply with small slips in its attachments' encodings needs no attention" with scenarios {
   parts = [
     "\nPut back.\n\n-----Original Message-----\n{dated(cy, "3 Jan 2027 10:00:00")}\nPlease put kp back.\n",
-    kp_file("ann", 0x180),
+    dump_part("ann", "A", kp(0x180)),
     "Content-Type: image/jpeg; name=p.jpg\nContent-Transfer-Encoding: base64\n\n/9j/4AAQSkZJRgAAAQIDBAUGBwgJCgsMDQ4PEBESEw\n",
     "Content-Type: text/plain; name=log.txt\nContent-Transfer-Encoding: quoted-printable\n\nkp = 1.5\n",
     "Content-Type: text/plain; name=notes.txt\nContent-Transfer-Encoding: 8-bit\n\nAll quiet.\n",

@@ -1,5 +1,5 @@
 import extra/mbox
-import ./samples { dump_of, file_part, message_with, q }
+import ./samples { dump_of, file_part, kp, message_with }
 
 fn report_on(
   messages: [Text],
@@ -15,8 +15,8 @@ fn mailed(day: Int, bytes: [u8], name: Str = "a.qdump") -> Text {
   message_with("From: ann@example.com\nDate: {day} Jan 2027 09:00 GMT\n", [file_part(name, bytes)])
 }
 
-fn right() -> List<u8> { dump_of("A", q(8, 8, 0x180)) }
-fn wrong() -> List<u8> { dump_of("A", q(8, 8, 0x181)) }
+fn right() -> List<u8> { dump_of("A", kp(0x180)) }
+fn wrong() -> List<u8> { dump_of("A", kp(0x181)) }
 
 fn headings(report: Report) -> List<Text> {
   report.text.lines()
@@ -123,7 +123,7 @@ test "a sender can't forge a line or control the terminal" {
 
 type Trouble = deviates | in_doubt | not_in_reference | sent_nothing
 
-fn from_b(raw: i128) -> Text { mailed(4, dump_of("B", q(8, 8, raw))) }
+fn from_b(raw: i128) -> Text { mailed(4, dump_of("B", kp(raw))) }
 
 test "another drive's trouble is left out, and needs no attention" {
   trouble = each(Trouble.all)

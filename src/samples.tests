@@ -15,15 +15,33 @@ fn in_format(is_signed: Bool, m: Int, n: Int, raw: i128) -> Fixed {
   Fixed.from_raw(format, raw) else panic("the test's value is outside its format")
 }
 
-// The bytes of a dump whose only gain is kp.
-pub fn dump_of(serial: Name, kp: Fixed) -> List<u8> {
-  dump.encode(Dump { serial, gains: [Gain { name: "kp", value: kp }] })
+// The gains of a drive that has only kp, which is `raw` in Q8.8.
+pub fn kp(raw: i128) -> List<(Name, Fixed)> { [("kp", q(8, 8, raw))] }
+
+pub fn dump_of(serial: Name, values: [(Name, Fixed)]) -> List<u8> {
+  dump.encode(Dump { serial, gains: values.map(((name, value)) => Gain { name, value }) })
 }
 
 // A MIME part that attaches a file.
 pub fn file_part(name: Str, bytes: [u8]) -> Text {
   "Content-Type: application/octet-stream; name=\"{name}\"\n"
     + "Content-Transfer-Encoding: base64\n\n{codec.base64(bytes)}\n"
+}
+
+// A part that attaches a dump as NAME.qdump.
+pub fn dump_part(name: Str, serial: Name, values: [(Name, Fixed)]) -> Text {
+  file_part("{name}.qdump", dump_of(serial, values))
+}
+
+// A message is forwarded as it is, or as an encoded file.
+pub type Forwarding = attached | eml
+
+// A part that forwards a message.
+pub fn forwarded(message: Str, how: Forwarding = :attached) -> Text {
+  match how {
+    :attached => "Content-Type: message/rfc822\n\n{message}"
+    :eml => file_part("old.eml", message)
+  }
 }
 
 // A message with a line of text and these parts. Each line of `headers` ends with a newline.

@@ -1,4 +1,4 @@
-import ./samples { dump_of, file_part, message_with, q }
+import ./samples { dump_of, file_part, kp, message_with, q }
 
 // Each message has a Date header, or none if that's empty, and one dump.
 fn survey_of(messages: [(Text, List<u8>)]) -> Survey {
@@ -15,7 +15,7 @@ fn survey_of(messages: [(Text, List<u8>)]) -> Survey {
 
 // Returns the number of the message whose dump is compared.
 fn latest_of(dates: [Text]) -> Int {
-  survey_of(dates.map(date => (date, dump_of("A", q(8, 8, 0))))).drives["A"]
+  survey_of(dates.map(date => (date, dump_of("A", kp(0))))).drives["A"]
     .latest().origin.message.number
 }
 
@@ -59,7 +59,7 @@ type Mailed { serial: Serial, day: Day, is_cut: Bool }
 test "each dump is the latest, superseded or unreadable, as a model says" (mailed: List<Mailed>) {
   var messages = List<(Text, List<u8>)>()
   for index, item in mailed {
-    var bytes = dump_of(item.serial.name, q(32, 0, index))
+    var bytes = dump_of(item.serial.name, [("kp", q(32, 0, index))])
     if item.is_cut { bytes.truncate(bytes.size - 1) }
     messages.push((if item.day == 0 { "" } else { "{item.day} Jan 2027 09:00 GMT" }, bytes))
   }
