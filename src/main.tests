@@ -3,20 +3,16 @@ import server/scenarios { CommandResult, run_command, start_command, write_file 
 import ./dump { Name }
 import ./fixed { Fixed }
 import ./samples {
-  dump_of, dump_part, file_part, forwarded, kp, message_with, q, uq, uuencoded, zipped,
+  dump_of, dump_part, file_part, forwarded, from_line, kp, message_with, q, uq, uuencoded, zipped,
 }
 
 const example_mailbox: Str = embed "../example/mail.mbox"
 const example_reference: Str = embed "../example/reference.txt"
 const example_report: Str = embed "../example/report.txt"
 
-fn with_tool(scene: fn()) {
-  scenarios.run(
-    main,
-    autostart: false,
-    files: [("mail", example_mailbox), ("ref", example_reference)],
-    scene,
-  )
+// Runs `scene` on a machine that has the tool, with a mailbox in mail and a reference in ref.
+fn with_tool(mail: Str, values: Str, scene: fn()) {
+  scenarios.run(main, autostart: false, files: [("mail", mail), ("ref", values)], scene)
 }
 
 fn refusal(message: Str) -> CommandResult {
@@ -24,52 +20,43 @@ fn refusal(message: Str) -> CommandResult {
 }
 
 test "the example has findings, and exits with 1" with scenarios {
-  with_tool(() => {
+  with_tool(example_mailbox, example_reference, () => {
     expect run_command("mail ref") == CommandResult { exit_code: 1, stdout: example_report }
   })
 }
 
 test "a mailbox in which every drive matches exits with 0" with scenarios {
-  with_tool(() => {
-    message = message_with("", [dump_part("a", "A", kp(-0x180))])
-    write_file("mail", "From ann@example.com Mon Jan  4 09:15:02 2027\n{message}")
-    write_file("ref", "A kp Q2.62 -1.5\n")
+  mail = from_line("Mon Jan  4 09:15:02 2027") + message_with("", [dump_part("a", "A", kp(-0x180))])
+  with_tool(mail, "A kp Q2.62 -1.5\n", () => {
     outcome = run_command("mail ref")
     expect outcome.exit_code == 0 and outcome.stdout.starts_with("Drive A: matches the reference\n")
     expect outcome.stdout.contains("2027-01-04 09:15:02 UTC (of delivery")
   })
 }
 
-const separator = "From ann@example.com Mon Jan  4 09:15:02 2027\n"
-
-fn mail_with_gain(raw: i128) -> Text {
-  separator + message_with("", [dump_part("a", "A", kp(raw))]) + "\n"
-}
-
 test "a message that the one before it has swallowed needs attention" with scenarios {
-  with_tool(() => {
-    retuned = mail_with_gain(0x200)
-    swallower = each(
-      "{separator}Subject: Lunch\n\nThe disk filled up he",
-      "{separator}Content-Length: {retuned.size + 3}\n\nHi\n\n",
-    )
-    write_file("mail", mail_with_gain(0x100) + swallower + retuned)
-    write_file("ref", "A kp Q8.8 1\n")
+  time = "Mon Jan  4 09:15:02 2027"
+  first = delivered(time, "", [dump_part("a", "A", kp(0x100))])
+  retuned = delivered(time, "", [dump_part("a", "A", kp(0x200))])
+  swallower = from_line(time) + each(
+    "Subject: Lunch\n\nThe disk filled up he",
+    "Content-Length: {retuned.size + 3}\n\nHi\n\n",
+  )
+  with_tool(first + swallower + retuned, "A kp Q8.8 1\n", () => {
     outcome = run_command("mail ref")
     expect outcome.exit_code == 1 and outcome.stdout.count("Dumps may have been missed") == 1
   })
 }
 
 test "an empty mailbox has no dump for any drive" with scenarios {
-  with_tool(() => {
-    write_file("mail", "")
+  with_tool("", example_reference, () => {
     outcome = run_command("mail ref")
     expect outcome.exit_code == 1 and outcome.stdout.count("no readable dump") == 3
   })
 }
 
 test "input that can't be used exits with 2, and prints no report" with scenarios {
-  with_tool(() => {
+  with_tool(example_mailbox, example_reference, () => {
     write_file("bad", "\nA kp Q8.8 0.1\n")
     expect run_command("mail bad") == refusal("bad:2: 0.1 can't be held exactly in its format")
     expect run_command("mail x") == refusal("x: no such file or folder")
@@ -80,7 +67,7 @@ test "input that can't be used exits with 2, and prints no report" with scenario
 }
 
 test "a reader that goes away ends the tool with 141" with scenarios {
-  with_tool(() => {
+  with_tool(example_mailbox, example_reference, () => {
     process = start_command("mail ref")
     process.close_output()
     expect process.wait_for_exit(1m) == 141
@@ -94,31 +81,31 @@ const bo = "From: Bo <bo@example.com>\n"
 
 fn dated(sender: Str, date: Str) -> Text { "{sender}Date: {date} +0000\n" }
 
-// `delivery` is a day and a time in 2027.
-fn delivered(delivery: Str, headers: Str, parts: [Text]) -> Text {
-  "From mail@example.com {delivery} 2027\n{message_with(headers, parts)}\n"
+// A whole entry of a mailbox.
+fn delivered(time: Str, headers: Str, parts: [Text]) -> Text {
+  message_with(from_line(time) + headers, parts) + "\n"
 }
 
-// A message that's dated and delivered at 09:00 on this day, from 3 to 7 January 2027.
-fn sent_on(day: Int, sender: Str, parts: [Text]) -> Text {
+// The From line and the header of a message that's dated and delivered at 09:00 on this day, from 3
+// to 7 January 2027.
+fn heading(day: Int, sender: Str) -> Text {
   weekday = ["Sun", "Mon", "Tue", "Wed", "Thu"][day - 3]
-  headers = dated(sender, "{weekday}, 0{day} Jan 2027 09:00:00")
-  delivered("{weekday} Jan  {day} 09:00:00", headers, parts)
+  from_line("{weekday} Jan  {day} 09:00:00 2027")
+    + dated(sender, "{weekday}, 0{day} Jan 2027 09:00:00")
+}
+
+fn sent_on(day: Int, sender: Str, parts: [Text]) -> Text {
+  message_with(heading(day, sender), parts) + "\n"
 }
 
 fn sent_by_a_laptop_in_2037(part: Text) -> Text {
-  delivered("Mon Jan  4 09:00:00", dated(ann, "Sun, 04 Jan 2037 09:00:00"), [part])
+  delivered("Mon Jan  4 09:00:00 2027", dated(ann, "Sun, 04 Jan 2037 09:00:00"), [part])
 }
 
 fn expect_report(messages: [Text], exit_code: u8, stdout: Str, values: Str = "A kp Q8.8 1.5\n") {
-  scenarios.run(
-    main,
-    autostart: false,
-    files: [("mail", messages.join("")), ("ref", values)],
-    () => {
-      expect run_command("mail ref") == CommandResult { exit_code, stdout }
-    },
-  )
+  with_tool(messages.join(""), values, () => {
+    expect run_command("mail ref") == CommandResult { exit_code, stdout }
+  })
 }
 
 test "a date far in the future is doubted for the last dump that differs" with scenarios {
@@ -308,13 +295,13 @@ test "the warning comes after that of an unreadable dump, and before the gains" 
 test "a clock is doubted from one second past 24 hours fast" with scenarios {
   retuned = [dump_part("a2", "A", kp(0x1c0)), dump_part("b2", "B", kp(0x1c0))]
   messages = [
-    delivered("Mon Jan  4 09:00:00", dated(ann, "Tue, 05 Jan 2027 09:00:00"), [
+    delivered("Mon Jan  4 09:00:00 2027", dated(ann, "Tue, 05 Jan 2027 09:00:00"), [
       dump_part("a", "A", kp(0x180)),
     ]),
-    delivered("Mon Jan  4 09:00:00", dated(ann, "Tue, 05 Jan 2027 09:00:01"), [
+    delivered("Mon Jan  4 09:00:00 2027", dated(ann, "Tue, 05 Jan 2027 09:00:01"), [
       dump_part("b", "B", kp(0x180)),
     ]),
-    delivered("Mon Jan  4 12:00:00", dated(bo, "Mon, 04 Jan 2027 12:00:00"), retuned),
+    delivered("Mon Jan  4 12:00:00 2027", dated(bo, "Mon, 04 Jan 2027 12:00:00"), retuned),
   ]
   expected = """
     Drive A: matches the reference
@@ -355,7 +342,7 @@ test "a fast clock isn't doubted for dumps that were delivered no later" with sc
   messages = [
     sent_by_a_laptop_in_2037(dump_part("a", "A", kp(0x180))),
     sent_on(3, bo, [dump_part("b", "A", kp(0x1c0))]),
-    delivered("Mon Jan  4 09:00:00", dated(bo, "Mon, 04 Jan 2027 08:00:00"), [
+    delivered("Mon Jan  4 09:00:00 2027", dated(bo, "Mon, 04 Jan 2027 08:00:00"), [
       dump_part("c", "A", kp(0x200)),
     ]),
   ]
@@ -776,10 +763,8 @@ test "a doubt goes by exact values, whatever the reference allows" with scenario
 }
 
 test "an unknown profile is refused, unless a line is invalid" with scenarios {
-  with_tool(() => {
-    write_file("mail", sent_on(4, ann_lee, [
-      dump_part("ax-1", "AX-1", [("speed.kp", q(8, 8, 0x180))]),
-    ]))
+  mail = sent_on(4, ann_lee, [dump_part("ax-1", "AX-1", [("speed.kp", q(8, 8, 0x180))])])
+  with_tool(mail, "", () => {
     write_file(
       "ref",
       "AX-1 uses conveyor\nAX-2 uses Conveyor\nprofile conveyor speed.kp nearest 1.5\n",
@@ -807,7 +792,7 @@ const conveyors = """
 fn speed_kp(raw: i128) -> List<(Name, Fixed)> { [("speed.kp", q(8, 8, raw))] }
 
 // AX-1 matches, AX-10 deviates, AX-2 is in doubt, AX-3 has sent nothing, and B-7 isn't a conveyor.
-fn fleet_mail() -> List<Text> {
+fn fleet_mail() -> Text {
   [
     sent_on(4, ann_lee, [
       dump_part("one", "AX-1", speed_kp(0x1c0)),
@@ -822,16 +807,7 @@ fn fleet_mail() -> List<Text> {
       dump_part("ten", "AX-10", speed_kp(0x1c0)),
       dump_part("one", "AX-1", speed_kp(0x180)),
     ]),
-  ]
-}
-
-fn with_fleet(scene: fn()) {
-  scenarios.run(
-    main,
-    autostart: false,
-    files: [("mail", fleet_mail().join("")), ("ref", conveyors)],
-    scene,
-  )
+  ].join("")
 }
 
 test "a drive that matches exits with 0, whatever the others do" with scenarios {
@@ -854,7 +830,7 @@ test "a drive that matches exits with 0, whatever the others do" with scenarios 
       dumps       1 latest, 1 superseded, 0 unreadable
 
     """
-  with_fleet(() => {
+  with_tool(fleet_mail(), conveyors, () => {
     expect run_command(each("mail ref --drive AX-1", "mail --drive=AX-1 ref"))
       == CommandResult { exit_code: 0, stdout }
   })
@@ -884,7 +860,7 @@ test "the option may come before the files" with scenarios {
       dumps       1 latest, 1 superseded, 0 unreadable
 
     """
-  with_fleet(() => {
+  with_tool(fleet_mail(), conveyors, () => {
     expect run_command("--drive AX-10 mail ref") == CommandResult { exit_code: 1, stdout }
   })
 }
@@ -910,7 +886,7 @@ test "the drive's own doubt needs attention" with scenarios {
       dumps       1 latest, 1 superseded, 0 unreadable
 
     """
-  with_fleet(() => {
+  with_tool(fleet_mail(), conveyors, () => {
     expect run_command("mail ref --drive AX-2") == CommandResult { exit_code: 1, stdout }
   })
 }
@@ -925,7 +901,7 @@ test "a drive that has sent nothing needs attention" with scenarios {
       dumps       0 latest, 0 superseded, 0 unreadable
 
     """
-  with_fleet(() => {
+  with_tool(fleet_mail(), conveyors, () => {
     expect run_command("mail ref --drive AX-3") == CommandResult { exit_code: 1, stdout }
   })
 }
@@ -940,7 +916,7 @@ test "a mistyped serial number doesn't pass" with scenarios {
       dumps       0 latest, 0 superseded, 0 unreadable
 
     """
-  with_fleet(() => {
+  with_tool(fleet_mail(), conveyors, () => {
     expect run_command("mail ref --drive ax-1") == CommandResult { exit_code: 1, stdout }
   })
 }
@@ -974,22 +950,20 @@ test "the drive's unreadable dump is listed, and needs attention" with scenarios
       dumps       1 latest, 0 superseded, 1 unreadable
 
     """
-  with_fleet(() => {
-    write_file("mail", messages.join(""))
+  with_tool(messages.join(""), conveyors, () => {
     expect run_command("mail ref --drive AX-1") == CommandResult { exit_code: 1, stdout }
   })
 }
 
 test "another drive's invalid line still refuses the reference" with scenarios {
-  with_fleet(() => {
-    write_file("ref", conveyors + "AX-3 speed.ki within 2..1\n")
+  with_tool(fleet_mail(), conveyors + "AX-3 speed.ki within 2..1\n", () => {
     expect run_command("mail ref --drive AX-10")
       == refusal("ref:6: 2..1 has its low end above its high end")
   })
 }
 
 test "a --drive that's repeated or has no value is refused" with scenarios {
-  with_fleet(() => {
+  with_tool(fleet_mail(), conveyors, () => {
     expect run_command("mail ref --drive AX-10 --drive {each("AX-1", "AX-10")}")
       == refusal("--drive was given twice (see --help)")
     expect run_command("mail ref --drive")
@@ -1001,7 +975,7 @@ test "a --drive that's repeated or has no value is refused" with scenarios {
 
 test "a value that couldn't be a serial number is refused" with scenarios {
   value = each("", "AX 1", "AX-1 ", "AX#1", "AX\u{2011}1", "AX\u{7f}", "A".repeat(256))
-  with_fleet(() => {
+  with_tool(fleet_mail(), conveyors, () => {
     expect run_command("mail ref --drive '{value}'")
       == refusal("--drive has to be 1 to 255 visible ASCII characters other than # (see --help)")
   })
@@ -1009,9 +983,8 @@ test "a value that couldn't be a serial number is refused" with scenarios {
 
 test "any serial number can be asked for" with scenarios {
   serial: Name = each("-A", "--", "!=~", "uses", "A".repeat(255))
-  with_fleet(() => {
-    write_file("mail", sent_on(4, ann_lee, [dump_part("a", serial, speed_kp(0x180))]))
-    write_file("ref", "{conveyors}{serial} uses conveyor\n")
+  mail = sent_on(4, ann_lee, [dump_part("a", serial, speed_kp(0x180))])
+  with_tool(mail, "{conveyors}{serial} uses conveyor\n", () => {
     outcome = run_command("--drive '{serial}' mail ref")
     expect outcome.exit_code == 0 and outcome.stdout.starts_with("Drive {serial}: matches")
   })
@@ -1024,7 +997,7 @@ const cy = "From: Cy <cy@example.com>\n"
 test "forwarding a dump with a fast clock leaves its doubt" with scenarios {
   year_ahead = dated(ann, "Tue, 04 Jan 2028 09:00:00")
   messages = [
-    delivered("Mon Jan  4 09:00:00", year_ahead, [dump_part("ann", "A", kp(0x180))]),
+    delivered("Mon Jan  4 09:00:00 2027", year_ahead, [dump_part("ann", "A", kp(0x180))]),
     sent_on(5, bo, [dump_part("bo", "A", kp(0x200))]),
     sent_on(6, cy, [forwarded(message_with(year_ahead, [dump_part("ann", "A", kp(0x180))]))]),
   ]
@@ -1123,22 +1096,16 @@ test "an undated dump's doubt is cleared by a fresh dump, and not by forwarding"
 
 // ## Delivery times
 
-fn under_from_line(time: Str, headers: Str, part: Text) -> Text {
-  "From mail@example.com {time}\n{message_with(headers, [part])}\n"
-}
-
 test "a delivery time counts in each form that a From line gives it" with scenarios {
   year_ahead = dated(ann, "4 Jan 2028 10:00:00")
   messages = [
-    under_from_line("Mon Jan  4 10:00:05 UTC 2027", year_ahead, dump_part("ann", "A", kp(0x180))),
-    under_from_line(
-      "Tue Jan  5 10:00:05 2027 GMT",
-      dated(bo, "5 Jan 2027 10:00:00"),
+    delivered("Mon Jan  4 10:00:05 UTC 2027", year_ahead, [dump_part("ann", "A", kp(0x180))]),
+    delivered("Tue Jan  5 10:00:05 2027 GMT", dated(bo, "5 Jan 2027 10:00:00"), [
       dump_part("bo", "A", kp(0x200)),
-    ),
-    under_from_line("Wed Jan  6 10:00:05 EST 2027", cy, dump_part("b", "B", kp(0x180))),
-    under_from_line("Wed Jan  6 16:30 2027", cy, dump_part("c", "C", kp(0x180))),
-    under_from_line("Thu, 7 Jan 2027 10:00:05 +0100", cy, dump_part("d", "D", kp(0x180))),
+    ]),
+    delivered("Wed Jan  6 10:00:05 EST 2027", cy, [dump_part("b", "B", kp(0x180))]),
+    delivered("Wed Jan  6 16:30 2027", cy, [dump_part("c", "C", kp(0x180))]),
+    delivered("Thu, 7 Jan 2027 10:00:05 +0100", cy, [dump_part("d", "D", kp(0x180))]),
   ]
   expected = """
     Drive A: matches the reference
@@ -1203,18 +1170,13 @@ const cy_has_anothers_dump = """
 
   """
 
-// A plain-text message that's dated and delivered at 09:00 on this day.
-fn text_sent_on(day: Int, sender: Str, text: Str) -> Text {
-  "{sent_on(day, sender, []).cut_text("Content-Type").0}\n{text}"
-}
-
 fn uuencoded_kp(name: Str, raw: i128) -> Text { uuencoded(dump_of("A", kp(raw)), "{name}.qdump") }
 
 test "a message that runs into one with the same boundary doesn't take its dump" with scenarios {
   multipart = "Content-Type: multipart/mixed; boundary=part\n\n--part\n\n"
-  cut_off = sent_on(3, cy, []).cut_text("Content-Type").0 + "{multipart}I will be on site tomo"
-  whole = sent_on(5, bo, []).cut_text("Content-Type").0
-    + "{multipart}Retuned.\n--part\n{dump_part("bo", "A", kp(0x200))}--part--\n\n"
+  cut_off = heading(3, cy) + "{multipart}I will be on site tomo"
+  whole =
+    heading(5, bo) + "{multipart}Retuned.\n--part\n{dump_part("bo", "A", kp(0x200))}--part--\n\n"
   expect_report(
     [sent_on(4, ann, [dump_part("ann", "A", kp(0x180))]), cut_off, whole],
     1,
@@ -1225,19 +1187,19 @@ test "a message that runs into one with the same boundary doesn't take its dump"
 test "plain text that runs into more doesn't take its uuencoded dump" with scenarios {
   messages = [
     sent_on(4, ann, [dump_part("ann", "A", kp(0x180))]),
-    text_sent_on(3, cy, "I will be on site "),
-    text_sent_on(5, bo, uuencoded_kp("bo", 0x200) + "\n"),
+    heading(3, cy) + "\nI will be on site ",
+    heading(5, bo) + "\n" + uuencoded_kp("bo", 0x200) + "\n",
   ]
   expect_report(messages, 1, cy_has_anothers_dump)
 }
 
 test "a uuencoded dump in pasted mail supersedes nothing" with scenarios {
-  original = text_sent_on(4, ann, uuencoded_kp("ann", 0x180) + "\n")
-  pasted = original[original.find_or_end('\n')..]
+  body = "\n{uuencoded_kp("ann", 0x180)}\n"
+  pasted = dated(ann, "Mon, 04 Jan 2027 09:00:00") + body
   messages = [
-    original,
+    heading(4, ann) + body,
     sent_on(5, bo, [dump_part("bo", "A", kp(0x200))]),
-    text_sent_on(6, cy, "See below.\n\n-----Original Message-----{pasted}"),
+    heading(6, cy) + "\nSee below.\n\n-----Original Message-----\n{pasted}",
   ]
   expected = """
     Drive A: 1 deviation

@@ -53,6 +53,9 @@ pub fn message_with(headers: Str, parts: [Text]) -> Text {
   text + "--{boundary}--\n"
 }
 
+// The line that begins a message in a mailbox.
+pub fn from_line(time: Str) -> Text { "From mail@example.com {time}\n" }
+
 pub fn uuencoded(bytes: [u8], name: Str = "a.qdump") -> Text {
   var text = "begin 644 {name}\n"
   for line in bytes.chunks(45) {
