@@ -53,9 +53,6 @@ pub fn message_with(headers: Str, parts: [Text]) -> Text {
   text + "--{boundary}--\n"
 }
 
-// The line that begins a message in a mailbox.
-pub fn from_line(time: Str) -> Text { "From mail@example.com {time}\n" }
-
 pub fn uuencoded(bytes: [u8], name: Str = "a.qdump") -> Text {
   var text = "begin 644 {name}\n"
   for line in bytes.chunks(45) {
@@ -97,4 +94,34 @@ pub fn zipped(entries: [(Text, List<u8>)]) -> List<u8> {
   count = u16(entries.size).le_bytes()
   place = concat([u32(directory.size).le_bytes(), u32(zip.size).le_bytes()])
   concat([zip, directory, "PK\x05\x06\0\0\0\0", count, count, place, "\0\0"])
+}
+
+// ## Mailboxes
+
+pub const ann = "From: Ann <ann@example.com>\n"
+pub const bo = "From: Bo <bo@example.com>\n"
+pub const cy = "From: Cy <cy@example.com>\n"
+pub const ann_lee = "From: Ann Lee <ann@example.com>\n"
+pub const bo_madsen = "From: Bo Madsen <bo@example.com>\n"
+
+pub fn dated(sender: Str, date: Str) -> Text { "{sender}Date: {date} +0000\n" }
+
+// The line that begins a message in a mailbox.
+pub fn from_line(time: Str) -> Text { "From mail@example.com {time}\n" }
+
+// A whole entry of a mailbox.
+pub fn delivered(time: Str, headers: Str, parts: [Text]) -> Text {
+  message_with(from_line(time) + headers, parts) + "\n"
+}
+
+// The From line and the header of a message that's dated and delivered at 09:00 on this day, from 3
+// to 7 January 2027.
+pub fn heading(day: Int, sender: Str) -> Text {
+  weekday = ["Sun", "Mon", "Tue", "Wed", "Thu"][day - 3]
+  from_line("{weekday} Jan  {day} 09:00:00 2027")
+    + dated(sender, "{weekday}, 0{day} Jan 2027 09:00:00")
+}
+
+pub fn sent_on(day: Int, sender: Str, parts: [Text]) -> Text {
+  message_with(heading(day, sender), parts) + "\n"
 }
