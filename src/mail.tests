@@ -1,7 +1,9 @@
 import codec
 import time
 import ./dump
-import ./samples { dump_of, file_part, forwarded, kp, message_with, uuencoded, zipped }
+import ./samples {
+  Forwarding, dump_of, file_part, forwarded, from_line, kp, message_with, uuencoded, zipped,
+}
 
 const from_ann = "From: Ann Lee <ann@example.com>\nDate: Mon, 4 Jan 2027 10:00:00 +0100\n"
 const from_bo = "From: bo@example.com\nDate: Wed, 6 Jan 2027 08:00:00 +0000\n"
@@ -11,12 +13,12 @@ fn unhex(text: Str) -> List<u8> { codec.from_hex(text) else panic("the test has 
 fn sample() -> List<u8> { dump_of("A", kp(1)) }
 fn sample_part() -> Text { file_part("a.qdump", sample()) }
 
-fn read_text(text: Str, received_at: Moment? = none) -> Contents {
-  read(mbox.Message { bytes: copy text.bytes, received_at }, 7)
+fn read_message(bytes: [u8], received_at: Moment? = none) -> Contents {
+  read(mbox.Message { bytes: copy bytes, received_at }, 7)
 }
 
 fn message_of(headers: Str, received_at: Moment? = none) -> Message {
-  read_text(message_with(headers, [sample_part()]), received_at).dumps[0].origin.message
+  read_message(message_with(headers, [sample_part()]), received_at).dumps[0].origin.message
 }
 
 test "a dump comes with its message and technician" {
@@ -31,7 +33,7 @@ test "a dump comes with its message and technician" {
   }
 
   text = message_with(headers, [sample_part()]).replace("\n", each("\n", "\r\n"))
-  expect read_text(text) == Contents {
+  expect read_message(text) == Contents {
     dumps: [Attachment { origin: Origin { message, file_name: "a.qdump" }, bytes: sample() }],
   }
 }
@@ -42,12 +44,13 @@ test "a dump is known by its first bytes or by its name" {
     file_part("photo.jpg", "JFIF"),
     file_part("B.QDUMP", ""),
   ]
-  expect read_text(message_with(from_ann, parts)).dumps.map(found => found.origin.file_name else "")
+  expect read_message(message_with(from_ann, parts)).dumps
+      .map(found => found.origin.file_name else "")
     == ["renamed.bin", "B.QDUMP"]
 }
 
 test "a dump may be the whole message" {
-  expect read_text(from_ann + sample_part()).dumps.map(found => found.bytes) == [sample()]
+  expect read_message(from_ann + sample_part()).dumps.map(found => found.bytes) == [sample()]
 }
 
 test "a dump that's labeled as text, or not at all, is found in its place" {
@@ -55,16 +58,16 @@ test "a dump that's labeled as text, or not at all, is found in its place" {
   unnamed = "{label}Content-Transfer-Encoding: base64\n\n{codec.base64(sample())}\n"
   kind = each("mixed", "alternative", "related")
   text = message_with(from_ann, [sample_part(), unnamed, file_part("b.qdump", sample())])
-  dumps = read_text(text.replace("/mixed", "/{kind}")).dumps
+  dumps = read_message(text.replace("/mixed", "/{kind}")).dumps
   expect dumps.map(found => found.origin.file_name else "") == ["a.qdump", "", "b.qdump"]
-  expect read_text(from_ann + unnamed).dumps.map(found => found.bytes) == [sample()]
+  expect read_message(from_ann + unnamed).dumps.map(found => found.bytes) == [sample()]
 }
 
 test "a dump is found in any kind of multipart" {
   kind = each("mixed", "alternative", "related", "signed", "appledouble")
   disposition = each("", "Content-Disposition: inline\n", "Content-Disposition: attachment\n")
   nested = message_with(disposition, [sample_part()]).replace("/mixed", "/{kind}")
-  expect read_text(message_with(from_ann, [nested])).dumps.map(found => found.origin.message)
+  expect read_message(message_with(from_ann, [nested])).dumps.map(found => found.origin.message)
     == [message_of(from_ann)]
 }
 
@@ -92,7 +95,7 @@ test "a forwarded dump keeps its own technician and date" {
     forwarded(original, :eml),
     file_part("old", original).replace("application/octet-stream", "message/rfc822"),
   )
-  contents = read_text(message_with(from_bo, [part]))
+  contents = read_message(message_with(from_bo, [part]))
   expect contents.warnings.is_empty()
   expect contents.dumps.map(found => found.origin.message)
     == [Message { ..message_of(from_ann), is_forwarded: true }]
@@ -101,19 +104,19 @@ test "a forwarded dump keeps its own technician and date" {
 test "a Mac's notes on a dump aren't a second dump" {
   notes = file_part("a.qdump", unhex("0005160700020000")).replace("octet-stream", "applefile")
   pair = message_with("", [notes, sample_part()]).replace("/mixed", "/appledouble")
-  contents = read_text(message_with(from_ann, [pair]))
+  contents = read_message(message_with(from_ann, [pair]))
   expect contents.dumps.map(found => found.bytes) == [sample()] and contents.warnings.is_empty()
 }
 
 test "a forwarded message that's named for its dump is opened" {
   part = file_part("Fwd a.qdump", message_with(from_ann, [sample_part()]))
     .replace("application/octet-stream", "message/rfc822")
-  expect read_text(message_with(from_bo, [part])).dumps.map(found => found.bytes) == [sample()]
+  expect read_message(message_with(from_bo, [part])).dumps.map(found => found.bytes) == [sample()]
 }
 
 test "forwarding doesn't give an undated dump a new date" {
   text = message_with(from_bo, [forwarded(sample_part())])
-  expect read_text(text, at("2027-01-07T12:00:00Z")).dumps[0].origin.message.date == :unknown
+  expect read_message(text, at("2027-01-07T12:00:00Z")).dumps[0].origin.message.date == :unknown
 }
 
 test "a dump has the delivery time of the message that carries it, however it's forwarded" {
@@ -126,13 +129,13 @@ test "a dump has the delivery time of the message that carries it, however it's 
     forwarded(message_with(from_bo, [forwarded(original, :eml)])),
   )
   text = message_with(from_bo, [part])
-  expect read_text(text, delivery).dumps[0].origin.message.delivered_at == delivery
-  expect read_text(text).dumps[0].origin.message.delivered_at is none
+  expect read_message(text, delivery).dumps[0].origin.message.delivered_at == delivery
+  expect read_message(text).dumps[0].origin.message.delivered_at is none
 }
 
 test "a message that's cut off has a warning, and what's left of its dump" {
   text = message_with(from_ann, [sample_part()])
-  contents = read_text(text[..text.size - 24])
+  contents = read_message(text[..text.size - 24])
   expect contents.warnings.size == 1
   expect dump.decode(contents.dumps[0].bytes) fails :truncated
 }
@@ -151,7 +154,7 @@ test "a malformed message has the same warning when it's forwarded" {
     "Content-Type: message/partial; id=a; number=1\n\n{whole}",
     "not a header\n{whole}",
   )
-  direct = read_text(malformed)
+  direct = read_message(malformed)
   reasons = direct.warnings.map(warning => warning.reason)
   expect reasons.count(reason => reason != unread_dump)
     == if malformed == cut_in_the_photo { 2 } else { 1 }
@@ -159,12 +162,12 @@ test "a malformed message has the same warning when it's forwarded" {
     == malformed.count(codec.base64(sample())) - direct.dumps.size
 
   part = each(forwarded(malformed), forwarded(malformed, :eml))
-  contents = read_text(message_with(from_bo, [part + "\n"]))
+  contents = read_message(message_with(from_bo, [part + "\n"]))
   expect contents.warnings.map(warning => warning.reason) == reasons
 }
 
 fn reasons_for(part: Str) -> List<Text> {
-  read_text(message_with(from_ann, [part])).warnings.map(warning => warning.reason)
+  read_message(message_with(from_ann, [part])).warnings.map(warning => warning.reason)
 }
 
 test "a file that can't be decoded may be a dump, and has a warning" {
@@ -176,12 +179,12 @@ test "a file that can't be decoded may be a dump, and has a warning" {
 }
 
 test "a dump that can't be decoded is kept, to be listed as unreadable" {
-  contents = read_text(message_with(from_ann, [sample_part().replace("base64", "x-rot13")]))
+  contents = read_message(message_with(from_ann, [sample_part().replace("base64", "x-rot13")]))
   expect contents.dumps.size == 1 and contents.warnings.is_empty()
 }
 
 test "an archive has a warning" {
-  contents = read_text(message_with(from_ann, [file_part("Dumps.ZIP", "PK")]))
+  contents = read_message(message_with(from_ann, [file_part("Dumps.ZIP", "PK")]))
   expect contents.warnings.map(warning => warning.reason) == ["the archive Dumps.ZIP wasn't opened"]
 }
 
@@ -225,13 +228,13 @@ test "PGP text has one warning, wherever it is" {
 test "encrypted mail has a warning" {
   kind = each("application/pkcs7-mime", "application/x-pkcs7-mime", "application/pgp-encrypted")
   part = "Content-Type: {kind}\n\nsealed\n"
-  contents = read_text(each(from_ann + part, message_with(from_ann, [part])))
+  contents = read_message(each(from_ann + part, message_with(from_ann, [part])))
   expect contents.warnings.map(warning => warning.reason)
     == ["its S/MIME or PGP content wasn't opened"]
 }
 
 test "forwarding that's too deep to follow has a warning" {
-  contents = read_text(forwarded("").repeat(1000) + sample_part())
+  contents = read_message(forwarded("").repeat(1000) + sample_part())
   expect contents.dumps.is_empty() and not contents.warnings.is_empty()
 }
 
@@ -241,7 +244,7 @@ test "a dump in a saved message that isn't named .eml has a warning" {
 }
 
 test "a uuencoded dump that's cut off in its first line has a warning" {
-  contents = read_text(from_ann + "\nbegin 644 a.qdump\nMB5%$4`$````0`4$")
+  contents = read_message(from_ann + "\nbegin 644 a.qdump\nMB5%$4`$````0`4$")
   expect contents.warnings.map(warning => warning.reason) == [unread_dump]
 }
 
@@ -269,13 +272,12 @@ fn escaped(bytes: [u8], is_escaped: fn(u8) -> Bool) -> Text {
 }
 
 // Each of these turns a part into another that carries it.
-type Carrier = nested | forwarded | eml
+type Carrier = nested | forwarded(Forwarding)
 
 fn carried(part: Text, carrier: Carrier) -> Text {
   match carrier {
     :nested => message_with("", [part])
-    :forwarded => forwarded(from_bo + part)
-    :eml => forwarded(from_bo + part, :eml)
+    :forwarded(how) => forwarded(from_bo + part, how)
   }
 }
 
@@ -312,7 +314,7 @@ type Carriers = List<Carrier> where it.size <= 3
 
 fn read_carried(take part: Text, carriers: Carriers) -> Contents {
   for carrier in carriers { part = carried(part, carrier) }
-  read_text(message_with(from_ann, [sample_part(), part, file_part("photo.jpg", "JFIF")]))
+  read_message(message_with(from_ann, [sample_part(), part, file_part("photo.jpg", "JFIF")]))
 }
 
 test "a dump in a part of its own is found, with no warning" (
@@ -348,7 +350,7 @@ test "a file that has a dump's bytes inside it has a warning" (encoding: Encodin
 test "dumps that are uuencoded in a message's text are found, with no warning" {
   label = each("", "Content-Type: text/plain; name=notes.txt\n")
   file = uuencoded(sample())
-  contents = read_text("{from_ann}{label}\nBefore:\n{file}After:\n{file}")
+  contents = read_message("{from_ann}{label}\nBefore:\n{file}After:\n{file}")
   expect contents.dumps.map(found => found.bytes) == [sample(), sample()]
   expect contents.warnings.is_empty()
 }
@@ -360,26 +362,22 @@ test "a dump that's uuencoded in an attached text has a warning" {
 
 // ## Messages that have run together, as after an interrupted delivery
 
-const separator = "From x@example.com Thu Jan  7 12:00:00 2027\n"
-
-fn read_run_together(first: Str, second: Str) -> List<Contents> {
-  mbox.parse(separator + first + separator + second).map(stored => read(stored, 7))
-}
+const separator = from_line("Thu Jan  7 12:00:00 2027")
 
 test "a dump with the header of the message before it has a warning" {
-  (from_line, reason) = each(
+  (run_in, reason) = each(
     (separator, unread_dump),
     ("From x@example.com\n", "it has two senders or dates, so it may be two messages run together"),
   )
-  text = "{from_ann}Subject: Lun{from_line}{message_with(from_bo, [sample_part()])}"
-  expect read_text(text).warnings.map(warning => warning.reason) == [reason]
+  text = "{from_ann}Subject: Lun{run_in}{message_with(from_bo, [sample_part()])}"
+  expect read_message(text).warnings.map(warning => warning.reason) == [reason]
 }
 
 test "wherever a message is cut, the next one's dump has its own origin or there's a warning" {
   first = each(from_ann + "\nLunch?\n", from_ann + sample_part(), message_with(from_ann, []))
   bytes = dump_of("B", kp(2))
   second = message_with(from_bo, [file_part("b.qdump", bytes)])
-  all = read_run_together(first[..each(0..=first.size)], second)
+  all = read_mailbox(separator + first[..each(0..=first.size)] + separator + second)
   message = message_of(from_bo, at("2027-01-07T12:00:00Z"))
   own = Attachment { origin: Origin { message, file_name: "b.qdump" }, bytes }
   expect all.any(contents => contents.dumps.has(own) or not contents.warnings.is_empty())
@@ -387,10 +385,8 @@ test "wherever a message is cut, the next one's dump has its own origin or there
 
 test "a header that repeats itself, or that has no dump, has no warning" {
   text = each(from_ann + from_ann + sample_part(), from_ann + from_bo + "\nLunch?\n")
-  expect read_text(text).warnings.is_empty()
+  expect read_message(text).warnings.is_empty()
 }
-
-// ## A dump is never shown with another message's technician or date
 
 // Each of these is a message that has a dump after some text. All have the same boundary.
 type Layout = multipart | nested | whole_message | in_text | in_text_part
@@ -411,18 +407,14 @@ fn laid_out(headers: Str, bytes: [u8], layout: Layout, encoding: Encoding) -> Te
 
 fn bos_dump() -> List<u8> { dump_of("B", kp(2)) }
 
-// The contents of `text` as a mailbox, after each message is put in these carriers.
-fn read_all(text: Str, carriers: Carriers = []) -> List<Contents> {
+type Forwardings = List<Forwarding> where it.size <= 3
+
+// Reads each message of a mailbox, after it's forwarded in each of these ways in turn.
+fn read_mailbox(text: Str, forwardings: Forwardings = []) -> List<Contents> {
   mbox.parse(text).map(stored => {
     var message = stored.bytes.utf8_lossy()
-    for carrier in carriers {
-      message = match carrier {
-        :eml => message_with("", [forwarded(message, :eml)])
-        :nested | :forwarded => message_with("", [forwarded(message + "\n")])
-      }
-    }
-
-    read_text(message)
+    for how in forwardings { message = message_with("", [forwarded(message, how) + "\n"]) }
+    read_message(message, stored.received_at)
   })
 }
 
@@ -444,19 +436,19 @@ fn Contents.has_unread_dump(self) -> Bool {
 test "a message that's cut off anywhere keeps its own dump, and never gets the next one's" (
   layouts: (Layout, Layout),
   encodings: (Encoding, Encoding),
-  carrier: Carrier?,
+  forwarding: Forwarding?,
   has_crlf: Bool,
 ) {
   set_time_limit(120s)
   first = laid_out(from_ann, sample(), layouts.0, encodings.0)
   second = laid_out(from_bo, bos_dump(), layouts.1, encodings.1)
-  from_line = each(separator, "From - Thu, 7 Jan 2027 12:00 UTC\n")
+  run_in = each(separator, "From - Thu, 7 Jan 2027 12:00 UTC\n")
   for cut in 0..=first.size {
-    text = (separator + first[..cut] + from_line + second).replace(
+    text = (separator + first[..cut] + run_in + second).replace(
       "\n",
       if has_crlf { "\r\n" } else { "\n" },
     )
-    all = read_all(text, carrier.map(kind => [kind]) else [])
+    all = read_mailbox(text, forwarding.map(how => [how]) else [])
     if all.size == 2 {
       expect all[1].origins_of(bos_dump()) == [origin_in(from_bo)]
     } else {
@@ -483,7 +475,7 @@ test "a From line with no time hides no dump either, wherever the message before
   first = laid_out(from_ann, sample(), layouts.0, encodings.0)
   second = laid_out(from_bo, bos_dump(), layouts.1, encodings.1)
   for cut in 0..=first.size {
-    all = read_all("{separator}{first[..cut]}From bo@example.com\n{second}")
+    all = read_mailbox("{separator}{first[..cut]}From bo@example.com\n{second}")
     expect all.any(contents => {
       contents.origins_of(bos_dump()) == [origin_in(from_bo)] or not contents.warnings.is_empty()
     })
@@ -493,21 +485,21 @@ test "a From line with no time hides no dump either, wherever the message before
 test "a From line in a forwarded message counts for its carrier, which may be the one that was cut" {
   inner = forwarded("{from_bo}\nLun{separator}\n")
   contents =
-    read_text(message_with(from_ann, [sample_part(), inner, file_part("b.qdump", bos_dump())]))
+    read_message(message_with(from_ann, [sample_part(), inner, file_part("b.qdump", bos_dump())]))
   expect contents.dumps.map(found => found.bytes) == [sample()] and contents.has_unread_dump()
 }
 
 test "a pasted message's dump is never the sender's, though one before it is" (
   layout: Layout,
   encoding: Encoding,
-  carriers: Carriers,
+  forwardings: Forwardings,
 ) {
   heading = each("", "-----Original Message-----\n", ">{separator}")
   pasted = laid_out(from_bo, bos_dump(), layout, encoding)
   has_own = each(false, true)
   text = "\n" + (if has_own { uuencoded(sample()) } else { "" }) + heading + pasted
   message = each(from_ann + text, message_with(from_ann, [text]))
-  [contents] = read_all(separator + message.replace("\n", each("\n", "\r\n")), carriers)
+  [contents] = read_mailbox(separator + message.replace("\n", each("\n", "\r\n")), forwardings)
     else panic("it's one message")
   expect contents.origins_of(bos_dump()).is_empty() and contents.has_unread_dump()
   expect contents.origins_of(sample()) == if has_own { [origin_in(from_ann)] } else { [] }
@@ -516,13 +508,13 @@ test "a pasted message's dump is never the sender's, though one before it is" (
 test "a dump in a saved message that's labeled as text is never its carrier's" {
   label = "Content-Type: text/plain; name=old.eml\n{each("", "Content-Disposition: attachment\n")}"
   header = each(from_bo, "Date: 6 Jan 2027 08:00 +0000\n")
-  contents = read_text("{from_ann}{label}\n{header}\n{uuencoded(sample())}")
+  contents = read_message("{from_ann}{label}\n{header}\n{uuencoded(sample())}")
   expect contents.origins_of(sample()) == [origin_in(header)] and contents.warnings.is_empty()
 }
 
 test "a reply that quotes a header and attaches a dump has no warning" (
   encoding: Encoding,
-  carriers: Carriers,
+  forwardings: Forwardings,
 ) {
   header = separator + from_bo + "Content-Type: multipart/mixed; boundary=other\n"
   quoted = each(
@@ -538,7 +530,7 @@ test "a reply that quotes a header and attaches a dump has no warning" (
     encoded_part(sample(), encoding),
     "\n" + uuencoded(bos_dump()),
   ])
-  [contents] = read_all(separator + message, carriers) else panic("it's one message")
+  [contents] = read_mailbox(separator + message, forwardings) else panic("it's one message")
   expect contents.origins_of(sample()) + contents.origins_of(bos_dump())
     == [origin_in(from_ann), origin_in(from_ann)]
   expect contents.warnings.is_empty()
@@ -616,7 +608,7 @@ const surroundings: List<(Text, Text)> = [
 fn read_both_ways(slip: Slip, bytes: [u8], label: Str, around: (Text, Text)) -> List<Contents> {
   with_and_without(slip, bytes).map(((encoding, body)) => {
     header = "{label}Content-Transfer-Encoding: {encoding}\n\n"
-    read(mbox.Message { bytes: concat([from_ann, around.0, header, body, around.1]) }, 7)
+    read_message(concat([from_ann, around.0, header, body, around.1]))
   })
 }
 
@@ -655,14 +647,14 @@ test "a dump, an archive or encrypted text with a slip is noticed, and nothing e
 
 test "a file that's uuencoded in text marked 8-bit is found" {
   text = "{from_ann}Content-Transfer-Encoding: {each("7-bit", "8-bit")}\n\n"
-  contents = read_text(text + uuencoded(sample()) + uuencoded("packed", "a.zip"))
+  contents = read_message(text + uuencoded(sample()) + uuencoded("packed", "a.zip"))
   expect contents.dumps.map(found => found.bytes) == [sample()]
   expect contents.warnings.map(warning => warning.reason) == ["the archive a.zip wasn't opened"]
 }
 
 test "a header with a stray line loses no field for being marked 8-bit" {
   header = "Content-Transfer-Encoding: 8-bit\nSubject: Kp\nwrapped badly\n{from_ann}\n"
-  expect read_text(header + uuencoded(sample())).origins_of(sample()) == [origin_in(from_ann)]
+  expect read_message(header + uuencoded(sample())).origins_of(sample()) == [origin_in(from_ann)]
 }
 
 test "any other damage or spelling still has a warning" {
@@ -677,13 +669,13 @@ test "any other damage or spelling still has a warning" {
 
 test "a renamed dump whose first byte was taken for text is kept, to be listed as unreadable" {
   bytes = concat([each("?", "\t", "‰"), sample()[1..]])
-  contents = read_text(message_with(from_ann, [file_part("a.qdump.txt", bytes)]))
+  contents = read_message(message_with(from_ann, [file_part("a.qdump.txt", bytes)]))
   expect contents.dumps.map(found => found.bytes) == [bytes]
 }
 
 fn is_kept_unnamed(bytes: [u8], content_type: Str) -> Bool {
   part = encoded_part(bytes, :base64).replace("application/octet-stream", content_type)
-  read_text(from_ann + part).dumps.map(found => found.bytes) == [copy bytes]
+  read_message(from_ann + part).dumps.map(found => found.bytes) == [copy bytes]
 }
 
 test "an unnamed dump is kept if any one byte is changed, or either end is lost" (
