@@ -34,7 +34,7 @@ pub data Warning { message: Message, reason: Text }
 
 pub data Contents { dumps: List<Attachment> = [], warnings: List<Warning> = [] }
 
-const unread_dump = "it has a dump that isn't attached in a way that can be read"
+pub const unread_dump = "it has a dump that isn't attached in a way that can be read"
 const two_origins = "it has two senders or dates, so it may be two messages run together"
 const sealed_content = "its S/MIME or PGP content wasn't opened"
 

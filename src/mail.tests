@@ -2,24 +2,42 @@ import codec
 import time
 import ./dump
 import ./samples {
-  Forwarding, dump_of, file_part, forwarded, from_line, kp, message_with, uuencoded, zipped,
+  Encoding, Forwarding, ann, bo, dump_of, encoded_part, file_part, forwarded, from_line, kp,
+  message_with, uuencoded,
 }
 
-const from_ann = "From: Ann Lee <ann@example.com>\nDate: Mon, 4 Jan 2027 10:00:00 +0100\n"
-const from_bo = "From: bo@example.com\nDate: Wed, 6 Jan 2027 08:00:00 +0000\n"
+pub const from_ann = "From: Ann Lee <ann@example.com>\nDate: Mon, 4 Jan 2027 10:00:00 +0100\n"
+pub const from_bo = "From: bo@example.com\nDate: Wed, 6 Jan 2027 08:00:00 +0000\n"
 
-fn at(text: Str) -> Moment { time.parse(text) else panic("the test has a bad time") }
-fn unhex(text: Str) -> List<u8> { codec.from_hex(text) else panic("the test has bad hex") }
-fn sample() -> List<u8> { dump_of("A", kp(1)) }
-fn sample_part() -> Text { file_part("a.qdump", sample()) }
+pub fn at(text: Str) -> Moment { time.parse(text) else panic("the test has a bad time") }
+pub fn unhex(text: Str) -> List<u8> { codec.from_hex(text) else panic("the test has bad hex") }
+pub fn sample() -> List<u8> { dump_of("A", kp(1)) }
+pub fn sample_part() -> Text { file_part("a.qdump", sample()) }
 
-fn read_message(bytes: [u8], received_at: Moment? = none) -> Contents {
+pub fn read_message(bytes: [u8], received_at: Moment? = none) -> Contents {
   read(mbox.Message { bytes: copy bytes, received_at }, 7)
 }
 
-fn message_of(headers: Str, received_at: Moment? = none) -> Message {
+pub fn message_of(headers: Str, received_at: Moment? = none) -> Message {
   read_message(message_with(headers, [sample_part()]), received_at).dumps[0].origin.message
 }
+
+pub fn reasons_for(part: Str) -> List<Text> {
+  read_message(message_with(from_ann, [part])).warnings.map(warning => warning.reason)
+}
+
+pub fn origins_of(contents: Contents, bytes: [u8]) -> List<(Text?, Date)> {
+  contents.dumps
+    .filter(found => found.bytes == bytes)
+    .map(found => (found.origin.message.technician, found.origin.message.date))
+}
+
+pub fn origin_in(headers: Str) -> (Text?, Date) {
+  message = message_of(headers)
+  (message.technician, message.date)
+}
+
+// ## Technicians and dates
 
 test "a dump comes with its message and technician" {
   headers = from_ann + "Subject: =?utf-8?Q?F=C3=B6rderband?=\nMessage-ID: <1@example.com>\n"
@@ -166,10 +184,6 @@ test "a malformed message has the same warning when it's forwarded" {
   expect contents.warnings.map(warning => warning.reason) == reasons
 }
 
-fn reasons_for(part: Str) -> List<Text> {
-  read_message(message_with(from_ann, [part])).warnings.map(warning => warning.reason)
-}
-
 test "a file that can't be decoded may be a dump, and has a warning" {
   part = file_part("renamed.bin", sample())
   expect reasons_for(part.replace("base64", "x-rot13"))
@@ -249,27 +263,6 @@ test "a uuencoded dump that's cut off in its first line has a warning" {
 }
 
 // ## However a dump is sent, it's found or there's a warning
-
-type Encoding = base64 | quoted_printable | all_escaped | uuencode | uuencode_with_spaces
-
-fn encoded_part(bytes: [u8], encoding: Encoding) -> Text {
-  (name, body) = match encoding {
-    :base64 => ("base64", codec.base64(bytes) + "\n")
-    :quoted_printable => ("quoted-printable", escaped(bytes, byte => not byte.is_letter()))
-    :all_escaped => ("quoted-printable", escaped(bytes, _ => true))
-    :uuencode => ("x-uuencode", uuencoded(bytes).replace(" ", "`").replace("`644`", " 644 "))
-    :uuencode_with_spaces => ("x-uuencode", uuencoded(bytes))
-  }
-
-  "Content-Type: application/octet-stream\nContent-Transfer-Encoding: {name}\n\n{body}"
-}
-
-fn escaped(bytes: [u8], is_escaped: fn(u8) -> Bool) -> Text {
-  bytes
-      .map(byte => if is_escaped(byte) { "={byte.hex(2).upper_ascii()}" } else { "{Char(byte)}" })
-      .join("")
-    + "=\n"
-}
 
 // Each of these turns a part into another that carries it.
 type Carrier = nested | forwarded(Forwarding)
@@ -418,17 +411,6 @@ fn read_mailbox(text: Str, forwardings: Forwardings = []) -> List<Contents> {
   })
 }
 
-fn Contents.origins_of(self, bytes: [u8]) -> List<(Text?, Date)> {
-  @dumps
-    .filter(found => found.bytes == bytes)
-    .map(found => (found.origin.message.technician, found.origin.message.date))
-}
-
-fn origin_in(headers: Str) -> (Text?, Date) {
-  message = message_of(headers)
-  (message.technician, message.date)
-}
-
 fn Contents.has_unread_dump(self) -> Bool {
   @warnings.any(warning => warning.reason == unread_dump)
 }
@@ -450,9 +432,9 @@ test "a message that's cut off anywhere keeps its own dump, and never gets the n
     )
     all = read_mailbox(text, forwarding.map(how => [how]) else [])
     if all.size == 2 {
-      expect all[1].origins_of(bos_dump()) == [origin_in(from_bo)]
+      expect origins_of(all[1], bos_dump()) == [origin_in(from_bo)]
     } else {
-      expect all[0].origins_of(bos_dump()).is_empty()
+      expect origins_of(all[0], bos_dump()).is_empty()
 
       // If the dump ends up inside a file that can't be decoded, that file's warning stands for it.
       expect all[0].has_unread_dump()
@@ -462,7 +444,7 @@ test "a message that's cut off anywhere keeps its own dump, and never gets the n
     }
 
     if first[..cut].contains("\nBye") {
-      expect all[0].origins_of(sample()) == [origin_in(from_ann)]
+      expect origins_of(all[0], sample()) == [origin_in(from_ann)]
     }
   }
 }
@@ -477,7 +459,7 @@ test "a From line with no time hides no dump either, wherever the message before
   for cut in 0..=first.size {
     all = read_mailbox("{separator}{first[..cut]}From bo@example.com\n{second}")
     expect all.any(contents => {
-      contents.origins_of(bos_dump()) == [origin_in(from_bo)] or not contents.warnings.is_empty()
+      origins_of(contents, bos_dump()) == [origin_in(from_bo)] or not contents.warnings.is_empty()
     })
   }
 }
@@ -501,15 +483,15 @@ test "a pasted message's dump is never the sender's, though one before it is" (
   message = each(from_ann + text, message_with(from_ann, [text]))
   [contents] = read_mailbox(separator + message.replace("\n", each("\n", "\r\n")), forwardings)
     else panic("it's one message")
-  expect contents.origins_of(bos_dump()).is_empty() and contents.has_unread_dump()
-  expect contents.origins_of(sample()) == if has_own { [origin_in(from_ann)] } else { [] }
+  expect origins_of(contents, bos_dump()).is_empty() and contents.has_unread_dump()
+  expect origins_of(contents, sample()) == if has_own { [origin_in(from_ann)] } else { [] }
 }
 
 test "a dump in a saved message that's labeled as text is never its carrier's" {
   label = "Content-Type: text/plain; name=old.eml\n{each("", "Content-Disposition: attachment\n")}"
   header = each(from_bo, "Date: 6 Jan 2027 08:00 +0000\n")
   contents = read_message("{from_ann}{label}\n{header}\n{uuencoded(sample())}")
-  expect contents.origins_of(sample()) == [origin_in(header)] and contents.warnings.is_empty()
+  expect origins_of(contents, sample()) == [origin_in(header)] and contents.warnings.is_empty()
 }
 
 test "a reply that quotes a header and attaches a dump has no warning" (
@@ -531,138 +513,9 @@ test "a reply that quotes a header and attaches a dump has no warning" (
     "\n" + uuencoded(bos_dump()),
   ])
   [contents] = read_mailbox(separator + message, forwardings) else panic("it's one message")
-  expect contents.origins_of(sample()) + contents.origins_of(bos_dump())
+  expect origins_of(contents, sample()) + origins_of(contents, bos_dump())
     == [origin_in(from_ann), origin_in(from_ann)]
   expect contents.warnings.is_empty()
-}
-
-// ## Small slips in an encoding
-
-type Slip = no_padding | half_padding | bare_equals | seven_bit | eight_bit | eight_bit_with_comment
-
-// Returns the encoding's name and the body, first as they should be and then with the slip.
-fn with_and_without(slip: Slip, bytes: [u8]) -> List<(Text, List<u8>)> {
-  base64 = codec.base64(bytes)
-  printable = escaped(bytes, byte => not byte.is_letter() and not byte.is_digit())
-  match slip {
-    :no_padding => [("base64", concat([base64])), ("base64", concat([base64.replace("=", "")]))]
-    :half_padding => [("base64", concat([base64])), ("base64", concat([base64.trim_suffix("=")]))]
-    :bare_equals => [
-      ("quoted-printable", concat([printable])),
-      ("quoted-printable", concat([printable.replace("=3D=", "==")])),
-    ]
-    :seven_bit => [("7bit", copy bytes), ("7-BIT", copy bytes)]
-    :eight_bit => [("8bit", copy bytes), ("8-bit", copy bytes)]
-    :eight_bit_with_comment => [("8bit", copy bytes), ("8-bit (text)", copy bytes)]
-  }
-}
-
-table Payload    | needs_notice: Bool {
-  photo          | false
-  log            | false
-  document       | false
-  whole_dump     | true
-  cut_dump       | true
-  buried_dump    | true
-  archive        | true
-  pgp_text       | true
-  message        | true
-  uuencoded_dump | true
-}
-
-fn Payload.bytes(self) -> List<u8> {
-  match self {
-    :photo => unhex("ffd8ffe03d0a")
-    :log => concat(["kp = 1.5\n"])
-    :document => zipped([("[Content_Types].xml", [])])
-    :whole_dump => dump_of("=!", kp(2))
-    :cut_dump => sample()[..7]
-    :buried_dump => concat(["kp = 1.5\n", sample()])
-    :archive => zipped([("a = b", sample()[1..])])
-    :pgp_text => concat(["kp = 1.5\n-----BEGIN PGP MESSAGE-----\n"])
-    :message => concat([message_with(from_bo + "Subject: kp = 2\n", [sample_part()])])
-    :uuencoded_dump => concat(["kp = 1.5\n", uuencoded(sample())])
-  }
-}
-
-const labels: List<Text> = [
-  "",
-  "Content-Type: text/plain; name=log.txt\n",
-  "Content-Type: application/octet-stream\n",
-  "Content-Type: application/octet-stream; name=old.eml\n",
-  "Content-Type: application/octet-stream; name=a.gpg\n",
-  "Content-Type: message/rfc822\n",
-]
-
-// Each of these is the mail before and after a part.
-const surroundings: List<(Text, Text)> = [
-  ("", ""),
-  ("Content-Type: multipart/mixed; boundary=z\n\n--z\n", "\n--z--\n"),
-  ("Content-Type: multipart/mixed; boundary=z\n\n--z\n\nHello.\n--z\n", "\n--z--\n"),
-  ("Content-Type: multipart/digest; boundary=z\n\n--z\n", "\n--z--\n"),
-  ("Content-Type: message/rfc822\n\nFrom: cy@example.com\n", ""),
-  ("Content-Type: message/rfc822\nContent-Transfer-Encoding: 8-bit\n\n", ""),
-]
-
-// Returns what's found in a part without the slip, and then with it.
-fn read_both_ways(slip: Slip, bytes: [u8], label: Str, around: (Text, Text)) -> List<Contents> {
-  with_and_without(slip, bytes).map(((encoding, body)) => {
-    header = "{label}Content-Transfer-Encoding: {encoding}\n\n"
-    read_message(concat([from_ann, around.0, header, body, around.1]))
-  })
-}
-
-test "a part with a slip is judged as it is without, so the slip hides nothing" (
-  slip: Slip,
-  payload: Payload,
-  tail: List<u8>,
-) {
-  set_time_limit(120s)
-  label = each(labels)
-  around = each(surroundings)
-  [proper, slipped] =
-    read_both_ways(slip, payload.bytes() + tail, label, around) else panic("there are two")
-  claims_to_be_mail = label.contains("rfc822") or (label.is_empty() and around.0.contains("digest"))
-  if payload is :message or not claims_to_be_mail {
-    expect slipped == proper
-  } else {
-    // An attached message that's marked 8-bit is opened as an encoded one is. If it isn't mail at
-    // all, what's in it may then be the carrier's in place of an unknown sender's.
-    expect slipped.dumps.map(found => found.bytes) == proper.dumps.map(found => found.bytes)
-    expect (slipped == Contents {}) == (proper == Contents {})
-  }
-}
-
-test "a dump, an archive or encrypted text with a slip is noticed, and nothing else is" {
-  payload = each(Payload.all)
-  tail = each("", " ", "  ")  // Base64 has a different padding for each.
-  found = read_both_ways(
-    each(Slip.all),
-    concat([payload.bytes(), tail]),
-    each(labels[..3]),
-    surroundings[2],
-  )[1]
-  expect (found != Contents {}) == payload.needs_notice
-}
-
-test "a file that's uuencoded in text marked 8-bit is found" {
-  text = "{from_ann}Content-Transfer-Encoding: {each("7-bit", "8-bit")}\n\n"
-  contents = read_message(text + uuencoded(sample()) + uuencoded("packed", "a.zip"))
-  expect contents.dumps.map(found => found.bytes) == [sample()]
-  expect contents.warnings.map(warning => warning.reason) == ["the archive a.zip wasn't opened"]
-}
-
-test "a header with a stray line loses no field for being marked 8-bit" {
-  header = "Content-Transfer-Encoding: 8-bit\nSubject: Kp\nwrapped badly\n{from_ann}\n"
-  expect read_message(header + uuencoded(sample())).origins_of(sample()) == [origin_in(from_ann)]
-}
-
-test "any other damage or spelling still has a warning" {
-  photo = "Content-Type: image/jpeg\nContent-Transfer-Encoding:"
-  body = each("QUJDR", "QUJD=", "QU?JDRA", "QU-_RA", "QQ=QUJDRA", "QUJDRA===")
-  expect reasons_for("{photo} base64\n\n{body}\n") == [mime.DecodeError.damaged.message]
-  name = each("8 bit", "9-bit", "8-bits", "base-64")
-  expect reasons_for("{photo} {name}\n\nJFIF\n") == [mime.DecodeError.unknown_encoding.message]
 }
 
 // ## A dump that isn't named .qdump

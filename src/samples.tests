@@ -4,6 +4,8 @@ import crc
 import ./dump { Dump, Gain, Name }
 import ./fixed { Fixed, Format }
 
+// ## Values and dumps
+
 // `raw` in the signed format Qm.n.
 pub fn q(m: Int, n: Int, raw: i128) -> Fixed { in_format(true, m, n, raw) }
 
@@ -21,6 +23,8 @@ pub fn kp(raw: i128) -> List<(Name, Fixed)> { [("kp", q(8, 8, raw))] }
 pub fn dump_of(serial: Name, values: [(Name, Fixed)]) -> List<u8> {
   dump.encode(Dump { serial, gains: values.map(((name, value)) => Gain { name, value }) })
 }
+
+// ## Messages and their parts
 
 // A MIME part that attaches a file.
 pub fn file_part(name: Str, bytes: [u8]) -> Text {
@@ -53,6 +57,8 @@ pub fn message_with(headers: Str, parts: [Text]) -> Text {
   text + "--{boundary}--\n"
 }
 
+// ## Encodings and archives
+
 pub fn uuencoded(bytes: [u8], name: Str = "a.qdump") -> Text {
   var text = "begin 644 {name}\n"
   for line in bytes.chunks(45) {
@@ -66,6 +72,27 @@ pub fn uuencoded(bytes: [u8], name: Str = "a.qdump") -> Text {
   }
 
   text + "`\nend\n"
+}
+
+pub type Encoding = base64 | quoted_printable | all_escaped | uuencode | uuencode_with_spaces
+
+pub fn encoded_part(bytes: [u8], encoding: Encoding) -> Text {
+  (name, body) = match encoding {
+    :base64 => ("base64", codec.base64(bytes) + "\n")
+    :quoted_printable => ("quoted-printable", escaped(bytes, byte => not byte.is_letter()))
+    :all_escaped => ("quoted-printable", escaped(bytes, _ => true))
+    :uuencode => ("x-uuencode", uuencoded(bytes).replace(" ", "`").replace("`644`", " 644 "))
+    :uuencode_with_spaces => ("x-uuencode", uuencoded(bytes))
+  }
+
+  "Content-Type: application/octet-stream\nContent-Transfer-Encoding: {name}\n\n{body}"
+}
+
+pub fn escaped(bytes: [u8], is_escaped: fn(u8) -> Bool) -> Text {
+  bytes
+      .map(byte => if is_escaped(byte) { "={byte.hex(2).upper_ascii()}" } else { "{Char(byte)}" })
+      .join("")
+    + "=\n"
 }
 
 // A zip of these names and contents, which aren't compressed.
