@@ -3,7 +3,9 @@ import ./mail {
   Contents, from_ann, from_bo, origin_in, origins_of, read_message, reasons_for, sample,
   sample_part, unhex,
 }
-import ./samples { Encoding, cy, dump_of, escaped, kp, message_with, uuencoded, zipped }
+import ./samples { Encoding, cy, dump_of, escaped, file_part, kp, message_with, uuencoded, zipped }
+
+// ## Small slips
 
 type Slip = no_padding | half_padding | bare_equals | seven_bit | eight_bit | eight_bit_with_comment
 
@@ -122,6 +124,21 @@ test "a file that's uuencoded in text marked 8-bit is found" {
 test "a header with a stray line loses no field for being marked 8-bit" {
   header = "Content-Transfer-Encoding: 8-bit\nSubject: Kp\nwrapped badly\n{from_ann}\n"
   expect origins_of(read_message(header + uuencoded(sample())), sample()) == [origin_in(from_ann)]
+}
+
+// ## Other damage
+
+test "a file that can't be decoded may be a dump, and has a warning" {
+  part = file_part("renamed.bin", sample())
+  expect reasons_for(part.replace("base64", "x-rot13"))
+    == ["a part's Content-Transfer-Encoding isn't known"]
+  expect reasons_for(part.replace("\n\niVFE", "\n\n?VFE"))
+    == ["a part's Base64, quoted-printable or uuencode is damaged"]
+}
+
+test "a dump that can't be decoded is kept, to be listed as unreadable" {
+  contents = read_message(message_with(from_ann, [sample_part().replace("base64", "x-rot13")]))
+  expect contents.dumps.size == 1 and contents.warnings.is_empty()
 }
 
 test "any other damage or spelling still has a warning" {

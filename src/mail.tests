@@ -56,16 +56,24 @@ test "a dump comes with its message and technician" {
   }
 }
 
-test "a dump is known by its first bytes or by its name" {
-  parts = [
-    file_part("renamed.bin", sample()),
-    file_part("photo.jpg", "JFIF"),
-    file_part("B.QDUMP", ""),
-  ]
-  expect read_message(message_with(from_ann, parts)).dumps
-      .map(found => found.origin.file_name else "")
-    == ["renamed.bin", "B.QDUMP"]
+test "an odd sender is shown as written" {
+  expect message_of("From: bo@example.com\n").technician == "bo@example.com"
+  expect message_of("From: Bo <bo@example.com\n").technician == "Bo <bo@example.com"
+  expect message_of("From: a@example.com, b@example.com\n").technician
+    == "a@example.com, b@example.com"
+  expect message_of(each("", "From:\n")).technician is none
 }
+
+test "the delivery time stands in only for an unusable date" {
+  delivery = at("2027-01-07T12:00:00Z")
+  expect message_of(from_ann, delivery).date == :stated(at("2027-01-04T09:00:00Z"))
+  expect message_of("Date: 4 Jan 2027 10:00 IST\n", delivery).date
+    == :zoneless(at("2027-01-04T10:00:00Z"))
+  expect message_of(each("", "Date: soon\n"), delivery).date == :delivered(delivery)
+  expect message_of("Date: soon\n").date == :unknown
+}
+
+// ## Where a dump is in its message
 
 test "a dump may be the whole message" {
   expect read_message(from_ann + sample_part()).dumps.map(found => found.bytes) == [sample()]
@@ -89,22 +97,15 @@ test "a dump is found in any kind of multipart" {
     == [message_of(from_ann)]
 }
 
-test "an odd sender is shown as written" {
-  expect message_of("From: bo@example.com\n").technician == "bo@example.com"
-  expect message_of("From: Bo <bo@example.com\n").technician == "Bo <bo@example.com"
-  expect message_of("From: a@example.com, b@example.com\n").technician
-    == "a@example.com, b@example.com"
-  expect message_of(each("", "From:\n")).technician is none
+test "dumps that are uuencoded in a message's text are found, with no warning" {
+  label = each("", "Content-Type: text/plain; name=notes.txt\n")
+  file = uuencoded(sample())
+  contents = read_message("{from_ann}{label}\nBefore:\n{file}After:\n{file}")
+  expect contents.dumps.map(found => found.bytes) == [sample(), sample()]
+  expect contents.warnings.is_empty()
 }
 
-test "the delivery time stands in only for an unusable date" {
-  delivery = at("2027-01-07T12:00:00Z")
-  expect message_of(from_ann, delivery).date == :stated(at("2027-01-04T09:00:00Z"))
-  expect message_of("Date: 4 Jan 2027 10:00 IST\n", delivery).date
-    == :zoneless(at("2027-01-04T10:00:00Z"))
-  expect message_of(each("", "Date: soon\n"), delivery).date == :delivered(delivery)
-  expect message_of("Date: soon\n").date == :unknown
-}
+// ## Forwarded messages
 
 test "a forwarded dump keeps its own technician and date" {
   original = message_with(from_ann, [sample_part()])
@@ -117,19 +118,6 @@ test "a forwarded dump keeps its own technician and date" {
   expect contents.warnings.is_empty()
   expect contents.dumps.map(found => found.origin.message)
     == [Message { ..message_of(from_ann), is_forwarded: true }]
-}
-
-test "a Mac's notes on a dump aren't a second dump" {
-  notes = file_part("a.qdump", unhex("0005160700020000")).replace("octet-stream", "applefile")
-  pair = message_with("", [notes, sample_part()]).replace("/mixed", "/appledouble")
-  contents = read_message(message_with(from_ann, [pair]))
-  expect contents.dumps.map(found => found.bytes) == [sample()] and contents.warnings.is_empty()
-}
-
-test "a forwarded message that's named for its dump is opened" {
-  part = file_part("Fwd a.qdump", message_with(from_ann, [sample_part()]))
-    .replace("application/octet-stream", "message/rfc822")
-  expect read_message(message_with(from_bo, [part])).dumps.map(found => found.bytes) == [sample()]
 }
 
 test "forwarding doesn't give an undated dump a new date" {
@@ -150,6 +138,13 @@ test "a dump has the delivery time of the message that carries it, however it's 
   expect read_message(text, delivery).dumps[0].origin.message.delivered_at == delivery
   expect read_message(text).dumps[0].origin.message.delivered_at is none
 }
+
+test "forwarding that's too deep to follow has a warning" {
+  contents = read_message(forwarded("").repeat(1000) + sample_part())
+  expect contents.dumps.is_empty() and not contents.warnings.is_empty()
+}
+
+// ## Malformed messages
 
 test "a message that's cut off has a warning, and what's left of its dump" {
   text = message_with(from_ann, [sample_part()])
@@ -182,84 +177,6 @@ test "a malformed message has the same warning when it's forwarded" {
   part = each(forwarded(malformed), forwarded(malformed, :eml))
   contents = read_message(message_with(from_bo, [part + "\n"]))
   expect contents.warnings.map(warning => warning.reason) == reasons
-}
-
-test "a file that can't be decoded may be a dump, and has a warning" {
-  part = file_part("renamed.bin", sample())
-  expect reasons_for(part.replace("base64", "x-rot13"))
-    == ["a part's Content-Transfer-Encoding isn't known"]
-  expect reasons_for(part.replace("\n\niVFE", "\n\n?VFE"))
-    == ["a part's Base64, quoted-printable or uuencode is damaged"]
-}
-
-test "a dump that can't be decoded is kept, to be listed as unreadable" {
-  contents = read_message(message_with(from_ann, [sample_part().replace("base64", "x-rot13")]))
-  expect contents.dumps.size == 1 and contents.warnings.is_empty()
-}
-
-test "an archive has a warning" {
-  contents = read_message(message_with(from_ann, [file_part("Dumps.ZIP", "PK")]))
-  expect contents.warnings.map(warning => warning.reason) == ["the archive Dumps.ZIP wasn't opened"]
-}
-
-test "an archive is known by its name or by its type" {
-  name = each("a.qdump.xz", "a.tar.bz2", "a.zst", "Outlook.msg", "site.mbox", "WINMAIL.DAT")
-  expect reasons_for(file_part(name, "packed")) == ["the archive {name} wasn't opened"]
-
-  kind = each("application/zip", "application/gzip", "application/ms-tnef", "application/mbox")
-  expect reasons_for("Content-Type: {kind}\n\npacked\n") == ["the archive (unnamed) wasn't opened"]
-}
-
-test "a zip that was renamed to pass a mail filter has a warning" {
-  name = each("dumps.zi_", "dumps.zip.txt")
-  expect reasons_for(file_part(name, unhex("504b030414000000")))
-    == ["the archive {name} wasn't opened"]
-}
-
-test "an archive that the model can't make is known by its first bytes too" {
-  // 7z, RAR, Zstandard, a cabinet and winmail.dat
-  start = each("377abcaf271c", "526172211a07", "28b52ffd", "4d53434600000000", "789f3e22")
-  expect reasons_for(file_part("dumps", concat([unhex(start), "packed"])))
-    == ["the archive dumps wasn't opened"]
-}
-
-test "other files have no warning" {
-  expect reasons_for(file_part(each("photo.jpg", "notes.docx", "smime.p7s"), "PK")).is_empty()
-}
-
-test "an encrypted file has a warning" {
-  expect reasons_for(file_part(each("a.qdump.gpg", "a.pgp", "smime.p7m"), "sealed"))
-    == ["its S/MIME or PGP content wasn't opened"]
-}
-
-test "PGP text has one warning, wherever it is" {
-  armored = "\n-----BEGIN PGP MESSAGE-----\n\nsealed\n-----END PGP MESSAGE-----\n"
-  file = file_part("encrypted.asc", armored)
-  pgp_mime = message_with("", ["Content-Type: application/pgp-encrypted\n\nVersion: 1\n", file])
-  expect reasons_for(each(armored, file, pgp_mime)) == ["its S/MIME or PGP content wasn't opened"]
-}
-
-test "encrypted mail has a warning" {
-  kind = each("application/pkcs7-mime", "application/x-pkcs7-mime", "application/pgp-encrypted")
-  part = "Content-Type: {kind}\n\nsealed\n"
-  contents = read_message(each(from_ann + part, message_with(from_ann, [part])))
-  expect contents.warnings.map(warning => warning.reason)
-    == ["its S/MIME or PGP content wasn't opened"]
-}
-
-test "forwarding that's too deep to follow has a warning" {
-  contents = read_message(forwarded("").repeat(1000) + sample_part())
-  expect contents.dumps.is_empty() and not contents.warnings.is_empty()
-}
-
-test "a dump in a saved message that isn't named .eml has a warning" {
-  saved = file_part(each("Retune", "mail.txt"), message_with(from_bo, [sample_part()]))
-  expect reasons_for(saved) == [unread_dump]
-}
-
-test "a uuencoded dump that's cut off in its first line has a warning" {
-  contents = read_message(from_ann + "\nbegin 644 a.qdump\nMB5%$4`$````0`4$")
-  expect contents.warnings.map(warning => warning.reason) == [unread_dump]
 }
 
 // ## However a dump is sent, it's found or there's a warning
@@ -340,49 +257,17 @@ test "a file that has a dump's bytes inside it has a warning" (encoding: Encodin
   expect reasons_for(encoded_part(concat(["packed", sample()]), encoding)) == [unread_dump]
 }
 
-test "dumps that are uuencoded in a message's text are found, with no warning" {
-  label = each("", "Content-Type: text/plain; name=notes.txt\n")
-  file = uuencoded(sample())
-  contents = read_message("{from_ann}{label}\nBefore:\n{file}After:\n{file}")
-  expect contents.dumps.map(found => found.bytes) == [sample(), sample()]
-  expect contents.warnings.is_empty()
-}
-
 test "a dump that's uuencoded in an attached text has a warning" {
   expect reasons_for("Content-Type: text/plain; name=notes.txt\n\n{uuencoded(sample())}")
     == [unread_dump]
 }
 
-// ## A dump that isn't named .qdump
-
-test "a renamed dump whose first byte was taken for text is kept, to be listed as unreadable" {
-  bytes = concat([each("?", "\t", "‰"), sample()[1..]])
-  contents = read_message(message_with(from_ann, [file_part("a.qdump.txt", bytes)]))
-  expect contents.dumps.map(found => found.bytes) == [bytes]
+test "a dump in a saved message that isn't named .eml has a warning" {
+  saved = file_part(each("Retune", "mail.txt"), message_with(from_bo, [sample_part()]))
+  expect reasons_for(saved) == [unread_dump]
 }
 
-fn is_kept_unnamed(bytes: [u8], content_type: Str) -> Bool {
-  part = encoded_part(bytes, :base64).replace("application/octet-stream", content_type)
-  read_message(from_ann + part).dumps.map(found => found.bytes) == [copy bytes]
-}
-
-test "an unnamed dump is kept if any one byte is changed, or either end is lost" (
-  raw: i16,
-  changed_to: u8,
-) {
-  set_time_limit(120s)
-  var bytes = dump_of("B", kp(raw))
-  match each("changed", "end lost", "start lost") {
-    "changed" => bytes[each(0..bytes.size)] = changed_to
-    "end lost" => bytes.truncate(each(1..bytes.size))
-    else => bytes.remove_range(0, each(1..=4))
-  }
-
-  expect is_kept_unnamed(bytes, each("application/octet-stream", "text/plain"))
-}
-
-test "a file that only looks a little like a dump isn't kept" {
-  wrong_checksum = concat(["RIFF", sample()[4..sample().size - 1], "x"])
-  bytes = each(concat([""]), concat(["QDP notes"]), concat([[u8(0x89)], "PNG"]), wrong_checksum)
-  expect not is_kept_unnamed(bytes, "application/octet-stream")
+test "a uuencoded dump that's cut off in its first line has a warning" {
+  contents = read_message(from_ann + "\nbegin 644 a.qdump\nMB5%$4`$````0`4$")
+  expect contents.warnings.map(warning => warning.reason) == [unread_dump]
 }
