@@ -1,9 +1,9 @@
 import codec
 import ./mail {
   Contents, from_ann, from_bo, origin_in, origins_of, read_message, reasons_for, sample,
-  sample_part, unhex,
+  sample_part,
 }
-import ./samples { Encoding, cy, dump_of, escaped, file_part, kp, message_with, uuencoded, zipped }
+import ./samples { dump_of, escaped, file_part, kp, message_with, unhex, uuencoded, zipped }
 
 // ## Small slips
 

@@ -10,7 +10,6 @@ pub const from_ann = "From: Ann Lee <ann@example.com>\nDate: Mon, 4 Jan 2027 10:
 pub const from_bo = "From: bo@example.com\nDate: Wed, 6 Jan 2027 08:00:00 +0000\n"
 
 pub fn at(text: Str) -> Moment { time.parse(text) else panic("the test has a bad time") }
-pub fn unhex(text: Str) -> List<u8> { codec.from_hex(text) else panic("the test has bad hex") }
 pub fn sample() -> List<u8> { dump_of("A", kp(1)) }
 pub fn sample_part() -> Text { file_part("a.qdump", sample()) }
 

@@ -60,6 +60,12 @@ test "input that can't be used exits with 2, and prints no report" with scenario
   })
 }
 
+test "a file that isn't a mailbox is refused by its name" with scenarios {
+  with_tool("These are my notes, and not a mailbox.\n", "AX-1 kp Q8.8 1.5\n", () => {
+    expect run_command("mail ref") == refusal("mail: {mbox.FormatError {}}")
+  })
+}
+
 test "a reader that goes away ends the tool with 141" with scenarios {
   with_tool(example_mailbox, example_reference, () => {
     process = start_command("mail ref")

@@ -59,6 +59,8 @@ pub fn message_with(headers: Str, parts: [Text]) -> Text {
 
 // ## Encodings and archives
 
+pub fn unhex(text: Str) -> List<u8> { codec.from_hex(text) else panic("the test has bad hex") }
+
 pub fn uuencoded(bytes: [u8], name: Str = "a.qdump") -> Text {
   var text = "begin 644 {name}\n"
   for line in bytes.chunks(45) {

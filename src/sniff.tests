@@ -1,5 +1,5 @@
-import ./mail { from_ann, from_bo, read_message, reasons_for, sample, sample_part, unhex }
-import ./samples { dump_of, encoded_part, file_part, kp, message_with }
+import ./mail { from_ann, from_bo, read_message, reasons_for, sample, sample_part }
+import ./samples { dump_of, encoded_part, file_part, kp, message_with, unhex }
 
 // ## Dumps
 

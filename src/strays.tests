@@ -3,8 +3,8 @@ import ./mail {
   read_message, sample, sample_part, unread_dump,
 }
 import ./samples {
-  Encoding, Forwarding, bo, dump_of, encoded_part, file_part, forwarded, from_line, kp,
-  message_with, uuencoded,
+  Encoding, Forwarding, dump_of, encoded_part, file_part, forwarded, from_line, kp, message_with,
+  uuencoded,
 }
 
 const separator = from_line("Thu Jan  7 12:00:00 2027")

@@ -1,7 +1,65 @@
-// Whole reports on profiles, design values and ranges.
+// Whole reports on exact values, profiles, design values and ranges.
 import server/scenarios { run_command, write_file }
 import ../main { expect_report, refusal, with_tool }
-import ../samples { ann_lee, bo_madsen, dump_part, q, sent_on, uq }
+import ../samples { ann, ann_lee, bo_madsen, dump_part, q, sent_on, uq }
+
+// ## Formats and values
+
+test "decimals and words are compared exactly, and a difference has every digit" with scenarios {
+  messages = [
+    sent_on(4, ann, [
+      dump_part("ann", "AX-1", [
+        ("minus", q(2, 62, -0x5000_0000_0000_0000)),
+        ("half", q(1, 1, 1)),
+        ("bit", q(1, 63, 0x4000_0000_0000_0000)),
+        ("far", uq(64, 0, 0xffff_ffff_ffff_ffff)),
+        ("low", q(64, 0, -0x8000_0000_0000_0000)),
+        ("sign", q(8, 8, -0x180)),
+      ]),
+    ]),
+  ]
+  values = """
+    # as commissioned
+    AX-1 minus Q8.8 0xFEC0
+    AX-1 half UQ0.64 0x8000000000000000  # a half
+    AX-1 bit UQ0.64 0x8000000000000001
+
+    AX-1 far UQ0.64 0x1
+    AX-1 low UQ64.0 18446744073709551615
+    AX-1 sign Q8.8 +001.50
+
+    """
+  expected = """
+    Drive AX-1: 4 deviations
+      file        ann.qdump
+      message     1
+      technician  Ann <ann@example.com>
+      date        2027-01-04 09:00:00 UTC
+      gain bit
+        dump        0.5 (Q1.63)
+        reference   0.5000000000000000000542101086242752217003726400434970855712890625 (UQ0.64)
+        difference  -0.0000000000000000000542101086242752217003726400434970855712890625
+      gain far
+        dump        18446744073709551615 (UQ64.0)
+        reference   0.0000000000000000000542101086242752217003726400434970855712890625 (UQ0.64)
+        difference  +18446744073709551614.9999999999999999999457898913757247782996273599565029144287109375
+      gain low
+        dump        -9223372036854775808 (Q64.0)
+        reference   18446744073709551615 (UQ64.0)
+        difference  -27670116110564327423
+      gain sign
+        dump        -1.5 (Q8.8)
+        reference   1.5 (Q8.8)
+        difference  -3
+
+    Summary
+      messages    1
+      drives      0 of 1 matching the reference
+      dumps       1 latest, 0 superseded, 0 unreadable
+
+    """
+  expect_report(messages, 1, expected, values.replace("\n", "\r\n"))
+}
 
 // ## Profiles
 
