@@ -2,11 +2,75 @@
 import server/scenarios { run_command }
 import ../main { expect_report, with_tool }
 import ../samples {
-  ann, bo, cy, dated, delivered, dump_of, dump_part, file_part, from_line, heading, kp, sent_on,
-  uuencoded, zipped,
+  ann, bo, cy, dated, delivered, dump_of, dump_part, file_part, from_line, heading, kp,
+  message_with, sent_on, unhex, uuencoded, zipped,
 }
 
 // ## Files that aren't opened
+
+test "each kind of mail that isn't opened is listed with its reason" with scenarios {
+  saved = message_with(dated(bo, "5 Jan 2027 10:00:00"), [dump_part("bo", "AX-1", kp(0x200))])
+  di = "From: Di <di@example.com>\n"
+  ed = "From: Ed <ed@example.com>\n"
+  messages = [
+    delivered("Mon Jan  4 10:00:05 2027", dated(ann, "4 Jan 2027 10:00:00"), [
+      dump_part("ann", "AX-1", kp(0x180)),
+    ]),
+    delivered("Tue Jan  5 10:00:05 2027", dated(bo, "5 Jan 2027 10:00:00"), [
+      file_part("Dumps.ZIP", "packed"),
+      file_part("dumps", concat([unhex("377abcaf271c"), "packed"])),
+      file_part("image001.emz", concat([unhex("1f8b08"), "a logo"])),
+    ]),
+    from_line("Wed Jan  6 10:00:05 2027")
+      + dated(cy, "6 Jan 2027 10:00:00")
+      + "\n-----BEGIN PGP MESSAGE-----\n\nsealed\n-----END PGP MESSAGE-----\n\n",
+    delivered("Thu Jan  7 10:00:05 2027", dated(di, "7 Jan 2027 10:00:00"), [
+      file_part("Retune", saved),
+    ]),
+    delivered("Thu Jan  7 10:00:05 2027", dated(ed, "7 Jan 2027 10:00:00"), [
+      file_part("notes.bin", "notes").replace("base64", "x-rot13"),
+    ]),
+  ]
+  expected = """
+    Drive AX-1: matches the reference
+      file        ann.qdump
+      message     1
+      technician  Ann <ann@example.com>
+      date        2027-01-04 10:00:00 UTC
+
+    Dumps may have been missed: the archive Dumps.ZIP wasn't opened
+      message     2
+      technician  Bo <bo@example.com>
+      date        2027-01-05 10:00:00 UTC
+
+    Dumps may have been missed: the archive dumps wasn't opened
+      message     2
+      technician  Bo <bo@example.com>
+      date        2027-01-05 10:00:00 UTC
+
+    Dumps may have been missed: its S/MIME or PGP content wasn't opened
+      message     3
+      technician  Cy <cy@example.com>
+      date        2027-01-06 10:00:00 UTC
+
+    Dumps may have been missed: it has a dump that isn't attached in a way that can be read
+      message     4
+      technician  Di <di@example.com>
+      date        2027-01-07 10:00:00 UTC
+
+    Dumps may have been missed: a part's Content-Transfer-Encoding isn't known
+      message     5
+      technician  Ed <ed@example.com>
+      date        2027-01-07 10:00:00 UTC
+
+    Summary
+      messages    5
+      drives      1 of 1 matching the reference
+      dumps       1 latest, 0 superseded, 0 unreadable
+
+    """
+  expect_report(messages, 1, expected, "AX-1 kp Q8.8 1.5\n")
+}
 
 test "a renamed zip needs attention though it holds a Word file, and that file doesn't"
     with scenarios {
@@ -136,4 +200,39 @@ test "a message that the one before it has swallowed needs attention" with scena
     outcome = run_command("mail ref")
     expect outcome.exit_code == 1 and outcome.stdout.count("Dumps may have been missed") == 1
   })
+}
+
+test "a dump with two senders is shown with the first, and needs attention" with scenarios {
+  headers = dated(cy, "3 Jan 2027 10:00:00") + dated(bo, "5 Jan 2027 10:00:00")
+  messages = [
+    delivered("Mon Jan  4 10:00:05 2027", dated(ann, "4 Jan 2027 10:00:00"), [
+      dump_part("ann", "AX-1", kp(0x180)),
+    ]),
+    delivered("Sun Jan  3 10:00:05 2027", headers, [dump_part("bo", "AX-1", kp(0x200))]),
+  ]
+  expected = """
+    Drive AX-1: matches the reference
+      file        ann.qdump
+      message     1
+      technician  Ann <ann@example.com>
+      date        2027-01-04 10:00:00 UTC
+
+    Superseded: drive AX-1, by message 1
+      file        bo.qdump
+      message     2
+      technician  Cy <cy@example.com>
+      date        2027-01-03 10:00:00 UTC
+
+    Dumps may have been missed: it has two senders or dates, so it may be two messages run together
+      message     2
+      technician  Cy <cy@example.com>
+      date        2027-01-03 10:00:00 UTC
+
+    Summary
+      messages    2
+      drives      1 of 1 matching the reference
+      dumps       1 latest, 1 superseded, 0 unreadable
+
+    """
+  expect_report(messages, 1, expected, "AX-1 kp Q8.8 1.5\n")
 }

@@ -3,7 +3,9 @@ import server/scenarios { CommandResult, run_command }
 import ../dump { Name }
 import ../fixed { Fixed }
 import ../main { refusal, with_tool }
-import ../samples { ann_lee, bo_madsen, dump_of, dump_part, file_part, q, sent_on }
+import ../samples {
+  ann, ann_lee, bo, bo_madsen, cy, dated, delivered, dump_of, dump_part, file_part, kp, q, sent_on,
+}
 
 const conveyors = """
   profile conveyor speed.kp within 1.4..1.6
@@ -176,6 +178,51 @@ test "the drive's unreadable dump is listed, and needs attention" with scenarios
 
     """
   with_tool(messages.join(""), conveyors, () => {
+    expect run_command("mail ref --drive AX-1") == CommandResult { exit_code: 1, stdout }
+  })
+}
+
+test "another drive's unreadable dump and an archive are listed, and need attention"
+    with scenarios {
+  two = dump_of("AX-2", kp(0x200))
+  messages = [
+    delivered("Mon Jan  4 10:00:05 2027", dated(ann, "4 Jan 2027 10:00:00"), [
+      dump_part("ann", "AX-1", kp(0x180)),
+    ]),
+    delivered("Tue Jan  5 10:00:05 2027", dated(bo, "5 Jan 2027 10:00:00"), [
+      file_part("two.qdump", two[..two.size - 2]),
+      dump_part("three", "AX-3", kp(0x200)),
+    ]),
+    delivered("Wed Jan  6 10:00:05 2027", dated(cy, "6 Jan 2027 10:00:00"), [
+      file_part("site.zip", "packed"),
+    ]),
+  ]
+  stdout = """
+    Drive AX-1: matches the reference
+      file        ann.qdump
+      message     1
+      technician  Ann <ann@example.com>
+      date        2027-01-04 10:00:00 UTC
+
+    Unreadable: it's truncated
+      drive       AX-2 (unverified)
+      file        two.qdump
+      message     2
+      technician  Bo <bo@example.com>
+      date        2027-01-05 10:00:00 UTC
+
+    Dumps may have been missed: the archive site.zip wasn't opened
+      message     3
+      technician  Cy <cy@example.com>
+      date        2027-01-06 10:00:00 UTC
+
+    Summary
+      messages    3
+      drives      1 of 1 matching the reference
+      dumps       1 latest, 0 superseded, 1 unreadable
+
+    """
+  with_tool(messages.join(""), "AX-1 kp Q8.8 1.5\nAX-2 kp Q8.8 1.5\nAX-3 kp Q8.8 1.5\n", () => {
     expect run_command("mail ref --drive AX-1") == CommandResult { exit_code: 1, stdout }
   })
 }
