@@ -65,7 +65,7 @@ pub fn read(stored: mbox.Message, number: Int) -> Contents {
 
   var warnings = List<Warning>()
   dumps = dumps_in_message(message, root, problems, 0, edit warnings)
-  if not dumps.is_empty() and has_two_origins(root.headers) {
+  if not dumps.is_empty() and strays.has_two_origins(root.headers) {
     warn_once(edit warnings, message, two_origins)
   }
 
@@ -73,11 +73,6 @@ pub fn read(stored: mbox.Message, number: Int) -> Contents {
 }
 
 // ## Describing a message
-
-// A message that's cut off in its header takes in the header of the next.
-fn has_two_origins(headers: mime.Headers) -> Bool {
-  Set.of(headers.get_all("from")).size > 1 or Set.of(headers.get_all("date")).size > 1
-}
 
 fn describe(headers: mime.Headers, number: Int, delivered_at: Moment?) -> Message {
   Message {

@@ -1,4 +1,4 @@
-// Finds the files that look attached to a message, but belong to another one that's inside it.
+// Sees where a message has another run into it or pasted in it, and which files are that other's.
 import extra/mbox
 import extra/mime
 import ./mailbox
@@ -45,6 +45,12 @@ fn pasted_spans(part: mime.Part) -> List<Span> {
 }
 
 // ## A message that has run into this one
+
+// A message that's cut off in its header takes in the header of the next. Unlike a From line, this
+// doesn't show where the next one begins, so it makes no file a stray.
+pub fn has_two_origins(headers: mime.Headers) -> Bool {
+  Set.of(headers.get_all("from")).size > 1 or Set.of(headers.get_all("date")).size > 1
+}
 
 fn find_run_in(message: mime.Part) -> Int? {
   if from_lines(message.headers.raw).any(line => line.interrupts) { return message.start }
