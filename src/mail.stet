@@ -1,16 +1,10 @@
 // Finds the dumps that are attached to a message, and who sent them when.
-import zone
 import extra/mbox
 import extra/mime
+import ./dates { Date }
 import ./message_files { File }
 import ./sniff
 import ./strays
-
-pub type Date =
-  | stated(Moment)
-  | zoneless(Moment)   // The Date header has no known zone, so it's read as UTC.
-  | delivered(Moment)  // There's no usable Date header, so this is the mailbox's delivery time.
-  | unknown
 
 // A forwarded message has its own sender and date, and the number and delivery time of the message
 // that carries it.
@@ -37,13 +31,6 @@ pub data Contents { dumps: List<Attachment> = [], warnings: List<Warning> = [] }
 pub const unread_dump = "it has a dump that isn't attached in a way that can be read"
 const two_origins = "it has two senders or dates, so it may be two messages run together"
 const sealed_content = "its S/MIME or PGP content wasn't opened"
-
-pub fn Date.moment(self) -> Moment? {
-  match self {
-    :stated(moment) | :zoneless(moment) | :delivered(moment) => moment
-    :unknown => none
-  }
-}
 
 spec fn are_dumps_from(number: Int, dumps: [Attachment]) -> Bool {
   dumps.all(found => found.origin.message.number == number)
@@ -80,7 +67,7 @@ fn describe(headers: mime.Headers, number: Int, delivered_at: Moment?) -> Messag
     technician: sender(headers),
     subject: headers.get_text("subject"),
     id: mime.parse_message_ids(headers.get("message-id") else []).first(),
-    date: header_date(headers),
+    date: headers.get_text("date").map(field => dates.parse_header(field)) else :unknown,
     delivered_at,
   }
 }
@@ -94,14 +81,6 @@ fn sender(headers: mime.Headers) -> Text? {
   if field.is_empty() { return none }
   [mailbox] = mime.parse_mailboxes_lossy(field) else return mime.decode_header_text(field)
   if mailbox.name.is_empty() { mailbox.address } else { "{mailbox.name} <{mailbox.address}>" }
-}
-
-fn header_date(headers: mime.Headers) -> Date {
-  field = headers.get_text("date") else return :unknown
-  var parsed = zone.parse_email_date(field) else return :unknown
-  if parsed.moment() is some(moment) { return :stated(moment) }
-  parsed.offset = 0
-  if parsed.moment() is some(moment) { :zoneless(moment) } else { :unknown }
 }
 
 // ## Searching a message

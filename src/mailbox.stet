@@ -1,8 +1,8 @@
 // Splits a mailbox into messages, each with the delivery time on its From line.
 import streams
 import system
-import zone
 import extra/mbox
+import ./dates
 
 // An `mbox.Reader` reads only two forms of time, and doesn't give the From line. So `input` has a
 // copy of the mailbox, from the next message's From line to as far as that reader has read.
@@ -44,7 +44,7 @@ const max_time_words = 11
 fn delivery_time(from_line: [u8]) -> Moment? {
   words = words_of(from_line)
   for start in max(2, words.size - max_time_words)..words.size {
-    if parse_time(words[start..]) is some(moment) { return moment }
+    if dates.parse_delivery(words[start..].join(" ")) is some(moment) { return moment }
   }
 
   none
@@ -53,16 +53,7 @@ fn delivery_time(from_line: [u8]) -> Moment? {
 // Whether the sender is one word, and the rest of the line is a time.
 pub fn has_just_sender_and_time(from_line: [u8]) -> Bool {
   words = words_of(from_line)
-  words.size > 2 and parse_time(words[2..]) is not none
+  words.size > 2 and dates.parse_delivery(words[2..].join(" ")) is not none
 }
 
 fn words_of(line: [u8]) -> List<Text> { line.words().map(word => word.utf8_lossy()) }
-
-// Reads a date with a time of day, as in a Date header. A zone that's missing or unknown is UTC.
-fn parse_time(words: [Text]) -> Moment? {
-  text = words.join(" ")
-  if not text.has(':') { return none }
-  var parsed = try zone.parse_email_date(text)
-  parsed.offset = parsed.offset else 0
-  parsed.moment()
-}

@@ -1,6 +1,7 @@
 // Words the findings.
 import printf
 import time
+import ./dates { Date }
 import ./deviations { Deviation }
 import ./doubt { Doubt }
 import ./dump { Name }
@@ -268,7 +269,7 @@ fn message_lines(message: Message) -> Text {
     + field("date", describe_date(message.date))
 }
 
-fn describe_date(date: mail.Date) -> Text {
+fn describe_date(date: Date) -> Text {
   match date {
     :stated(moment) => in_utc(moment)
     :zoneless(moment) => "{in_utc(moment)} (assumed, as the message has no known time zone)"
