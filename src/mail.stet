@@ -2,8 +2,8 @@
 import extra/mbox
 import extra/mime
 import ./dates { Date }
+import ./dump_marks
 import ./message_files { File }
-import ./sniff
 import ./strays
 
 // A forwarded message has its own sender and date, and the number and delivery time of the message
@@ -121,7 +121,7 @@ fn dumps_in_message(
   }
 
   // A dump that no file accounts for is in text, in a header or between the parts.
-  if has_stray_dump or sniff.count_dumps(root.body) > accounted_for {
+  if has_stray_dump or dump_marks.count(root.body) > accounted_for {
     warn_once(edit warnings, message, unread_dump)
   }
 

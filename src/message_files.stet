@@ -1,6 +1,7 @@
 // Says which of a message's parts are files, and what each one holds.
 import system
 import extra/mime
+import ./dump_marks
 import ./encodings
 import ./sniff { Kind, Label }
 
@@ -73,9 +74,9 @@ pub fn File.new(part: mime.Part) -> File {
 // for itself, a file that's opened or warned of for all that's in it, and any other for none.
 pub fn File.dumps_accounted_for(self) -> Int {
   match @kind {
-    :dump => if sniff.starts_with_dump(@bytes) { min(sniff.count_dumps(@part.body), 1) } else { 0 }
+    :dump => if dump_marks.may_begin(@bytes) { min(dump_marks.count(@part.body), 1) } else { 0 }
     :other if @damage is none => 0
-    :message | :archive | :sealed | :encoded_dump | :other => sniff.count_dumps(@part.body)
+    :message | :archive | :sealed | :encoded_dump | :other => dump_marks.count(@part.body)
   }
 }
 

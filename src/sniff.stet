@@ -1,6 +1,7 @@
 // Tells what a file is, from its label and its bytes.
 import extra/mime
 import ./dump
+import ./dump_marks
 
 pub type Kind =
   | dump  // It may be damaged.
@@ -26,7 +27,7 @@ pub fn kind_of(label: Label, bytes: [u8], encoding: mime.Encoding) -> Kind {
   }
 
   if sealed_files.has(label) or bytes.contains("-----BEGIN PGP MESSAGE-----") { return :sealed }
-  if encoding is not :identity and count_dumps(bytes) > 0 { :encoded_dump } else { :other }
+  if encoding is not :identity and dump_marks.count(bytes) > 0 { :encoded_dump } else { :other }
 }
 
 // ## Labels
@@ -77,35 +78,6 @@ fn Label.is_dump(self) -> Bool {
 }
 
 // ## First bytes
-
-// A dump's first six bytes, as they are and in each transfer encoding. They're the magic, the
-// version and the top byte of the size. With fewer, photos would match by chance.
-const dump_starts: List<List<u8>> = [
-  [0x89, 'Q', 'D', 'P', 1, 0],
-  copy "iVFEUAEA".bytes,            // Base64
-  copy "=89QDP=01=00".bytes,        // quoted-printable
-  copy "=89=51=44=50=01=00".bytes,  // the same, with every byte escaped
-  copy "B5%$4`$`".bytes,            // uuencode
-  copy "B5%$4 $ ".bytes,            // the same, with a space for zero
-]
-
-// Whether the bytes, once they're encoded, may begin as a dump does. Uuencode pads them with zeros.
-pub fn starts_with_dump(bytes: [u8]) -> Bool {
-  bytes == dump_starts[0][..5] or dump_starts.any(start => bytes.starts_with(start))
-}
-
-// Counts the dumps that begin anywhere in `bytes`, whether they're encoded or not.
-pub fn count_dumps(bytes: [u8]) -> Int { dump_starts.sum(start => count(bytes, start)) }
-
-fn count(bytes: [u8], start: [u8]) -> Int {
-  var rest = bytes, found = 0
-  while rest.cut_bytes(start).1 is some(after) {
-    found += 1
-    rest = after
-  }
-
-  found
-}
 
 const archive_starts: List<List<u8>> = [
   [0x1f, 0x8b, 8],                     // gzip

@@ -1,8 +1,8 @@
 // Sees where a message has another run into it or pasted in it, and which files are that other's.
 import extra/mbox
 import extra/mime
+import ./dump_marks
 import ./mailbox
-import ./sniff
 
 // All offsets are counted as a part's are.
 data Span { start: Int, end: Int }
@@ -30,7 +30,7 @@ pub fn Strays.has(self, file: mime.Part) -> Bool {
 // The decoder skips lines of text, so a file that begins before `at` may give a dump from after it.
 fn is_uuencoded_after(file: mime.Part, at: Int) -> Bool {
   at < file.body_start
-    or (at < file.end and sniff.count_dumps(file.body[at - file.body_start..]) > 0)
+    or (at < file.end and dump_marks.count(file.body[at - file.body_start..]) > 0)
 }
 
 fn pasted_spans(part: mime.Part) -> List<Span> {
