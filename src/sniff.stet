@@ -2,6 +2,7 @@
 import extra/mime
 import ./dump
 import ./dump_marks
+import ./zip_entries
 
 pub type Kind =
   | dump  // It may be damaged.
@@ -89,11 +90,10 @@ const archive_starts: List<List<u8>> = [
   [0x78, 0x9f, 0x3e, 0x22],            // winmail.dat
 ]
 
-const zip_start: [u8; 4] = ['P', 'K', 3, 4]
 const office_entry = "[Content_Types].xml"
 
 fn is_packed(bytes: [u8]) -> Bool {
-  if bytes.starts_with(zip_start) {
+  if zip_entries.is_zip(bytes) {
     return not is_document(bytes) or bytes.lower_ascii().contains(".qdump")
   }
 
@@ -104,35 +104,6 @@ fn is_packed(bytes: [u8]) -> Bool {
 // Office's and OpenDocument's files are zips, each with an entry of a fixed name. It has to be the
 // zip's own, since a document that's packed in an archive shows that name too.
 fn is_document(zip: [u8]) -> Bool {
-  first = name_at(zip, 30, zip.le16(26))
-  first == "mimetype".bytes or first == office_entry.bytes or lists_entry(zip, office_entry)
-}
-
-fn name_at(bytes: [u8], at: Int, size: u16?) -> [u8]? { bytes.slice(at, at + try size) }
-
-fn lists_entry(zip: [u8], name: [u8]) -> Bool {
-  records = directory(zip) else return false
-  var at = 0
-  while records.le16(at + 28) is some(name_size) {
-    if name_at(records, at + 46, name_size) == name { return true }
-    extra_size = records.le16(at + 30) else break
-    comment_size = records.le16(at + 32) else break
-    at += 46 + Int(name_size) + extra_size + comment_size
-  }
-
-  false
-}
-
-// Returns the zip's central directory, which its last end record points to. If the zip is cut off,
-// that record may be an inner zip's, whose directory then isn't where it says.
-fn directory(zip: [u8]) -> [u8]? {
-  for at in reverse 0..zip.size {
-    if not zip[at..].starts_with("PK\x05\x06") { continue }
-    start = Int(try zip.le32(at + 16))
-    end = start + try zip.le32(at + 12)
-    is_in_place = end == at or zip.slice(end, end + 4) == "PK\x06\x06".bytes  // Zip64's end record
-    return if is_in_place { zip.slice(start, end) } else { none }
-  }
-
-  none
+  first = zip_entries.first_name(zip)
+  first == "mimetype".bytes or first == office_entry.bytes or zip_entries.has(zip, office_entry)
 }
