@@ -57,14 +57,6 @@ proof fn leading_zeros_are_spare(count: Int, digits: [u8]) {
   claim value_of_digits(repeated_byte('0', count) + digits, 10) == value_of_digits(digits, 10)
 }
 
-proof fn coarser_steps(text: [u8], raw: Int, bits: Int) {
-  require 0 <= bits <= 64, is_decimal_of(text, raw * power(2, 64 - bits), power(2, 64))
-  claim is_decimal_of(text, raw, power(2, bits))
-
-  big.exponents_add(2, bits, 64 - bits)
-  same_fraction(text, raw * power(2, 64 - bits), power(2, 64), raw, power(2, bits))
-}
-
 // A decimal for a / p is one for b / q too, if they're the same number.
 proof fn same_fraction(text: [u8], a: Int, p: Int, b: Int, q: Int) {
   require p > 0, a * q == b * p, is_decimal_of(text, a, p)

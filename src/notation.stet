@@ -1,6 +1,6 @@
 // Q formats and their values as text. Every fixed-point value has a finite decimal form, so nothing
 // here rounds.
-part numerals, digit_lemmas
+part decimals, numerals, digit_lemmas
 
 import big { Integer, Nat, power }
 import ./fixed { Bits, Fixed, Format, Raw }
@@ -12,40 +12,6 @@ pub table ValueError | message: Str {
 }
 
 // ## What a text means, for claims
-
-spec fn are_digits(text: [u8], radix: Int) -> Bool {
-  text.size > 0 and every byte in text { digit_of(byte) < radix }
-}
-
-// WHOLE.FRACTION is exactly numerator / denominator. The two are cross-multiplied, so nothing
-// rounds.
-spec fn is_quotient(whole: [u8], fraction: [u8], numerator: Int, denominator: Int) -> Bool {
-  scale = power(10, fraction.size)
-  (value_of_digits(whole, 10) * scale + value_of_digits(fraction, 10)) * denominator
-    == numerator * scale
-}
-
-spec fn is_unsigned_decimal_of(text: [u8], numerator: Int, denominator: Int) -> Bool {
-  (whole, after_point) = text.cut('.')
-  are_digits(whole, 10) and match after_point {
-    some(fraction) =>
-      are_digits(fraction, 10) and is_quotient(whole, fraction, numerator, denominator)
-    none => is_quotient(whole, [], numerator, denominator)
-  }
-}
-
-// The text is a decimal whose true value is numerator / denominator.
-pub spec fn is_decimal_of(text: [u8], numerator: Int, denominator: Int) -> Bool {
-  if text.starts_with("-") {
-    return is_unsigned_decimal_of(text[1..], -numerator, denominator)
-  }
-
-  is_unsigned_decimal_of(
-    if text.starts_with("+") { text[1..] } else { text },
-    numerator,
-    denominator,
-  )
-}
 
 // The hexadecimal digits are the two's complement of `raw`, in the format's width.
 spec fn is_word_of(digits: [u8], raw: Int, format: Format) -> Bool {
@@ -96,17 +62,18 @@ pub fn parse_format(name: Str) -> Format? {
 pub fn decimal(value: Fixed) -> Text {
   claim is_decimal_of(result, value.raw, steps_in_one(value.format))
 
-  text = decimal_of_steps(in_finest_steps(value))
-  proof coarser_steps(text, value.raw, value.format.fraction_bits)
-  text
+  exact_decimal(Integer.from_i128(value.raw), value.format.fraction_bits, 0)
 }
 
 // Returns a - b, with its sign. This can take 130 bits, so it isn't a Fixed.
 pub fn difference(a: Fixed, b: Fixed) -> Text {
   claim is_decimal_of(result, times_2_64(a) - times_2_64(b), power(2, 64))
 
-  steps = in_finest_steps(a).sub(in_finest_steps(b))
-  (if steps.sign() > 0 { "+" } else { "" }) + decimal_of_steps(steps)
+  Offset {
+    units: in_finest_steps(a).sub(in_finest_steps(b)),
+    bits: fixed.max_width,
+    places: 0,
+  }.text()
 }
 
 // Reads a decimal such as -1.25, or the format's own bits in hexadecimal, such as 0xFEC0.
@@ -133,68 +100,6 @@ fn in_finest_steps(value: Fixed) -> Integer {
 
   magnitude = Nat.from_u64(u64(value.raw.abs())).shl(fixed.max_width - value.format.fraction_bits)
   Integer.from_sign_and_magnitude(value.raw < 0, magnitude)
-}
-
-const five_to_max_width: Nat = Nat.from_u64(5).pow(fixed.max_width)
-
-// steps / 2^64 is steps * 5^64 / 10^64.
-fn decimal_of_steps(steps: Integer) -> Text {
-  claim is_decimal_of(result, steps.value(), power(2, 64))
-  claim if steps.value() > 0 { digit_of(result[0]) < 10 }
-
-  signed_with_point(steps.negative, steps.magnitude.mul(five_to_max_width), fixed.max_width)
-}
-
-fn signed_with_point(is_negative: Bool, magnitude: Nat, places: Size) -> Text {
-  claim is_decimal_of(
-    result,
-    if is_negative { -magnitude.value() } else { magnitude.value() },
-    power(10, places),
-  )
-  claim is_negative or digit_of(result[0]) < 10
-
-  text = with_point(magnitude, places)
-  if is_negative { "-{text}" } else { text }
-}
-
-// Puts the point `places` digits from the right.
-fn with_point(number: Nat, places: Size) -> Text {
-  claim is_unsigned_decimal_of(result, number.value(), power(10, places))
-  claim result.size > 0 and digit_of(result[0]) < 10
-
-  digits = padded_digits(number, places + 1)
-  point = digits.size - places
-  whole = digits[..point]
-  fraction = without_trailing_zeros(digits[point..])
-  proof digits_join(whole, digits[point..])
-  prove is_quotient(whole, digits[point..], number.value(), power(10, places))
-  proof trailing_zeros_are_spare(
-    whole,
-    digits[point..],
-    fraction.size,
-    number.value(),
-    power(10, places),
-  )
-  if fraction.is_empty() { "{whole}" } else { "{whole}.{fraction}" }
-}
-
-fn padded_digits(number: Nat, count: Size) -> Text {
-  claim result.size >= count
-    and are_digits(result, 10)
-    and value_of_digits(result, 10) == number.value()
-
-  digits = number.decimal()
-  proof leading_zeros_are_spare(count - digits.bytes.char_count(), digits)
-  digits.pad_start(count, '0')
-}
-
-fn without_trailing_zeros(digits: Str) -> Str {
-  claim result.size <= digits.size and result == digits.bytes[..result.size]
-  claim every at in result.size..digits.size { digits[at] == '0' }
-  claim result.size == 0 or result[result.size - 1] != '0'
-
-  last = digits.bytes.find_last_where(digit => digit != '0') else return ""
-  digits[..last + 1]
 }
 
 fn is_digits(text: Str, radix: Int) -> Bool {

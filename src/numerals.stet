@@ -11,8 +11,9 @@ pub table NumeralError | message: Str {
   too_long             | "has more than 100 digits"
 }
 
-// A value minus a numeral, which is exactly units / (2^bits * 10^places). The bits are the value's
-// and the places are the numeral's, so one step of the value's format is 10^places units.
+// A value minus a numeral or another value, which is exactly units / (2^bits * 10^places). From a
+// numeral, the bits are the value's and the places are the numeral's, so one step of the value's
+// format is 10^places units.
 pub data Offset { units: Integer, bits: Bits, places: Size }
 
 // ## What a numeral means, for claims
@@ -121,12 +122,10 @@ pub fn Offset.is_at_most_half_a_step(self) -> Bool {
   @units.abs().shl(1).compare(ten_to(@places)) <= 0
 }
 
-// This is written as `difference` is. units / 2^bits is units * 5^bits / 10^bits.
+// A positive offset has its sign too.
 pub fn Offset.text(self) -> Text {
   claim is_decimal_of(result, @units.value(), power(2, @bits) * power(10, @places))
 
-  digits = @units.magnitude.mul(Nat.from_u64(5).pow(@bits))
-  text = signed_with_point(@units.negative, digits, @bits + @places)
-  proof times_fives(text, @units.value(), @bits, @places)
+  text = exact_decimal(@units, @bits, @places)
   if @sign() > 0 { "+" + text } else { text }
 }
