@@ -37,6 +37,27 @@ pub spec fn is_decimal_of(text: [u8], numerator: Int, denominator: Int) -> Bool 
   )
 }
 
+// ## Reading one
+
+// The parts of a text that may be a decimal. `fraction` is none if it has no point.
+data Digits { is_negative: Bool, whole: Str, fraction: Str? }
+
+fn split_decimal(text: Str) -> Digits {
+  (whole, fraction) = (text.strip_prefix("-") else text.trim_prefix("+")).cut('.')
+  Digits { is_negative: text.starts_with("-"), whole, fraction }
+}
+
+fn Digits.are_valid(self) -> Bool {
+  is_digits(@whole, 10) and (@fraction is not some(fraction) or is_digits(fraction, 10))
+}
+
+fn is_digits(text: Str, radix: Int) -> Bool {
+  require 2 <= radix <= 36
+  claim result == are_digits(text, radix)
+
+  not text.is_empty() and text.bytes.all(byte => byte.to_digit(radix) is not none)
+}
+
 // ## Writing one
 
 const powers_of_five: List<Nat> = List.filled_by(fixed.max_width + 1, n => Nat.from_u64(5).pow(n))

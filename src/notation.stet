@@ -102,13 +102,6 @@ fn in_finest_steps(value: Fixed) -> Integer {
   Integer.from_sign_and_magnitude(value.raw < 0, magnitude)
 }
 
-fn is_digits(text: Str, radix: Int) -> Bool {
-  require 2 <= radix <= 36
-  claim result == are_digits(text, radix)
-
-  not text.is_empty() and text.bytes.all(byte => byte.to_digit(radix) is not none)
-}
-
 fn raw_from_word(digits: Str, format: Format) -> i128 {
   claim if succeeds { is_word_of(digits, result, format) }
   claim every raw: Raw {
@@ -136,43 +129,33 @@ fn raw_from_decimal(text: Str, format: Format) -> i128 {
     if is_decimal_of(text, raw, steps_in_one(format)) { succeeds and result == raw }
   }
 
-  unsigned = text.strip_prefix("-") else text.trim_prefix("+")
-  magnitude = i128(magnitude_from_decimal(unsigned, format.fraction_bits))
-  if text.starts_with("-") { -magnitude } else { magnitude }
+  digits = split_decimal(text)
+  if not digits.are_valid() { fail ValueError.not_a_number }
+  magnitude =
+    i128(magnitude_from_digits(digits.whole, digits.fraction else "", format.fraction_bits))
+  if digits.is_negative { -magnitude } else { magnitude }
 }
 
-fn magnitude_from_decimal(text: Str, bits: Bits) -> u64 {
-  claim if succeeds { is_unsigned_decimal_of(text, result, power(2, bits)) }
-  claim every raw: i128 {
-    if raw <= 0xffff_ffff_ffff_ffff and is_unsigned_decimal_of(text, raw, power(2, bits)) {
-      succeeds and result == raw
-    }
-  }
-
-  (whole, after_point) = text.cut('.')
-  if not is_digits(whole, 10) { fail ValueError.not_a_number }
-  fraction = after_point else return magnitude_from_digits(whole, "", bits)
-  if not is_digits(fraction, 10) { fail ValueError.not_a_number }
-  places = without_trailing_zeros(fraction)
-  prove every raw: i128 {
-    is_quotient(whole, fraction, raw, power(2, bits))
-      == is_quotient(whole, places, raw, power(2, bits))
-  } by {
-    trailing_zeros_are_spare(whole, fraction, places.size, raw, power(2, bits))
-  }
-
-  magnitude_from_digits(whole, places, bits)
-}
-
-fn magnitude_from_digits(whole_digits: Str, fraction: Str, bits: Bits) -> u64 {
+fn magnitude_from_digits(whole_digits: Str, fraction_digits: Str, bits: Bits) -> u64 {
   proved require are_digits(whole_digits, 10)
-  proved require fraction.size == 0
-    or are_digits(fraction, 10) and fraction[fraction.size - 1] != '0'
-  claim if succeeds { is_quotient(whole_digits, fraction, result, power(2, bits)) }
+  proved require fraction_digits.size == 0 or are_digits(fraction_digits, 10)
+  claim if succeeds {
+    is_quotient(whole_digits, fraction_digits, result, power(2, bits))
+  }
+
   claim every raw: i128 {
-    if raw <= 0xffff_ffff_ffff_ffff and is_quotient(whole_digits, fraction, raw, power(2, bits)) {
+    if raw <= 0xffff_ffff_ffff_ffff
+        and is_quotient(whole_digits, fraction_digits, raw, power(2, bits)) {
       succeeds and result == raw
     }
+  }
+
+  fraction = without_trailing_zeros(fraction_digits)
+  prove every raw: i128 {
+    is_quotient(whole_digits, fraction_digits, raw, power(2, bits))
+      == is_quotient(whole_digits, fraction, raw, power(2, bits))
+  } by {
+    trailing_zeros_are_spare(whole_digits, fraction_digits, fraction.size, raw, power(2, bits))
   }
 
   prove every raw: i128 {

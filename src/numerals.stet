@@ -72,28 +72,20 @@ pub fn is_zero(numeral: Numeral) -> Bool {
   numerator(numeral).is_zero()
 }
 
-// Returns the digits before the point, and those after it if there is one.
-fn split_at_point(text: Str) -> (Str, Str?) {
-  (text.strip_prefix("-") else text.trim_prefix("+")).cut('.')
-}
+fn is_decimal(text: Str) -> Bool { split_decimal(text).are_valid() }
 
-fn is_decimal(text: Str) -> Bool {
-  (whole, after_point) = split_at_point(text)
-  is_digits(whole, 10) and (after_point is not some(fraction) or is_digits(fraction, 10))
-}
+fn places(text: Str) -> Size { (split_decimal(text).fraction else "").size }
 
-fn places(text: Str) -> Size { (split_at_point(text).1 else "").size }
-
-fn digit_count(text: Str) -> Int { split_at_point(text).0.size + places(text) }
+fn digit_count(text: Str) -> Int { split_decimal(text).whole.size + places(text) }
 
 fn numerator(numeral: Numeral) -> Integer {
   claim result.value() == numerator_of(numeral)
 
-  (whole, after_point) = split_at_point(numeral)
+  Digits { is_negative, whole, fraction: after_point } = split_decimal(numeral)
   fraction = after_point else ""
   proof digits_join(whole, fraction)
   magnitude = Nat.parse_decimal("{whole}{fraction}") else panic("the digits were checked")
-  Integer.from_sign_and_magnitude(numeral.starts_with("-"), magnitude)
+  Integer.from_sign_and_magnitude(is_negative, magnitude)
 }
 
 fn ten_to(exponent: Size) -> Integer {
