@@ -1,9 +1,11 @@
 // Compares each drive's latest dump with the reference, and decides what needs attention.
 import ./deviations { Deviation }
 import ./doubt { Doubt }
-import ./dump { Name }
+import ./dump { Gain, Name }
+import ./fixed { is_same_value }
 import ./mail { Origin }
-import ./reference { Reference }
+import ./reference { Reference, Values }
+import ./rules
 import ./survey { Survey, Unreadable, is_latest, readings_for }
 
 pub data Comparison {
@@ -195,8 +197,8 @@ pub proof fn no_deviation_is_hidden(
 
   // Nothing casts doubt, so the dump has the same gains as the compared one.
   prove doubt.is_clear_from(readings, drive.latest_at, 0)
-  doubt.rival_is_same(readings, drive.latest_at, at)
-  doubt.same_gains_agree(readings[at].gains(), drive.latest().gains(), wanted.by_serial[serial])
+  doubt.tied_or_undated_is_same(readings, drive.latest_at, at)
+  same_gains_agree(readings[at].gains(), drive.latest().gains(), wanted.by_serial[serial])
 }
 
 // The harm that asking for one drive could do: it never passes unless the reference has that very
@@ -242,5 +244,22 @@ proof fn verdict_is_right(comparison: Comparison, found: Survey, wanted: Referen
   if wanted.by_serial.get(comparison.serial) is some(values)
       and comparison.deviations is some(list) {
     deviations.none_if_they_agree(list, latest.gains(), values)
+  }
+}
+
+proof fn same_gains_agree(a: [Gain], b: [Gain], values: Values) {
+  require doubt.are_same(a, b) and deviations.agree(b, values)
+  claim deviations.agree_in_some_formats(a, values)
+
+  prove every x in a {
+    every y in b {
+      if values.get(y.name) is some(line) and is_same_value(x.value, y.value) {
+        rules.meets_in_some_format(x.value, line.rule)
+      }
+    }
+  } by {
+    if values.get(y.name) is some(line) and is_same_value(x.value, y.value) {
+      rules.same_value_meets(x.value, y.value, line.rule)
+    }
   }
 }
