@@ -96,7 +96,7 @@ test "a drive that only one side has needs attention" {
   expect headings(silent) == ["Drive A: no readable dump", "Summary"] and silent.needs_attention
 }
 
-test "an unreadable dump casts doubt on its drive, unless it's older" {
+test "a drive may be out of date if an unreadable dump names it and isn't older" {
   day = each(3, 4, 5)
   cut = wrong()[..20]
   report = report_on([mailed(4, right()), mailed(day, cut), mailed(1, cut)])

@@ -501,9 +501,9 @@ def expected_outcome(reference, dumps, missed, message_count, only=None):
             verdict = f"{len(found)} deviation{'s' * (len(found) > 1)}" if found else "matches the reference"
         lines = [f"Drive {serial}: {verdict}", *origin_lines(latest)]
         suspects = [dump.sender for dump in damaged.get(serial, [])]
-        doubts = sorted((other.date, other.number) for other in suspects if other.date >= latest.sender.date)
-        if doubts:
-            lines.append(f"  warning     may be out of date, see the unreadable dump in message {doubts[-1][1]}")
+        not_older = sorted((other.date, other.number) for other in suspects if other.date >= latest.sender.date)
+        if not_older:
+            lines.append(f"  warning     may be out of date, see the unreadable dump in message {not_older[-1][1]}")
         last_doubt = list(doubt_warnings(own, latest))[-1:]
         in_doubt += len(last_doubt)
         lines += last_doubt
