@@ -77,9 +77,10 @@ spec fn shows(all: [Text], origin: Origin) -> Bool {
 }
 
 spec fn lists_superseded(all: [Text], serial: Name, drive: Drive) -> Bool {
-  every origin in drive.superseded {
-    superseded_entry(serial, origin, drive.latest().origin) returns _
-      and all.has(superseded_entry(serial, origin, drive.latest().origin))
+  every at, reading in drive.readings {
+    at == drive.latest_at
+      or (superseded_entry(serial, reading.origin, drive.latest().origin) returns _
+        and all.has(superseded_entry(serial, reading.origin, drive.latest().origin)))
   }
 }
 
@@ -124,7 +125,7 @@ fn entries(found: Survey, checked: Findings) -> List<Text> {
   prove every unreadable in found.unreadable { shows(all, unreadable.origin) }
 
   prove every comparison in checked.compared {
-    every origin in found.drives[comparison.serial].superseded { shows(all, origin) }
+    every reading in found.drives[comparison.serial].readings { shows(all, reading.origin) }
   } by {
     prove lists_superseded(all, comparison.serial, found.drives[comparison.serial])
   }
@@ -148,8 +149,8 @@ fn superseded_entries(found: Survey, compared: [Comparison]) -> List<Text> {
   for comparison in compared {
     serial = comparison.serial
     drive = found.drives[serial]
-    in_order = drive.superseded.sorted_by(origin => origin.message.number)
-    all.append(in_order.map(origin => superseded_entry(serial, origin, drive.latest().origin)))
+    latest = drive.latest().origin
+    all.append(drive.superseded().map(origin => superseded_entry(serial, origin, latest)))
   }
 
   all
@@ -246,7 +247,7 @@ fn summary(found: Survey, checked: Findings) -> Text {
   matching = checked.compared.count(comparison => comparison.is_match())
   latest = checked.compared.size
   drives = latest + checked.without_dump.size + if checked.unknown is none { 0 } else { 1 }
-  superseded = checked.compared.sum(comparison => found.drives[comparison.serial].superseded.size)
+  superseded = checked.compared.sum(comparison => found.drives[comparison.serial].readings.size - 1)
   line("Summary")
     + field("messages", "{found.message_count}")
     + field("drives", "{matching} of {drives} matching the reference")

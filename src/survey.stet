@@ -21,12 +21,40 @@ pub fn Reading.gains(self) -> List<Gain> {
 pub type Drive {
   pub readonly readings: List<Reading>,  // in the mailbox's order
   pub readonly latest_at: Size = 0,
-  pub readonly superseded: List<Origin> = [],  // in the order that each was found to be superseded
 } where latest_at < readings.size
   // No superseded dump has a later date than the one that's compared.
-  claim every other in @superseded { is_at_least_as_new(@latest().origin, other) }
+  claim is_latest(@readings, @latest_at)
 
 pub fn Drive.latest(self) -> read Reading { @readings[@latest_at] }
+
+// Returns the origins of all the other dumps, by message. Those of one message are in the order in
+// which they were superseded, so a dump that was the latest for a time comes after any that it
+// beat.
+pub fn Drive.superseded(self) -> List<Origin> {
+  claim is_permutation(result + [@latest().origin], @readings.map(reading => reading.origin))
+  claim every at, reading in @readings { at == @latest_at or result.has(reading.origin) }
+
+  var origins = List<Origin>(), latest_at: Size = 0
+  for at in 1..@readings.size {
+    invariant is_latest(@readings[..at], latest_at)
+    invariant is_permutation(
+      origins + [@readings[latest_at].origin],
+      @readings[..at].map(reading => reading.origin),
+    )
+    invariant every other in 0..at { other == latest_at or origins.has(@readings[other].origin) }
+
+    older_at = if is_older(@readings[at].origin, @readings[latest_at].origin) {
+      at
+    } else {
+      replace(edit latest_at, at)
+    }
+
+    origins.push(@readings[older_at].origin)
+  }
+
+  origins.sort_by(origin => origin.message.number)
+  origins
+}
 
 pub data Unreadable { origin: Origin, damage: Damage, apparent_serial: Name? }
 
@@ -44,7 +72,7 @@ pub type Survey {
   // Each drive has all the valid dumps with its serial number, and no others.
   claim every serial: Name {
     match @drives.get(serial) {
-      some(drive) => is_sorted_from(drive, readings_for(serial, @attachments))
+      some(drive) => drive.readings == readings_for(serial, @attachments)
       none => readings_for(serial, @attachments).is_empty()
     }
   }
@@ -86,18 +114,6 @@ pub spec fn is_latest(readings: [Reading], at: Int) -> Bool {
   }
 }
 
-// The drive keeps these readings, knows the latest, and lists each of the others once as
-// superseded.
-pub spec fn is_sorted_from(drive: Drive, readings: [Reading]) -> Bool {
-  opaque
-  drive.readings == readings
-    and is_latest(readings, drive.latest_at)
-    and is_permutation(
-      drive.superseded + [drive.latest().origin],
-      readings.map(reading => reading.origin),
-    )
-}
-
 spec fn is_at_least_as_new(a: Origin, b: Origin) -> Bool {
   b_time = b.message.date.moment() else return true
   a.message.date.moment() is some(a_time) and a_time >= b_time
@@ -112,29 +128,13 @@ pub fn is_older(a: Origin, b: Origin) -> Bool {
   }
 }
 
-// Neither dump is lost, and if their dates tie, the one that's added wins.
-spec fn is_after_adding(after: Drive, before: Drive, added: Reading) -> Bool {
-  after.readings == before.readings + [added]
-    and if is_at_least_as_new(added.origin, before.latest().origin) {
-      after.latest_at == before.readings.size
-        and after.superseded == before.superseded + [before.latest().origin]
-    } else {
-      after.latest_at == before.latest_at and after.superseded == before.superseded + [added.origin]
-    }
-}
-
+// If their dates tie, the dump that's added wins.
 fn Drive.add(edit self, take reading: Reading) {
-  claim is_after_adding(self, old self, old reading)
+  claim @readings == old @readings + [old reading]
 
-  added_at = @readings.size
+  is_newest = not is_older(reading.origin, @latest().origin)
   @readings.push(reading)
-  older_at = if is_older(@readings[added_at].origin, @latest().origin) {
-    added_at
-  } else {
-    replace(edit @latest_at, added_at)
-  }
-
-  @superseded.push(@readings[older_at].origin)
+  if is_newest { @latest_at = @readings.size - 1 }
 }
 
 pub fn Survey.new() -> Survey { Survey {} }
@@ -198,16 +198,12 @@ fn Survey.add_dump(edit self, attachment: Attachment) {
     readings_for(other, @attachments)
       == if other == serial { earlier + [added] } else { readings_for(other, old @attachments) }
   }
-
-  prove is_sorted_from(@drives[serial], earlier + [added]) by {
-    adding_keeps_sorted(@drives[serial], (old @drives).get(serial), earlier, added)
-  }
 }
 
 fn add_reading(edit drives: Map<Name, Drive>, serial: Name, take reading: Reading) {
   claim drives.get(serial) is some(after) and match (old drives).get(serial) {
-    some(before) => is_after_adding(after, before, old reading)
-    none => after.readings == [old reading] and after.superseded.is_empty()
+    some(before) => after.readings == before.readings + [old reading]
+    none => after.readings == [old reading]
   }
 
   claim every other: Name {
@@ -221,20 +217,11 @@ fn add_reading(edit drives: Map<Name, Drive>, serial: Name, take reading: Readin
   }
 }
 
-proof fn adding_keeps_sorted(after: Drive, before: Drive?, readings: [Reading], added: Reading) {
-  require match before {
-    some(drive) => is_sorted_from(drive, readings) and is_after_adding(after, drive, added)
-    none => readings.is_empty() and after.readings == [added] and after.superseded.is_empty()
-  }
-
-  claim is_sorted_from(after, readings + [added])
-}
-
 pub proof fn is_kept(found: Survey, attachment: Attachment) {
   require found.attachments.has(attachment)
   claim match contents_of(attachment.bytes) {
     some(valid) => found.drives.get(valid.serial) is some(drive)
-      and (drive.latest().origin == attachment.origin or drive.superseded.has(attachment.origin))
+      and drive.readings.any(reading => reading.origin == attachment.origin)
     none => found.unreadable.any(item => item.origin == attachment.origin)
   }
 

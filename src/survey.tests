@@ -1,4 +1,4 @@
-import ./samples { dump_of, file_part, kp, message_with, q }
+import ./samples { dump_of, dump_part, file_part, forwarded, kp, message_with, q }
 
 // Each message has a Date header, or none if that's empty, and one dump.
 fn survey_of(messages: [(Text, List<u8>)]) -> Survey {
@@ -52,6 +52,17 @@ test "a message with a dump or a warning is never taken for folder data" {
   expect survey.message_count == 1 and survey.unreadable.size + survey.warnings.size == 1
 }
 
+test "one message's dumps are listed in the order in which they were superseded" {
+  parts = [(5, "first"), (4, "older"), (6, "latest")].map(((day, name)) => {
+    forwarded(message_with("Date: {day} Jan 2027 09:00 GMT\n", [dump_part(name, "A", kp(0))]))
+  })
+
+  var survey = Survey.new()
+  survey.add_message(mbox.Message { bytes: copy message_with("", parts).bytes })
+  expect survey.drives["A"].superseded().map(origin => origin.file_name else "")
+    == ["older.qdump", "first.qdump"]
+}
+
 type Serial = a | b
 type Day = Int where 0 <= it <= 3  // 0 stands for no date.
 type Mailed { serial: Serial, day: Day, is_cut: Bool }
@@ -76,7 +87,7 @@ test "each dump is the latest, superseded or unreadable, as a model says" (maile
     expect drive.latest().origin.message.number - 1 == latest
     expect drive.latest().gains() == [Gain { name: "kp", value: q(32, 0, latest) }]
     expect drive.readings.map(reading => reading.gains()[0].value) == own.map(i => q(32, 0, i))
-    expect drive.superseded.map(origin => origin.message.number - 1).sorted()
+    expect drive.superseded().map(origin => origin.message.number - 1)
       == own.filter(i => i != latest)
   }
 }
