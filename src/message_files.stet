@@ -27,8 +27,9 @@ pub fn list(message: mime.Part) -> List<mime.Part> {
 fn add_files_in(part: mime.Part, edit attachments: Deque<mime.Part>, edit files: List<mime.Part>) {
   from part, attachments
 
-  if take_before(part.start + 1, edit attachments) is some(attachment) {
-    files.push(attachment)
+  is_attachment = attachments.first()?.start == part.start
+  if is_attachment {
+    files.push(attachments.remove(0))
   } else if part.is_multipart {
     for inner in part.parts { add_files_in(inner, edit attachments, edit files) }
   } else if is_more_than_text(part) {
@@ -36,18 +37,16 @@ fn add_files_in(part: mime.Part, edit attachments: Deque<mime.Part>, edit files:
   }
 
   // Any others are uuencoded in the part's text. If that's a saved message, they're its own.
-  while take_before(part.end, edit attachments) is some(uuencoded) {
-    if not Label.in_header(part.headers).is_message() { files.push(uuencoded) }
+  while attachments.first() is some(next) and next.start < part.end {
+    uuencoded = attachments.remove(0)
+    is_in_saved_message = is_attachment and Label.in_header(part.headers).is_message()
+    if not is_in_saved_message { files.push(uuencoded) }
   }
-}
-
-fn take_before(end: Int, edit parts: Deque<mime.Part>) -> mime.Part? {
-  if (try parts.first()).start < end { parts.pop_front() } else { none }
 }
 
 // The part is labeled as text, so only its bytes can say otherwise.
 fn is_more_than_text(part: mime.Part) -> Bool {
-  sniff.kind_of(Label {}, part.decoded_body_lossy(), part.headers.transfer_encoding()) is not :other
+  sniff.kind_of(Label {}, part, part.decoded_body_lossy()) is not :other
 }
 
 // ## What a file holds
@@ -64,7 +63,7 @@ pub fn File.new(part: mime.Part) -> File {
   if part.parts is [_] { return File { part, kind: :message } }
   label = Label.in_header(part.headers)
   (bytes, damage) = encodings.decode(part)
-  kind = sniff.kind_of(label, bytes, part.headers.transfer_encoding())
+  kind = sniff.kind_of(label, part, bytes)
 
   // If bad Base64 loses any of a dump's bytes, the dump's own size or checksum shows it.
   File { part, name: label.name, kind, bytes, damage: if kind is :dump { none } else { damage } }

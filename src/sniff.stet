@@ -5,7 +5,7 @@ import ./dump_marks
 import ./zip_entries
 
 pub type Kind =
-  | dump  // It may be damaged.
+  | dump
   | message
   | archive
   | sealed        // by S/MIME or PGP
@@ -19,8 +19,8 @@ pub fn Label.in_header(headers: mime.Headers) -> Label {
   Label { name: headers.file_name(), content_type: headers.content_type() }
 }
 
-// `bytes` were decoded from `encoding`. The first kind that fits is the answer.
-pub fn kind_of(label: Label, bytes: [u8], encoding: mime.Encoding) -> Kind {
+// `bytes` are the part's decoded body. The first kind that fits is the answer.
+pub fn kind_of(label: Label, part: mime.Part, bytes: [u8]) -> Kind {
   if dump.is_recognizable(bytes) or label.is_dump() { return :dump }
   if label.is_message() { return :message }
   if archives.has(label) or (is_packed(bytes) and not packed_pictures.has(label)) {
@@ -28,7 +28,8 @@ pub fn kind_of(label: Label, bytes: [u8], encoding: mime.Encoding) -> Kind {
   }
 
   if sealed_files.has(label) or bytes.contains("-----BEGIN PGP MESSAGE-----") { return :sealed }
-  if encoding is not :identity and dump_marks.count(bytes) > 0 { :encoded_dump } else { :other }
+  is_encoded = part.headers.transfer_encoding() is not :identity
+  if is_encoded and dump_marks.count(bytes) > 0 { :encoded_dump } else { :other }
 }
 
 // ## Labels
