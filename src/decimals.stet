@@ -65,7 +65,6 @@ const powers_of_five: List<Nat> = List.filled_by(fixed.max_width + 1, n => Nat.f
 fn five_to(exponent: Bits) -> read Nat {
   claim result.value() == power(5, exponent)
 
-  prove powers_of_five[exponent].value() == power(5, exponent) by { cases exponent }
   powers_of_five[exponent]
 }
 

@@ -65,6 +65,7 @@ proof fn same_fraction(text: [u8], a: Int, p: Int, b: Int, q: Int) {
   // The text's own fraction equals a / p, which equals b / q.
   prove numerator_of(text) * p == a * denominator_of(text)
 
+  // Equality of fractions is transitive.
   fixed.cross_multiply(numerator_of(text), denominator_of(text), a, p, b, q)
 }
 

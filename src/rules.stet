@@ -163,7 +163,6 @@ proof fn same_side(a: Fixed, b: Fixed, end: [u8]) {
   // The two excesses differ only by the formats' scales, which are positive.
   powers_agree(a.format.fraction_bits)
   powers_agree(b.format.fraction_bits)
-  prove a.raw * steps_in_one(b.format) == b.raw * steps_in_one(a.format)
   prove excess(a, end) * steps_in_one(b.format) == excess(b, end) * steps_in_one(a.format)
 }
 

@@ -28,8 +28,7 @@ pub type Drive {
 pub fn Drive.latest(self) -> read Reading { @readings[@latest_at] }
 
 // Returns the origins of all the other dumps, by message. Those of one message are in the order in
-// which they were superseded, so a dump that was the latest for a time comes after any that it
-// beat.
+// which they were superseded, which the loop works out by taking the readings in turn again.
 pub fn Drive.superseded(self) -> List<Origin> {
   claim is_permutation(result + [@latest().origin], @readings.map(reading => reading.origin))
   claim every at, reading in @readings { at == @latest_at or result.has(reading.origin) }
@@ -189,15 +188,7 @@ fn Survey.add_dump(edit self, attachment: Attachment) {
     return
   }
 
-  serial = decoded.serial
-  reading = Reading { origin, bytes: attachment.bytes }
-  spec added = reading
-  add_reading(edit @drives, serial, reading)
-  spec earlier = readings_for(serial, old @attachments)
-  prove every other: Name {
-    readings_for(other, @attachments)
-      == if other == serial { earlier + [added] } else { readings_for(other, old @attachments) }
-  }
+  add_reading(edit @drives, decoded.serial, Reading { origin, bytes: attachment.bytes })
 }
 
 fn add_reading(edit drives: Map<Name, Drive>, serial: Name, take reading: Reading) {
