@@ -115,6 +115,8 @@ fn dumps_in_message(
     // Another message's file is searched like any other, but its dumps only give a warning.
     if not found.is_empty() and stray_files.has(part) {
       has_stray_dump = true
+    } else if dumps.is_empty() {
+      dumps = found  // Appending would move them all again at each level of forwarding.
     } else {
       dumps.append(found)
     }
